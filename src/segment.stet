@@ -1,0 +1,96 @@
+// The segments that an outline is made of, and the pitch that each one draws at each of its frames.
+//
+// Drawing uses only whole numbers, so every phone gets exactly the pitches that the encoder
+// checked.
+
+must not panic
+
+import arrays
+import math { tau }
+
+pub const max_pitch = 14_400
+pub const max_frames = 1 << 32
+
+// Cents above MIDI note 0, so 6900 is 440 Hz. The range is from about 8 Hz to 33 kHz.
+pub type Pitch = Int where 0 <= it <= max_pitch
+
+// A frame's number, or a count of frames.
+pub type Frame = Int where 0 <= it <= max_frames
+
+// The time from one frame to the next, in microseconds.
+pub type FrameMicros = Int where 1 <= it <= 1_000_000
+
+// A waver's speed in quarters of a hertz, from 2 Hz to 9.75 Hz.
+pub type Rate = Int where 8 <= it < 40
+
+// Where a waver begins, in eighths of a cycle. At 0 it rises from its center, and 2 is its crest.
+pub type Phase = Int where 0 <= it < 8
+
+// A straight line from the pitch of its first frame to that of its last.
+pub data Glide { first: Pitch, last: Pitch }
+
+// A sine wave that goes `depth` cents to each side of its center.
+pub data Waver { center: Pitch, depth: Pitch, rate: Rate, phase: Phase }
+  where depth <= center <= max_pitch - depth
+
+pub type Shape = breath | hold(Pitch) | glide(Glide) | waver(Waver)
+
+// The frames in `start..end`. A segment that isn't a breath is called a piece.
+pub data Segment { start: Frame, end: Frame, shape: Shape } where start < end
+
+// Returns none in a breath.
+pub fn Segment.pitch_at(self, frame: Frame, frame_micros: FrameMicros) -> Pitch? {
+  require @start <= frame < @end
+
+  claim (result is none) == (@shape is :breath)
+
+  elapsed = frame - @start
+  match @shape {
+    :breath => none
+    :hold(pitch) => pitch
+    :glide(glide) => glide.pitch_at(elapsed, @end - @start)
+    :waver(waver) => waver.pitch_at(elapsed, frame_micros)
+  }
+}
+
+// Rounds to the nearest cent, and a half goes up.
+pub fn Glide.pitch_at(self, elapsed: Frame, length: Frame) -> Pitch {
+  require elapsed < length
+
+  claim min(@first, @last) <= result <= max(@first, @last)
+  claim if elapsed == 0 { result == @first } else if elapsed == length - 1 { result == @last }
+
+  if elapsed == 0 { return @first }
+  span = length - 1
+  (2 * (@first * (span - elapsed) + @last * elapsed) + span) / (2 * span)
+}
+
+pub fn Waver.pitch_at(self, elapsed: Frame, frame_micros: FrameMicros) -> Pitch {
+  claim @center - @depth <= result <= @center + @depth
+
+  @center + swing(@depth, angle_at(@rate, @phase, elapsed, frame_micros))
+}
+
+// A cycle at the rate r takes this many microseconds, divided by r.
+pub const cycle_micros = 4_000_000
+
+// Returns how far through its cycle a waver is, in 256ths, rounded down.
+pub fn angle_at(rate: Rate, phase: Phase, elapsed: Frame, frame_micros: FrameMicros) -> u8 {
+  u8.wrap(elapsed * frame_micros * rate / (cycle_micros / 256) + phase * 32)
+}
+
+// Returns how many cents a waver is above its center at an angle.
+pub fn swing(depth: Pitch, angle: u8) -> Int {
+  claim -depth <= result <= depth
+
+  (depth * sines[angle] + sine_scale / 2).floor_div(sine_scale)
+}
+
+const sine_scale = 1 << 14
+
+type Sine = Int where -sine_scale <= it <= sine_scale
+
+const sines: [Sine; 256] = arrays.filled_by(angle => {
+  scaled = (tau * F64(angle) / 256.0).sin() * F64(sine_scale)
+  scaled.round().to_int(-sine_scale, sine_scale) else panic("a sine is between -1 and 1")
+})
