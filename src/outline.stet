@@ -1,0 +1,67 @@
+// A passage as a student's phone holds it.
+
+must not panic
+
+import ./segment { Frame, FrameMicros, Pitch, Segment, max_frames }
+
+// How many cents a drawn pitch may be from the measured one, in either direction.
+pub type Tolerance = Int where 0 <= it <= 1200
+
+pub type Outline {
+  pub readonly frame_micros: FrameMicros,
+  pub readonly tolerance: Tolerance,
+  pub readonly frame_count: Frame,
+  pub readonly segments: List<Segment>,
+  pub readonly marks: List<Frame>,
+}
+  claim covers(@segments, @frame_count)
+  claim are_marks(@marks, @frame_count)
+
+// Whether each of the frames is in exactly one segment, and the segments are in order.
+pub spec fn covers(segments: [Segment], frame_count: Int) -> Bool {
+  (segments.last()?.end else 0) == frame_count
+    and (segments.first()?.start else 0) == 0
+    and every i in 1..segments.size { segments[i - 1].end == segments[i].start }
+}
+
+// Whether the marks are in order, and none is past the end of the passage.
+pub spec fn are_marks(marks: [Frame], frame_count: Int) -> Bool {
+  marks.is_sorted() and every mark in marks { mark <= frame_count }
+}
+
+pub fn assemble(
+  frame_micros: FrameMicros,
+  tolerance: Tolerance,
+  frame_count: Frame,
+  take segments: List<Segment>,
+  take marks: List<Frame>,
+) -> Outline {
+  proved require covers(segments, frame_count), are_marks(marks, frame_count)
+
+  Outline { frame_micros, tolerance, frame_count, segments, marks }
+}
+
+// Returns the position in `segments` of the one that has this frame, or none outside the passage.
+pub fn Outline.find_segment(self, frame: Int) -> Size? {
+  claim (result is not none) == (0 <= frame < @frame_count)
+  claim if result is some(i) {
+    i < @segments.size and @segments[i].start <= frame < @segments[i].end
+  }
+
+  if frame < 0 or frame >= @frame_count { return none }
+  var low = 0, high = @segments.size - 1
+  while low < high {
+    invariant 0 <= low <= high < @segments.size
+    invariant @segments[low].start <= frame < @segments[high].end
+
+    middle = (low + high) / 2
+    if frame < @segments[middle].end { high = middle } else { low = middle + 1 }
+  }
+
+  low
+}
+
+// Returns the pitch that's drawn at a frame, or none in a breath or outside the passage.
+pub fn Outline.pitch_at(self, frame: Int) -> Pitch? {
+  @segments[try @find_segment(frame)].pitch_at(frame, @frame_micros)
+}
