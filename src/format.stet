@@ -1,0 +1,254 @@
+// Writes and reads a guide's bytes, and says how many bits each part takes. FORMAT.md describes
+// them.
+
+must not panic
+
+import cursor/bits
+import ./outline { Outline, Tolerance, assemble, covers, are_marks }
+import ./segment { Frame, FrameMicros, Glide, Pitch, Segment, Shape, Waver, max_frames, max_pitch }
+
+const version = 1
+const kind_width = 2
+const depth_width = 4
+const rate_width = 5
+const phase_width = 3
+
+// The orders of the Exp-Golomb codes. A higher order is shorter for large numbers.
+type Order = Int where 0 <= it <= 13
+const frame_micros_order = 13
+const tolerance_order = 5
+const frame_count_order = 11
+const mark_count_order = 2
+const mark_gap_order = 8
+const length_order = 3
+const jump_order = 0
+const rise_order = 3
+
+// The first piece jumps from the level that's nearest to this, which is 220 Hz.
+pub const opening_pitch = 5700
+
+// A waver's depth is one of this many whole numbers of steps, starting from `least_depth`.
+pub const depth_count = 1 << depth_width
+pub const least_depth = 2
+
+const least_rate = 8
+
+// Pitches are stored as levels, which are whole numbers of steps. This is a step's size in cents.
+pub type Step = Int where 1 <= it <= 1200
+
+pub fn step_for(tolerance: Tolerance) -> Step { tolerance * 2 / 3 + 1 }
+
+pub fn nearest_level(pitch: Pitch, step: Step) -> Pitch { (pitch + step / 2) / step }
+
+// The number of bits in a segment's kind and length, which is all that a breath has.
+pub fn frame_bits(length: Frame) -> Int {
+  require length > 0
+
+  kind_width + number_bits(length - 1, length_order)
+}
+
+// The number of bits that a piece takes to begin this many levels above the last one's end.
+pub fn jump_bits(jump: Change) -> Int { number_bits(zigzag(jump), jump_order) }
+
+// The number of bits that a glide takes to say how many levels it rises.
+pub fn rise_bits(rise: Change) -> Int {
+  require rise != 0
+
+  number_bits(zigzag(rise) - 1, rise_order)
+}
+
+// The number of bits that a waver takes for its depth, rate and phase.
+pub const waver_bits = depth_width + rate_width + phase_width
+
+// The difference between two levels.
+type Change = Int where -max_pitch <= it <= max_pitch
+
+// Numbers 0, -1, 1, -2, 2… as 0, 1, 2, 3, 4…
+fn zigzag(change: Change) -> Frame {
+  claim from_zigzag(result) == change
+
+  if change < 0 { -2 * change - 1 } else { 2 * change }
+}
+
+fn from_zigzag(code: Size) -> Int {
+  if code % 2 == 1 { -(code + 1) / 2 } else { code / 2 }
+}
+
+fn number_bits(number: Frame, order: Order) -> Int {
+  2 * u64(number + (1 << order)).bit_width() - 1 - order
+}
+
+// Every pitch and depth in the segments has to be a whole number of the tolerance's steps.
+pub fn write(
+  frame_micros: FrameMicros,
+  tolerance: Tolerance,
+  segments: [Segment],
+  marks: [Frame],
+) -> List<u8> {
+  require marks.is_sorted(), marks.size <= max_frames
+
+  var writer = bits.Writer.new()
+  writer.put(version, 8)
+  put_number(edit writer, frame_micros, frame_micros_order)
+  put_number(edit writer, tolerance, tolerance_order)
+  put_number(edit writer, segments.last()?.end else 0, frame_count_order)
+  put_number(edit writer, marks.size, mark_count_order)
+  for i, mark in marks {
+    put_number(edit writer, if i == 0 { mark } else { mark - marks[i - 1] }, mark_gap_order)
+  }
+
+  step = step_for(tolerance)
+  var level = nearest_level(opening_pitch, step)
+  for segment in segments {
+    put_segment(edit writer, segment, level, step)
+    level = level_after(segment, frame_micros, step) else level
+  }
+
+  writer.finish()
+}
+
+// Returns the level that the next piece jumps from, or none for a breath, which doesn't change it.
+pub fn level_after(segment: Segment, frame_micros: FrameMicros, step: Step) -> Pitch? {
+  nearest_level(try segment.pitch_at(segment.end - 1, frame_micros), step)
+}
+
+table kind_code(shape: Shape) -> Int {
+  :breath   => 0
+  :hold(_)  => 1
+  :glide(_) => 2
+  :waver(_) => 3
+}
+
+fn put_segment(edit writer: bits.Writer, segment: Segment, level: Pitch, step: Step) {
+  writer.put(kind_code(segment.shape), kind_width)
+  put_number(edit writer, segment.end - segment.start - 1, length_order)
+  match segment.shape {
+    :breath => {}
+    :hold(pitch) => put_number(edit writer, zigzag(pitch / step - level), jump_order)
+    :glide(glide) => {
+      put_number(edit writer, zigzag(glide.first / step - level), jump_order)
+      put_number(edit writer, zigzag(glide.last / step - glide.first / step) - 1, rise_order)
+    }
+    :waver(waver) => {
+      put_number(edit writer, zigzag(waver.center / step - level), jump_order)
+      writer.put(waver.depth / step - least_depth, depth_width)
+      writer.put(waver.rate - least_rate, rate_width)
+      writer.put(waver.phase, phase_width)
+    }
+  }
+}
+
+fn put_number(edit writer: bits.Writer, number: Frame, order: Order) {
+  biased = number + (1 << order)
+  width = u64(biased).bit_width() - 1
+  writer.unary(u32(width - order))
+  writer.put(biased, width)
+}
+
+// `out_of_range` says how many bytes had been read when the impossible value was found.
+pub type Damaged = unknown_version(Int) | truncated | out_of_range(Size) | trailing_data
+
+Damaged is Shown {
+  fn text(self) -> Text {
+    match self {
+      :unknown_version(found) => "this isn't a guide of version {version}: it begins with {found}"
+      :truncated => "the guide is cut short"
+      :out_of_range(size) => "the guide has an impossible value in its first {size} bytes"
+      :trailing_data => "there's more data after the end of the guide"
+    }
+  }
+}
+
+pub fn read(guide: [u8]) -> Outline fails Damaged {
+  var reader = bits.reader(guide)
+  found = read_field(edit reader, 8)
+  if found != version { fail Damaged.unknown_version(found) }
+
+  frame_micros =
+    FrameMicros.of(read_number(edit reader, frame_micros_order)) else fail out_of_range(reader)
+  tolerance = Tolerance.of(read_number(edit reader, tolerance_order)) else fail out_of_range(reader)
+  frame_count = read_number(edit reader, frame_count_order)
+  marks = read_marks(edit reader, frame_count)
+  segments = read_segments(edit reader, frame_count, frame_micros, step_for(tolerance))
+  if reader.align() != 0 or reader.remaining() > 0 { fail Damaged.trailing_data }
+
+  assemble(frame_micros, tolerance, frame_count, segments, marks)
+}
+
+fn read_marks(edit reader: bits.Reader, frame_count: Frame) -> List<Frame> fails Damaged {
+  claim if succeeds { are_marks(result, frame_count) }
+
+  var marks = List<Frame>()
+  for _ in 0..read_number(edit reader, mark_count_order) {
+    mark = (marks.last() else 0) + read_number(edit reader, mark_gap_order)
+    if mark > frame_count { fail out_of_range(reader) }
+    marks.push(mark)
+  }
+
+  marks
+}
+
+fn read_segments(
+  edit reader: bits.Reader,
+  frame_count: Frame,
+  frame_micros: FrameMicros,
+  step: Step,
+) -> List<Segment> fails Damaged {
+  claim if succeeds { covers(result, frame_count) }
+
+  var segments = List<Segment>(), start: Frame = 0
+  var level = nearest_level(opening_pitch, step)
+  while start < frame_count {
+    invariant covers(segments, start) and start <= frame_count
+
+    kind = read_field(edit reader, kind_width)
+    end = start + 1 + read_number(edit reader, length_order)
+    if end > frame_count { fail out_of_range(reader) }
+
+    segment = Segment { start, end, shape: read_shape(edit reader, kind, level, step) }
+    level = level_after(segment, frame_micros, step) else level
+    segments.push(segment)
+    start = end
+  }
+
+  segments
+}
+
+fn read_shape(edit reader: bits.Reader, kind: Int, level: Pitch, step: Step) -> Shape
+    fails Damaged {
+  if kind == 0 { return :breath }
+
+  jump = from_zigzag(read_number(edit reader, jump_order))
+  pitch = Pitch.of((level + jump) * step) else fail out_of_range(reader)
+  if kind == 1 { return :hold(pitch) }
+
+  if kind == 2 {
+    rise = from_zigzag(read_number(edit reader, rise_order) + 1)
+    last = Pitch.of(pitch + rise * step) else fail out_of_range(reader)
+    return :glide(Glide { first: pitch, last })
+  }
+
+  depth = (least_depth + read_field(edit reader, depth_width)) * step
+  if depth > pitch or pitch + depth > max_pitch { fail out_of_range(reader) }
+  rate = least_rate + read_field(edit reader, rate_width)
+  :waver(Waver { center: pitch, depth, rate, phase: read_field(edit reader, phase_width) })
+}
+
+fn read_number(edit reader: bits.Reader, order: Order) -> Frame fails Damaged {
+  zeros = reader.unary() catch _ { fail Damaged.truncated }
+  if zeros > 32 - order { fail out_of_range(reader) }
+
+  width = zeros + order
+  number = (1 << width) + read_field(edit reader, width) - (1 << order)
+  Frame.of(number) else fail out_of_range(reader)
+}
+
+fn read_field(edit reader: bits.Reader, width: Int) -> Int fails Damaged {
+  require 0 <= width <= 32
+
+  claim if succeeds { 0 <= result < 1 << width }
+
+  reader.unsigned(width) catch _ { fail Damaged.truncated }
+}
+
+fn out_of_range(reader: bits.Reader) -> Damaged { :out_of_range(reader.bytes_read().size) }

@@ -1,0 +1,86 @@
+// Packs a string of ones and zeros, ignoring spaces.
+fn packed(digits: Str) -> List<u8> {
+  var writer = bits.Writer.new()
+  for digit in digits.bytes {
+    if digit != ' ' { writer.put(Int(digit - '0'), 1) }
+  }
+
+  writer.finish()
+}
+
+// Version 1, frames of 10 ms and a tolerance of 29 cents, for which a step is 20.
+const opening = "00000001 0 100011100010000 111101"
+
+// Adds 100 frames and no marks.
+const header = opening + "100001100100 100"
+
+const sample: List<Segment> = [
+  Segment { start: 0, end: 8, shape: :hold(5700) },
+  Segment { start: 8, end: 20, shape: :glide(Glide { first: 5720, last: 5920 }) },
+  Segment { start: 20, end: 34, shape: :breath },
+  Segment {
+    start: 34,
+    end: 100,
+    shape: :waver(Waver { center: 5900, depth: 60, rate: 22, phase: 2 }),
+  },
+]
+
+test "the format, worked by hand" {
+  guide = packed(
+    // 100 frames
+    opening
+      + "100001100100"
+      + "110 100010100 101010000"           // two marks, at 20 and 100
+      + "01 1111 1"                         // a hold
+      + "10 010011 011 011011"              // a glide, which jumps by 1 and rises by 10
+      + "00 010101"                         // a breath
+      + "11 0001001001 010 0001 01110 010"  // a waver, which jumps by -1
+  )
+
+  expect write(10_000, 29, sample, [20, 100]) == guide
+  outline = read(guide)
+  expect outline.segments == sample and outline.marks == [20, 100]
+  expect (outline.frame_micros, outline.tolerance, outline.frame_count) == (10_000, 29, 100)
+}
+
+test "a number reads back, and takes the bits that it's said to" (number: Frame, order: Order) {
+  var writer = bits.Writer.new()
+  put_number(edit writer, number, order)
+  bytes = writer.finish()
+  var reader = bits.reader(bytes)
+  expect read_number(edit reader, order) == number
+  expect reader.position == number_bits(number, order)
+}
+
+test "the longest passage, as one breath" {
+  breath = Segment { start: 0, end: max_frames, shape: :breath }
+  outline = read(write(1, 0, [breath], [max_frames]))
+  expect outline.segments == [breath] and outline.marks == [max_frames]
+}
+
+test "a guide that's cut short anywhere is refused" {
+  guide = write(10_000, 29, sample, [20, 100])
+  expect read(guide[..each(0..guide.size)]) fails :truncated
+}
+
+test "another version, or more data, is refused" {
+  expect read([2, 0, 0]) fails :unknown_version(2)
+  expect read(packed(header + "00 0001101011")).segments.size == 1
+  expect read(packed(header + "00 0001101011 1")) fails :trailing_data
+  expect read(packed(header + "00 0001101011") + [0]) fails :trailing_data
+}
+
+test "an impossible value is refused" {
+  digits = each(
+    "00000001 10000000000000",                                    // frames that take no time
+    "00000001 0 100011100010000 00000 10011010001",               // a tolerance of 1201
+    opening + "0".repeat(40) + "1".repeat(60),                    // too many frames
+    opening + "100001100100 101 101100101",                       // a mark at frame 101
+    header + "00 0001101100",                                     // a breath of 101 frames
+    header + "01 0001101011 0000000001000111100",                 // a hold at level -1
+    header + "10 0001101011 1 0000001101101111",                  // a glide to level 721
+    header + "11 0001101011 0000000001000111000 0000 00000 000",  // a waver around level 1
+  )
+
+  expect read(packed(digits)) fails :out_of_range(_)
+}
