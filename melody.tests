@@ -1,0 +1,49 @@
+fn phrase() -> Track {
+  Track { frame_micros: 10_000, pitches: [none, 5700, 5710, none, none, 6200], marks: [1, 5] }
+}
+
+test "a guide keeps the pitches, the breaths and the marks" {
+  received = decode(encode(phrase(), 29))
+  expect List.filled_by(6, frame => received.pitch_at(frame))
+    == [none, 5700, 5700, none, none, 6200]
+  expect received.marks == [1, 5] and received.frame_count == 6
+}
+
+test "marks can be unsorted, repeated, in a breath or at either end" {
+  expect decode(encode(Track { ..phrase(), marks: [6, 3, 0, 3] }, 29)).marks == [0, 3, 3, 6]
+}
+
+test "a mark outside the track is refused" {
+  mark = each(-1, 7, Int.min_value(), Int.max_value())
+  expect encode(Track { ..phrase(), marks: [2, mark] }, 29) fails :mark_outside(_)
+}
+
+test "an empty track has a guide" {
+  expect decode(encode(Track { frame_micros: 1, pitches: [], marks: [0] }, 0)).segments == []
+}
+
+test "the lowest and highest pitches have a guide at every tolerance" {
+  pitches: List<Pitch?> = [0, 14_400, 14_400, 0, 0, 1, 14_399]
+  for tolerance in 0..=1200 {
+    expect decode(encode(Track { frame_micros: 10_000, pitches }, tolerance)).frame_count == 7
+  }
+}
+
+test "the check on each guide notices every kind of difference" {
+  guide = encode(phrase(), 29)
+  expect is_guide_to(guide, Track { ..phrase(), pitches: [none, 5671, 5729, none, none, 6200] }, 29)
+  expect not is_guide_to(guide[1..], phrase(), 29) and not is_guide_to(guide, phrase(), 30)
+
+  other = each(
+    Track { ..phrase(), pitches: [none, 5670, 5700, none, none, 6200] },
+    Track { ..phrase(), pitches: [none, 5700, 5700, none, none, 6230] },
+    Track { ..phrase(), pitches: [none, 5700, 5700, 5700, none, 6200] },
+    Track { ..phrase(), pitches: [none, 5700, none, none, none, 6200] },
+    Track { ..phrase(), pitches: [none, 5700, 5700, none, none] },
+    Track { ..phrase(), marks: [1, 4] },
+    Track { ..phrase(), marks: [1] },
+    Track { ..phrase(), frame_micros: 10_001 },
+  )
+
+  expect not is_guide_to(guide, other, 29)
+}
