@@ -1,0 +1,154 @@
+// A slow, plain encoder, written from FORMAT.md and README.md. It calls nothing of the package's.
+// It tries each candidate frame by frame, and goes forward where the real search goes backward.
+
+import melody { Segment, Track }
+
+pub data Model { track: Track, tolerance: Int }
+
+fn number_bits(value: Int, order: Int) -> Int {
+  digits = (value + (1 << order)).to_radix(2).size
+  digits + digits - (order + 1)
+}
+
+fn numbered(signed: Int) -> Int { 2 * signed.abs() - Int(signed < 0) }
+
+fn rounded(numerator: Int, denominator: Int) -> Int {
+  (2 * numerator + denominator).floor_div(2 * denominator)
+}
+
+fn Model.step(self) -> Int { (2 * @tolerance).floor_div(3) + 1 }
+
+// A piece in cents. A hold is a line whose ends are equal.
+type Piece = line(Int, Int)
+
+fn Model.draw(self, piece: Piece, t: Int, length: Int) -> Int {
+  match piece {
+    :line(first, last) => if length == 1 {
+      first
+    } else {
+      first + rounded((last - first) * t, length - 1)
+    }
+  }
+}
+
+fn Model.piece_bits(self, piece: Piece, length: Int, level: Int) -> Int {
+  (pitch, parameter_bits) = match piece {
+    :line(first, last) if first == last => (first, 0)
+    :line(first, last) => (first, number_bits(numbered((last - first) / @step()) - 1, 3))
+  }
+
+  2
+    + number_bits(length - 1, 3)
+    + number_bits(numbered(pitch / @step() - level), 0)
+    + parameter_bits
+}
+
+fn Model.level_after(self, piece: Piece, length: Int) -> Int {
+  rounded(@draw(piece, length - 1, length), @step())
+}
+
+// The whole numbers of steps that are within the tolerance of a pitch.
+fn Model.near(self, pitch: Int) -> List<Int> {
+  var found = List<Int>()
+  for level in (pitch - @tolerance) / @step()..=(pitch + @tolerance) / @step() {
+    cents = level * @step()
+    if 0 <= cents <= 14_400 and (cents - pitch).abs() <= @tolerance { found.push(cents) }
+  }
+
+  found
+}
+
+// Every piece that fits at the start of these pitches, with its length.
+fn Model.candidates(self, pitches: [Int]) -> List<(Piece, Int)> {
+  var found = List<(Piece, Int)>()
+  for length in 1..=pitches.size {
+    for first in @near(pitches[0]) {
+      for last in @near(pitches[length - 1]) {
+        piece = Piece.line(first, last)
+        fits = every t in 0..length { (@draw(piece, t, length) - pitches[t]).abs() <= @tolerance }
+        if fits and (length > 1 or first == last) { found.push((piece, length)) }
+      }
+    }
+  }
+
+  found
+}
+
+// The fewest bits that the track's segments can take.
+pub fn Model.fewest_bits(self) -> Int {
+  pitches = @track.pitches[..]
+
+  // For each frame, the fewest bits that reach it with each current level.
+  var reached = List.filled(pitches.size + 1, Map<Int, Int>())
+  reached[0][rounded(5700, @step())] = 0
+  for start in 0..pitches.size {
+    arrivals = copy reached[start]
+    is_breath = pitches[start] is none
+    run = pitches[start..].find_where(pitch => (pitch is none) != is_breath)
+      else pitches.size - start
+    if is_breath {
+      for level, bits in arrivals {
+        lower(edit reached[start + run], level, bits + 2 + number_bits(run - 1, 3))
+      }
+
+      continue
+    }
+
+    voiced = pitches[start..start + min(run, 1024)].filter_map(pitch => Int(try pitch))
+    for (piece, length) in @candidates(voiced) {
+      for level, bits in arrivals {
+        total = bits + @piece_bits(piece, length, level)
+        lower(edit reached[start + length], @level_after(piece, length), total)
+      }
+    }
+  }
+
+  reached[pitches.size].values().min() else panic("every track has a division")
+}
+
+fn lower(edit totals: Map<Int, Int>, level: Int, bits: Int) {
+  totals[level] = min(bits, totals.get(level) else bits)
+}
+
+// Returns the bits that these segments take, having checked them against the track at every frame.
+pub fn Model.checked_bits(self, segments: [Segment]) -> Int {
+  var bits = 0, frame = 0, level = rounded(5700, @step())
+  for segment in segments {
+    expect segment.start == frame
+    frame = segment.end
+    measured = @track.pitches[segment.start..segment.end]
+    piece: Piece = match segment.shape {
+      :breath => {
+        expect measured.all(pitch => pitch is none)
+        bits += 2 + number_bits(measured.size - 1, 3)
+        continue
+      }
+      :hold(pitch) => :line(pitch, pitch)
+      :glide(glide) => :line(glide.first, glide.last)
+      :waver(_) => panic("the search has no wavers")
+    }
+
+    for t, pitch in measured {
+      expect pitch is some(cents) and (@draw(piece, t, measured.size) - cents).abs() <= @tolerance
+    }
+
+    bits += @piece_bits(piece, measured.size, level)
+    level = @level_after(piece, measured.size)
+  }
+
+  expect frame == @track.pitches.size
+  bits
+}
+
+// The bits that come before the segments.
+pub fn Model.header_bits(self) -> Int {
+  var bits = 8 + number_bits(@track.frame_micros, 13) + number_bits(@tolerance, 5)
+  bits += number_bits(@track.pitches.size, 11) + number_bits(@track.marks.size, 2)
+  var previous = 0
+  for mark in @track.marks.sorted() {
+    bits += number_bits(mark - previous, 8)
+    previous = mark
+  }
+
+  bits
+}
