@@ -24,16 +24,15 @@ data Stretch { frame: Size, start: Size, end: Size }
 
 type Search {
   finder: Finder,
-  frame_micros: FrameMicros,
   targets: List<Target>,
   remaining: List<Totals>,  // This has a row for each target, and a last one of zeros.
 }
 
 pub fn divide(pitches: [Pitch?], frame_micros: FrameMicros, tolerance: Tolerance) -> List<Segment> {
-  finder = Finder(tolerance)
+  finder = Finder(frame_micros, tolerance)
   targets = pitches.filter_map(pitch => finder.target(try pitch))
   remaining = List.filled(targets.size + 1, [0; exit_count])
-  var search = Search { finder, frame_micros, targets, remaining }
+  var search = Search { finder, targets, remaining }
 
   stretches = find_stretches(pitches)
   for stretch in reverse stretches {
@@ -124,7 +123,8 @@ fn Search.mean_square_error(self, start: Size, piece: Candidate) -> F64 {
   segment = Segment { start: 0, end: piece.length, shape: piece.shape }
   var sum = 0
   for frame, target in @targets[start..start + piece.length] {
-    drawn = segment.pitch_at(frame, @frame_micros) else panic("a candidate is never a breath")
+    drawn =
+      segment.pitch_at(frame, @finder.frame_micros) else panic("a candidate is never a breath")
     sum += (drawn - target.pitch) * (drawn - target.pitch)
   }
 

@@ -1,4 +1,4 @@
-import ./segment { Glide, Shape }
+import ./segment { Glide, Shape, Waver }
 
 fn shapes(pitches: [Pitch?], tolerance: Tolerance) -> List<(Int, Shape)> {
   divide(pitches, 10_000, tolerance).map(segment => (segment.end, segment.shape))
@@ -36,4 +36,29 @@ test "of two levels that cost the same, the closer is chosen" {
 test "a note that's longer than a piece can be takes two" {
   expect shapes(List<Pitch?>.filled(1024, 5700), 29) == [(1024, :hold(5700))]
   expect shapes(List<Pitch?>.filled(1025, 5700), 29).size == 2
+}
+
+const vibrato = Waver { center: 6000, depth: 160, rate: 20, phase: 3 }
+
+fn sung(waver: Waver, length: Size, frame_micros: FrameMicros = 10_000) -> List<Pitch?> {
+  List.filled_by(length, elapsed => waver.pitch_at(elapsed, frame_micros))
+}
+
+fn has_waver(segments: [Segment]) -> Bool { segments.any(segment => segment.shape is :waver(_)) }
+
+test "a vibrato is one waver" {
+  expect shapes(sung(vibrato, 200), 29) == [(200, :waver(vibrato))]
+}
+
+test "a waver lasts at least two cycles" {
+  expect has_waver(divide(sung(vibrato, 40), 10_000, 29))
+  expect not has_waver(divide(sung(vibrato, 39), 10_000, 29))
+}
+
+test "a waver has at least four frames in a cycle" {
+  expect has_waver(divide(sung(vibrato, 40, 50_000), 50_000, 29))
+
+  // Parts of a slightly faster one may pass for 5 Hz, but its own rate isn't a candidate.
+  segments = divide(sung(Waver { ..vibrato, rate: 21 }, 40, 50_000), 50_000, 29)
+  expect not segments.any(segment => segment.shape is :waver(waver) and waver.rate > 20)
 }

@@ -1,3 +1,4 @@
+import math { tau }
 import melody { Outline, Pitch, Tolerance, Track }
 import random
 import ./model { Model }
@@ -36,4 +37,36 @@ test "notes and slides, with noise" (seed: u32) {
   }
 
   _ = expect_shortest(Track { frame_micros: 10_000, pitches }, tolerance)
+}
+
+// Some of these are too slow, fast, shallow or deep to be wavers, or reach the ends of the pitch
+// range.
+test "vibrato between two notes, with noise" {
+  set_time_limit(120s)
+  var wavers = 0
+  for seed in 0..60 {
+    var rng = random.new(seed)
+    frame_micros = [11_610, 20_000, 25_000, 40_000, 125_000][rng.below(5)]
+    tolerance = [1, 10, 25, 50, 300][rng.below(5)]
+    depth = rng.between(tolerance, 13 * tolerance)
+    center = [depth, 5700, 5700, 14_400 - depth][rng.below(4)]
+    hertz = 1.8 + 8.2 * rng.float()
+    phase = rng.float()
+    noise = rng.below(tolerance / 2 + 1)
+
+    var pitches = List<Pitch?>.filled(rng.below(4), center)
+    for t in 0..rng.between(20, 45) {
+      swing = F64(depth) * (tau * (phase + hertz * F64(t * frame_micros) / 1e6)).sin()
+      pitch = F64(center + rng.between(-noise, noise)) + swing
+      pitches.push(pitch.round().to_int_clamped(0, 14_400))
+    }
+
+    pitches.grow_by(rng.below(2), none)
+    pitches.grow_by(rng.below(4), center)
+    outline = expect_shortest(Track { frame_micros, pitches }, tolerance)
+    wavers += outline.segments.count(segment => segment.shape is :waver(_))
+  }
+
+  // Without wavers, this test would show nothing about them.
+  expect wavers >= 15
 }

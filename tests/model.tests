@@ -1,6 +1,7 @@
 // A slow, plain encoder, written from FORMAT.md and README.md. It calls nothing of the package's.
 // It tries each candidate frame by frame, and goes forward where the real search goes backward.
 
+import math { tau }
 import melody { Segment, Track }
 
 pub data Model { track: Track, tolerance: Int }
@@ -16,10 +17,16 @@ fn rounded(numerator: Int, denominator: Int) -> Int {
   (2 * numerator + denominator).floor_div(2 * denominator)
 }
 
+const sines: List<Int> = List.filled_by(256, angle => {
+  (16_384.0 * (tau * F64(angle) / 256.0).sin() + 0.5).floor().to_int() else panic("a sine is small")
+})
+
 fn Model.step(self) -> Int { (2 * @tolerance).floor_div(3) + 1 }
 
 // A piece in cents. A hold is a line whose ends are equal.
-type Piece = line(Int, Int)
+type Piece = line(Int, Int) | wave(Wave)
+
+data Wave { center: Int, depth: Int, rate: Int, phase: Int }
 
 fn Model.draw(self, piece: Piece, t: Int, length: Int) -> Int {
   match piece {
@@ -28,6 +35,10 @@ fn Model.draw(self, piece: Piece, t: Int, length: Int) -> Int {
     } else {
       first + rounded((last - first) * t, length - 1)
     }
+    :wave(wave) => {
+      angle = t * @track.frame_micros * wave.rate / 15_625 + 32 * wave.phase
+      wave.center + rounded(wave.depth * sines[angle % 256], 16_384)
+    }
   }
 }
 
@@ -35,6 +46,7 @@ fn Model.piece_bits(self, piece: Piece, length: Int, level: Int) -> Int {
   (pitch, parameter_bits) = match piece {
     :line(first, last) if first == last => (first, 0)
     :line(first, last) => (first, number_bits(numbered((last - first) / @step()) - 1, 3))
+    :wave(wave) => (wave.center, 4 + 5 + 3)
   }
 
   2
@@ -71,7 +83,37 @@ fn Model.candidates(self, pitches: [Int]) -> List<(Piece, Int)> {
     }
   }
 
+  for rate in 8..=39 {
+    is_too_fast = 4 * @track.frame_micros * rate > 4 * 1_000_000
+    if is_too_fast or @cycles(rate, pitches.size) < 2 { continue }
+    for phase in 0..=7 {
+      for steps in 2..=17 {
+        found.append(@waves(pitches, Wave { center: 0, depth: steps * @step(), rate, phase }))
+      }
+    }
+  }
+
   found
+}
+
+// Every piece that fits at the start of these pitches, and is `form` moved to some center.
+fn Model.waves(self, pitches: [Int], form: Wave) -> List<(Piece, Int)> {
+  var found = List<(Piece, Int)>()
+  for center in @near(pitches[0] - @draw(:wave(form), 0, 1)) {
+    if center - form.depth < 0 or center + form.depth > 14_400 { continue }
+    piece = Piece.wave(Wave { ..form, center })
+    for t, pitch in pitches {
+      if (@draw(piece, t, t + 1) - pitch).abs() > @tolerance { break }
+      if @cycles(form.rate, t + 1) >= 2 { found.push((piece, t + 1)) }
+    }
+  }
+
+  found
+}
+
+// The whole cycles that a waver completes in this many frames.
+fn Model.cycles(self, rate: Int, frames: Int) -> Int {
+  frames * @track.frame_micros * rate / 4 / 1_000_000
 }
 
 // The fewest bits that the track's segments can take.
@@ -125,7 +167,12 @@ pub fn Model.checked_bits(self, segments: [Segment]) -> Int {
       }
       :hold(pitch) => :line(pitch, pitch)
       :glide(glide) => :line(glide.first, glide.last)
-      :waver(_) => panic("the search has no wavers")
+      :waver(waver) => :wave(Wave {
+        center: waver.center,
+        depth: waver.depth,
+        rate: waver.rate,
+        phase: waver.phase,
+      })
     }
 
     for t, pitch in measured {
