@@ -46,6 +46,9 @@ pub fn encode(measured: Track, tolerance: Tolerance) -> List<u8> fails InvalidTr
 // Reads a guide that `encode` wrote. Its time and memory are in proportion to the guide's size.
 pub fn decode(guide: [u8]) -> Outline fails Damaged { format.read(guide) }
 
+// Returns the pitch that's nearest to a frequency, or none if that's outside Pitch's range.
+pub fn pitch_of(hertz: F64) -> Pitch? { track.pitch_of(hertz) }
+
 fn sorted_marks(measured: Track) -> List<Frame> fails InvalidTrack {
   if max(measured.pitches.size, measured.marks.size) > max_frames { fail InvalidTrack.too_long }
 

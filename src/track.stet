@@ -9,12 +9,35 @@ import ./segment { FrameMicros, Pitch }
 // order.
 pub data Track { frame_micros: FrameMicros, pitches: List<Pitch?>, marks: List<Int> = [] }
 
-// `mark_outside` has the mark. `too_long` is for more than 2^32 frames or marks.
-pub type InvalidTrack = mark_outside(Int) | too_long
+// Makes a track from frequencies, each rounded to the nearest cent. Trackers report an unvoiced
+// frame as zero, a negative number or NaN, so all of those mean that.
+pub fn Track.from_hertz(frame_micros: FrameMicros, hertz: [F64], marks: [Int] = []) -> Track
+    fails InvalidTrack {
+  var pitches = List<Pitch?>()
+  for frame, frequency in hertz {
+    if frequency.is_nan() or frequency <= 0.0 {
+      pitches.push(none)
+    } else {
+      pitches.push(pitch_of(frequency) else fail InvalidTrack.pitch_out_of_range(frame))
+    }
+  }
+
+  Track { frame_micros, pitches, marks }
+}
+
+// Returns the pitch that's nearest to a frequency, or none if that's outside Pitch's range.
+pub fn pitch_of(hertz: F64) -> Pitch? {
+  Pitch.of(try (6900.0 + 1200.0 * (hertz / 440.0).log2()).round().to_int())
+}
+
+// `pitch_out_of_range` has the frame, and `mark_outside` has the mark. `too_long` is for more than
+// 2^32 frames or marks.
+pub type InvalidTrack = pitch_out_of_range(Size) | mark_outside(Int) | too_long
 
 InvalidTrack is Shown {
   fn text(self) -> Text {
     match self {
+      :pitch_out_of_range(frame) => "the pitch at frame {frame} isn't between 8.2 Hz and 33 kHz"
       :mark_outside(mark) => "the phrase mark at frame {mark} is outside the track"
       :too_long => "the track has more than 2^32 frames or marks"
     }
