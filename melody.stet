@@ -10,6 +10,10 @@ import ./src/outline
 import ./src/segment { max_frames }
 import ./src/track
 
+pub type Range = segment.Range
+
+pub type OutOfRange = segment.OutOfRange
+
 pub type Phase = segment.Phase
 
 pub type Rate = segment.Rate

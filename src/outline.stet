@@ -2,7 +2,7 @@
 
 must not panic
 
-import ./segment { Frame, FrameMicros, Pitch, Segment, max_frames }
+import ./segment { Frame, FrameMicros, OutOfRange, Pitch, Range, Segment, max_frames }
 
 // How many cents a drawn pitch may be from the measured one, in either direction.
 pub type Tolerance = Int where 0 <= it <= 1200
@@ -64,4 +64,29 @@ pub fn Outline.find_segment(self, frame: Int) -> Size? {
 // Returns the pitch that's drawn at a frame, or none in a breath or outside the passage.
 pub fn Outline.pitch_at(self, frame: Int) -> Pitch? {
   @segments[try @find_segment(frame)].pitch_at(frame, @frame_micros)
+}
+
+// Returns the pitches that the melody stays between, or none if it has no voiced frame.
+pub fn Outline.range(self) -> Range? {
+  var found: Range? = none
+  for segment in @segments {
+    range = segment.shape.range() else continue
+    so_far = found else range
+    found = Range { low: min(so_far.low, range.low), high: max(so_far.high, range.high) }
+  }
+
+  found
+}
+
+// Returns the same melody, higher by this many cents, or lower if that's negative.
+pub fn Outline.transposed(self, cents: Int) -> Outline fails OutOfRange {
+  segments = @segments.map(segment => Segment { ..segment, shape: segment.shape.transposed(cents) })
+  Outline { ..self, segments }
+}
+
+// Returns the same melody, moved so that the middle of its range is at the middle of a student's
+// voice.
+pub fn Outline.centered_on(self, middle: Pitch) -> Outline fails OutOfRange {
+  range = @range() else return self
+  @transposed(middle - (range.low + range.high) / 2)
 }

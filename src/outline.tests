@@ -1,4 +1,4 @@
-import ./segment { Glide }
+import ./segment { Glide, Shape, Waver }
 
 test "each frame has the pitch of its own segment" {
   segments: List<Segment> = [
@@ -16,4 +16,46 @@ test "each frame has the pitch of its own segment" {
 
 test "an empty outline has no pitches" {
   expect assemble(10_000, 25, 0, [], []).pitch_at(0) is none
+}
+
+// Gives each shape 30 frames.
+fn outline_of(shapes: [Shape]) -> Outline {
+  segments =
+    List.filled_by(shapes.size, i => Segment { start: 30 * i, end: 30 * i + 30, shape: shapes[i] })
+  assemble(10_000, 25, 30 * shapes.size, segments, [0])
+}
+
+const tune: List<Shape> = [
+  :hold(5000),
+  :breath,
+  :glide(Glide { first: 5300, last: 4900 }),
+  :waver(Waver { center: 5400, depth: 100, rate: 20, phase: 0 }),
+]
+
+test "the range takes in a glide's ends and a waver's crests" {
+  expect outline_of(tune).range() == Range { low: 4900, high: 5500 }
+  expect outline_of([:breath]).range() is none
+}
+
+test "a melody moves to the middle of a student's voice" {
+  expect outline_of(tune).centered_on(6400).range() == Range { low: 6100, high: 6700 }
+  expect outline_of([:breath]).centered_on(6400).frame_count == 30
+}
+
+test "a melody can move to the ends of the pitch range, and no further" {
+  expect outline_of(tune).transposed(-4900).range() == Range { low: 0, high: 600 }
+  expect outline_of(tune).transposed(8900).range() == Range { low: 13_800, high: 14_400 }
+  expect outline_of(tune)
+    .transposed(each(-4901, 8901, Int.min_value(), Int.max_value())) fails OutOfRange {}
+}
+
+test "transposing moves every frame alike, and nothing else" {
+  cents = each(-1201, 0, 7, 1200)
+  original = outline_of(tune)
+  moved = original.transposed(cents)
+  expect moved.marks == original.marks and moved.frame_count == 120
+  for frame in 0..120 {
+    expect moved.pitch_at(frame).map(pitch => pitch - cents)
+      == original.pitch_at(frame).map(pitch => Int(pitch))
+  }
 }

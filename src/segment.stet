@@ -53,6 +53,39 @@ pub fn Segment.pitch_at(self, frame: Frame, frame_micros: FrameMicros) -> Pitch?
   }
 }
 
+// The pitches from `low` to `high`, including both.
+pub data Range { low: Pitch, high: Pitch } where low <= high
+
+// Returns the pitches that a piece stays between, or none for a breath.
+pub fn Shape.range(self) -> Range? {
+  match self {
+    :breath => none
+    :hold(pitch) => Range { low: pitch, high: pitch }
+    :glide(glide) => Range { low: min(glide.first, glide.last), high: max(glide.first, glide.last) }
+    :waver(waver) => Range { low: waver.center - waver.depth, high: waver.center + waver.depth }
+  }
+}
+
+// A transposition would take the melody outside Pitch's range.
+pub data OutOfRange {}
+
+OutOfRange is Shown {
+  fn text(self) -> Text { "the melody would go below 8.2 Hz or above 33 kHz" }
+}
+
+pub fn Shape.transposed(self, cents: Int) -> Shape fails OutOfRange {
+  if @range() is some(range) and not (-range.low <= cents <= max_pitch - range.high) {
+    fail OutOfRange {}
+  }
+
+  match self {
+    :breath => :breath
+    :hold(pitch) => :hold(pitch + cents)
+    :glide(glide) => :glide(Glide { first: glide.first + cents, last: glide.last + cents })
+    :waver(waver) => :waver(Waver { ..waver, center: waver.center + cents })
+  }
+}
+
 // Rounds to the nearest cent, and a half goes up.
 pub fn Glide.pitch_at(self, elapsed: Frame, length: Frame) -> Pitch {
   require elapsed < length
