@@ -5,31 +5,39 @@
 pub module
 
 import ./src/division
+import ./src/drawing
 import ./src/format
 import ./src/outline
 import ./src/segment { max_frames }
 import ./src/track
 
-pub type Range = segment.Range
-
-pub type OutOfRange = segment.OutOfRange
-
-pub type Phase = segment.Phase
-
-pub type Rate = segment.Rate
-
+// What a teacher records.
 pub type Track = track.Track
 pub type InvalidTrack = track.InvalidTrack
-pub type Damaged = format.Damaged
-pub type Outline = outline.Outline
+pub type Pitch = segment.Pitch
+pub type Frame = segment.Frame
+pub type FrameMicros = segment.FrameMicros
 pub type Tolerance = outline.Tolerance
+
+// What a student receives.
+pub type Outline = outline.Outline
+pub type Damaged = format.Damaged
 pub type Segment = segment.Segment
 pub type Shape = segment.Shape
 pub type Glide = segment.Glide
 pub type Waver = segment.Waver
-pub type Pitch = segment.Pitch
-pub type Frame = segment.Frame
-pub type FrameMicros = segment.FrameMicros
+pub type Rate = segment.Rate
+pub type Phase = segment.Phase
+pub type Range = segment.Range
+pub type OutOfRange = segment.OutOfRange
+
+// What a phone draws.
+pub type View = drawing.View
+pub type Pixels = drawing.Pixels
+pub type Picture = drawing.Picture
+pub type Stroke = drawing.Stroke
+pub type Point = drawing.Point
+pub type Band = drawing.Band
 
 // Returns the shortest guide whose pieces keep every voiced frame within `tolerance` cents.
 pub fn encode(measured: Track, tolerance: Tolerance) -> List<u8> fails InvalidTrack {

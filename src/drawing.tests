@@ -1,0 +1,82 @@
+import ./outline { assemble }
+import ./segment { Glide, max_frames }
+
+const vibrato = Waver { center: 5050, depth: 40, rate: 20, phase: 0 }
+
+// Frames are 25 ms, so the waver has eight to a cycle.
+fn tune() -> Outline {
+  segments: List<Segment> = [
+    Segment { start: 0, end: 4, shape: :hold(5000) },
+    Segment { start: 4, end: 9, shape: :glide(Glide { first: 5020, last: 5100 }) },
+    Segment { start: 9, end: 10, shape: :breath },
+    Segment { start: 10, end: 26, shape: :waver(vibrato) },
+  ]
+
+  assemble(25_000, 10, 26, segments, [0, 10, 26])
+}
+
+// Ten pixels to a frame, and one to a cent.
+const whole = View {
+  start: 0,
+  end: 26,
+  range: Range { low: 5000, high: 5100 },
+  width: 260,
+  height: 101,
+}
+
+fn pairs(stroke: Stroke) -> List<(Int, Int)> { stroke.points.map(point => (point.x, point.y)) }
+
+test "pieces are joined, except across a breath" {
+  picture = whole.draw(tune())
+  expect picture.strokes.size == 3
+  expect pairs(picture.strokes[0]) == [(0, 100), (30, 100), (40, 80)]
+  expect pairs(picture.strokes[1]) == [(40, 80), (80, 0)]
+  expect pairs(picture.strokes[2])[..4] == [(100, 50), (110, 22), (120, 10), (130, 22)]
+  expect picture.strokes[2].points.size == 16
+  expect picture.breaths == [Band { left: 90, right: 100 }] and picture.marks == [0, 100, 259]
+}
+
+test "a view of part of a passage cuts the pieces at its edges" {
+  picture = View { ..whole, start: 6, end: 13, width: 70 }.draw(tune())
+  expect picture.strokes.map(pairs) == [[(0, 40), (20, 0)], [(40, 50), (50, 22), (60, 10)]]
+  expect picture.marks == [40]
+}
+
+test "there's nothing to draw after the end, or in an empty outline" {
+  nothing = Picture { strokes: [], breaths: [], marks: [] }
+  expect View { ..whole, start: 27, end: 50 }.draw(tune()) == nothing
+  empty = assemble(10_000, 10, 0, [], [])
+  expect View.of(empty, 100, 100).draw(empty) == nothing
+}
+
+test "a short breath shows on a narrow screen" {
+  expect View { ..whole, width: 5 }.draw(tune()).breaths == [Band { left: 1, right: 2 }]
+}
+
+test "the picture is the same in every vocal range" (width: u8, height: u8, middle: u8) {
+  moved = tune().centered_on(3000 + 19 * Int(middle))
+  original = View.of(tune(), Int(width) + 1, Int(height) + 1).draw(tune())
+  picture = View.of(moved, Int(width) + 1, Int(height) + 1).draw(moved)
+  expect picture.strokes.map(pairs) == original.strokes.map(pairs)
+  expect picture.breaths == original.breaths and picture.marks == original.marks
+}
+
+test "every point is on the screen, from left to right" (start: u8, length: u8, width: u8) {
+  first = Int(start) % 30
+  view = View { ..View.of(tune(), Int(width) + 1, 50), start: first, end: first + length + 1 }
+  points = view.draw(tune()).strokes.flat_map(stroke => stroke.points)
+  expect points.all(point => 0 <= point.x < view.width and 0 <= point.y < 50)
+  expect points.map(point => point.x).is_sorted()
+}
+
+test "the longest waver takes a point for each pixel, and keeps its depth" {
+  endless = assemble(
+    25_000,
+    10,
+    max_frames,
+    [Segment { start: 0, end: max_frames, shape: :waver(vibrato) }],
+    [],
+  )
+  points = View { ..whole, end: max_frames }.draw(endless).strokes[0].points
+  expect points.size == 260 and (points[1].y, points[2].y) == (90, 10)
+}
