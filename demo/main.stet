@@ -1,0 +1,87 @@
+// Encodes a recitation as a teacher's app would, and prints the SVG picture that a student would
+// see.
+//
+// With no argument it makes one up. Otherwise it reads a file that has a frequency in hertz for
+// each 10 ms, with 0 where there's no voice, and a | before the first frame of each phrase.
+
+import io
+import markup
+import melody { Outline, Shape, Track, View }
+import ./recitation
+
+const tolerance = 25
+
+// A student whose voice is centered on 330 Hz.
+const student_middle = 6400
+
+data NotANumber { word: Text }
+
+NotANumber is Shown {
+  fn text(self) -> Text { "{@word} isn't a frequency or a |" }
+}
+
+fn main() -> u8 {
+  track = match Env.args() {
+    [] => recitation.make_up(seconds: 10, seed: 1)
+    [path] => parse_track(io.read_text("{path}"))
+    else => {
+      Log.line("usage: demo [FILE] > guide.svg")
+      return 2
+    }
+  }
+
+  guide = melody.encode(track, tolerance)
+  Log.line("{F64(track.pitches.size) / 100.0} seconds in {guide.size} bytes")
+
+  // The guide is all that has to reach the student's phone.
+  outline = melody.decode(guide).centered_on(student_middle)
+  Console.print(svg(outline).xml())
+  0
+}
+
+fn parse_track(text: Str) -> Track {
+  var hertz = List<F64>(), marks = List<Int>()
+  for word in text.words() {
+    if word == "|" {
+      marks.push(hertz.size)
+    } else {
+      hertz.push(word.to_float() else fail NotANumber { word })
+    }
+  }
+
+  Track.from_hertz(10_000, hertz, marks)
+}
+
+table color(shape: Shape) -> Str {
+  :breath   => "#e3edf2"
+  :hold(_)  => "#14532d"
+  :glide(_) => "#d97706"
+  :waver(_) => "#2563eb"
+}
+
+fn svg(outline: Outline) -> Html {
+  view = View.of(outline, width: 1200, height: 320)
+  picture = view.draw(outline)
+  var parts = List<Html>()
+  for band in picture.breaths {
+    parts.push(
+      "<rect x='{band.left}' width='{band.right - band.left}' height='{view.height}' fill='{color(:breath)}'/>"
+    )
+  }
+
+  for x in picture.marks {
+    parts.push("<rect x='{x}' width='2' height='{view.height}' fill='#9f1239'/>")
+  }
+
+  for stroke in picture.strokes {
+    points = stroke.points.map(point => "{point.x},{point.y}").join(" ")
+    parts.push("<polyline points='{points}' fill='none' stroke='{color(stroke.shape)}'/>")
+  }
+
+  """
+    <svg xmlns='http://www.w3.org/2000/svg' width='{view.width}' height='{view.height}'>
+    <rect width='{view.width}' height='{view.height}' fill='white'/>
+    <g stroke-width='3' stroke-linecap='round' stroke-linejoin='round'>{parts}</g>
+    </svg>
+    """
+}
