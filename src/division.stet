@@ -6,7 +6,7 @@
 // take the same bits in every division, so neither pass counts them.
 
 import ./candidates { Candidate, Finder, Target }
-import ./format { jump_bits, nearest_level, opening_pitch }
+import ./format { depth_count, jump_bits, least_depth, nearest_level, opening_pitch }
 import ./outline { Tolerance }
 import ./segment { FrameMicros, Pitch, Segment, max_pitch }
 
@@ -15,6 +15,11 @@ import ./segment { FrameMicros, Pitch, Segment, max_pitch }
 const exit_count = 4
 
 type Totals = [Int; exit_count]
+
+// A piece enters at one of its first frame's three levels, or a waver up to its depth away from
+// those.
+const deepest = least_depth + depth_count - 1
+const entry_count = 3 + 2 * deepest
 
 const unreachable = 1 << 62
 
@@ -64,18 +69,26 @@ fn Search.total_with(self, start: Size, piece: Candidate) -> Int {
 }
 
 fn Search.totals_from(self, start: Size, end: Size) -> Totals {
+  // Pieces with the same entry have the same jump, so only the best of them is tried from each
+  // level.
+  first_entry = @targets[start].lowest - deepest
+  var by_entry = [unreachable; entry_count]
+  @finder.each(@targets[start..end], piece => {
+    edit best = by_entry[piece.entry - first_entry]
+    best = min(best, @total_with(start, piece))
+  })
+
   before = if start == 0 { opening_pitch } else { @targets[start - 1].pitch }
   lowest = nearest_level(max(before - @finder.tolerance, 0), @finder.step)
   highest = nearest_level(min(before + @finder.tolerance, max_pitch), @finder.step)
-
   var totals = [unreachable; exit_count]
-  @finder.each(@targets[start..end], piece => {
-    total = @total_with(start, piece)
+  for i, total in by_entry {
+    if total == unreachable { continue }
     for level in lowest..=highest {
       edit best = totals[level % exit_count]
-      best = min(best, jump_bits(piece.entry - level) + total)
+      best = min(best, jump_bits(first_entry + i - level) + total)
     }
-  })
+  }
 
   totals
 }
