@@ -45,7 +45,7 @@ pub fn encode(measured: Track, tolerance: Tolerance) -> List<u8> fails InvalidTr
     == (measured.pitches.size > max_frames
       or measured.marks.size > max_frames
       or any mark in measured.marks { mark < 0 or mark > measured.pitches.size })
-  claim if succeeds { is_guide_to(result, measured, tolerance) }
+  claim if succeeds { is_faithful(decode(result), measured, tolerance) }
 
   marks = sorted_marks(measured)
   segments = division.divide(measured.pitches, measured.frame_micros, tolerance)
@@ -56,7 +56,13 @@ pub fn encode(measured: Track, tolerance: Tolerance) -> List<u8> fails InvalidTr
 }
 
 // Reads a guide that `encode` wrote. Its time and memory are in proportion to the guide's size.
-pub fn decode(guide: [u8]) -> Outline fails Damaged { format.read(guide) }
+pub fn decode(guide: [u8]) -> Outline fails Damaged {
+  claim never panics
+  claim terminates
+  claim if succeeds { result.segments.size + result.marks.size <= 2 * guide.size }
+
+  format.read(guide)
+}
 
 // Returns the pitch that's nearest to a frequency, or none if that's outside Pitch's range.
 pub fn pitch_of(hertz: F64) -> Pitch? { track.pitch_of(hertz) }
@@ -76,20 +82,50 @@ fn sorted_marks(measured: Track) -> List<Frame> fails InvalidTrack {
 
 // Reads the guide as a student's phone would, and compares it with the track at every frame.
 fn is_guide_to(guide: [u8], measured: Track, tolerance: Tolerance) -> Bool {
+  claim if result { is_faithful(decode(guide), measured, tolerance) }
+
   received = decode(guide) catch _ { return false }
   received.frame_micros == measured.frame_micros
     and received.tolerance == tolerance
     and received.frame_count == measured.pitches.size
     and received.marks.map(mark => Int(mark)) == measured.marks.sorted()
-    and every frame, pitch in measured.pitches {
-      is_close(received.pitch_at(frame), pitch, tolerance)
-    }
+    and received.segments.all(part => follows(part, measured, tolerance))
 }
 
-fn is_close(drawn: Pitch?, measured: Pitch?, tolerance: Tolerance) -> Bool {
-  match (drawn, measured) {
-    (some(a), some(b)) => (a - b).abs() <= tolerance
-    (none, none) => true
-    else => false
+fn follows(part: Segment, measured: Track, tolerance: Tolerance) -> Bool {
+  part.end <= measured.pitches.size and every frame in part.start..part.end {
+    match (part.pitch_at(frame, measured.frame_micros), measured.pitches[frame]) {
+      (some(drawn), some(sung)) => (drawn - sung).abs() <= tolerance
+      (none, none) => true
+      else => false
+    }
+  }
+}
+
+spec fn is_faithful(received: Outline, measured: Track, tolerance: Int) -> Bool {
+  received.frame_count == measured.pitches.size
+    and received.frame_micros == measured.frame_micros
+    and keeps_pitches(received, measured.pitches, tolerance)
+    and keeps_breaths(received, measured.pitches)
+    and is_permutation(received.marks.map(mark => Int(mark)), measured.marks)
+}
+
+// Each voiced frame is drawn within the tolerance, and nothing is drawn at any other.
+spec fn keeps_pitches(received: Outline, pitches: [Pitch?], tolerance: Int) -> Bool {
+  every frame in 0..pitches.size {
+    match pitches[frame] {
+      some(sung) =>
+        received.pitch_at(frame) is some(drawn) and sung - tolerance <= drawn <= sung + tolerance
+      none => received.pitch_at(frame) is none
+    }
+  }
+}
+
+// No piece has an unvoiced frame, and no breath has a voiced one.
+spec fn keeps_breaths(received: Outline, pitches: [Pitch?]) -> Bool {
+  every part in received.segments {
+    every frame in part.start..part.end {
+      frame < pitches.size and (part.shape is :breath) == (pitches[frame] is none)
+    }
   }
 }

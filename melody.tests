@@ -47,3 +47,20 @@ test "the check on each guide notices every kind of difference" {
 
   expect not is_guide_to(guide, other, 29)
 }
+
+test "a guide with any one bit flipped is refused, or can be drawn" {
+  slide = List<Pitch?>.filled_by(20, frame => 5700 + 20 * frame)
+  wobble = List<Pitch?>.filled_by(60, frame => [6100, 6200, 6100, 6000][frame % 4])
+  guide = encode(
+    Track { frame_micros: 50_000, pitches: slide + phrase().pitches + wobble, marks: [0, 26] },
+    29,
+  )
+  expect decode(guide).segments.any(part => part.shape is :waver(_))
+
+  var damaged = copy guide
+  bit = each(0..8 * guide.size)
+  damaged[bit / 8] ^= u8(1) << (bit % 8)
+  received = decode(damaged) catch _ { return }
+  picture = View.of(received, 100, 100).draw(received)
+  expect picture.strokes.size + picture.breaths.size == received.segments.size
+}

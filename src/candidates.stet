@@ -28,6 +28,7 @@ pub type Finder {
   pub readonly step: Step,
   forms: List<Form>,
 }
+  claim @step == format.step_for(@tolerance)
 
 pub fn Finder.new(frame_micros: FrameMicros, tolerance: Tolerance) -> Finder {
   var forms = List<Form>()

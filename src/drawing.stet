@@ -51,7 +51,16 @@ pub fn View.y(self, pitch: Pitch) -> Int {
   ((2 * (@range.high - pitch) + 1) * @height).floor_div(2 * cents)
 }
 
+// A rise in the voice is never drawn as a fall.
+pub proof fn higher_is_never_lower(view: View, lower: Pitch, higher: Pitch) {
+  require lower <= higher
+
+  claim view.y(higher) <= view.y(lower)
+}
+
 pub fn View.draw(self, outline: Outline) -> Picture {
+  claim terminates
+
   var strokes = List<Stroke>(), breaths = List<Band>()
   first = outline.find_segment(@start) else outline.segments.size
   for segment in outline.segments[first..] {

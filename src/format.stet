@@ -1,7 +1,7 @@
 // Writes and reads a guide's bytes, and says how many bits each part takes. FORMAT.md describes
 // them.
 
-must not panic
+must only panic explicitly
 
 import cursor/bits
 import ./outline { Outline, Tolerance, assemble, covers, are_marks }
@@ -127,7 +127,9 @@ fn put_segment(edit writer: bits.Writer, segment: Segment, level: Pitch, step: S
     :hold(pitch) => put_number(edit writer, zigzag(pitch / step - level), jump_order)
     :glide(glide) => {
       put_number(edit writer, zigzag(glide.first / step - level), jump_order)
-      put_number(edit writer, zigzag(glide.last / step - glide.first / step) - 1, rise_order)
+      rise = glide.last / step - glide.first / step
+      if rise == 0 { panic("a glide ends at another level than it began at") }
+      put_number(edit writer, zigzag(rise) - 1, rise_order)
     }
     :waver(waver) => {
       put_number(edit writer, zigzag(waver.center / step - level), jump_order)
@@ -177,9 +179,14 @@ pub fn read(guide: [u8]) -> Outline fails Damaged {
 
 fn read_marks(edit reader: bits.Reader, frame_count: Frame) -> List<Frame> fails Damaged {
   claim if succeeds { are_marks(result, frame_count) }
+  claim if succeeds {
+    4 * result.size + reader.remaining() <= old reader.remaining()
+  }
 
   var marks = List<Frame>()
   for _ in 0..read_number(edit reader, mark_count_order) {
+    invariant 4 * marks.size + reader.remaining() <= old reader.remaining()
+
     mark = (marks.last() else 0) + read_number(edit reader, mark_gap_order)
     if mark > frame_count { fail out_of_range(reader) }
     marks.push(mark)
@@ -195,11 +202,15 @@ fn read_segments(
   step: Step,
 ) -> List<Segment> fails Damaged {
   claim if succeeds { covers(result, frame_count) }
+  claim if succeeds {
+    4 * result.size + reader.remaining() <= old reader.remaining()
+  }
 
   var segments = List<Segment>(), start: Frame = 0
   var level = nearest_level(opening_pitch, step)
   while start < frame_count {
     invariant covers(segments, start) and start <= frame_count
+    invariant 4 * segments.size + reader.remaining() <= old reader.remaining()
 
     kind = read_field(edit reader, kind_width)
     end = start + 1 + read_number(edit reader, length_order)

@@ -80,6 +80,18 @@ pub fn Outline.range(self) -> Range? {
 
 // Returns the same melody, higher by this many cents, or lower if that's negative.
 pub fn Outline.transposed(self, cents: Int) -> Outline fails OutOfRange {
+  claim if succeeds {
+    result.frame_count == @frame_count
+      and result.frame_micros == @frame_micros
+      and result.marks == @marks
+  }
+
+  claim if succeeds {
+    result.segments.size == @segments.size and every i in 0..@segments.size {
+      is_moved(result.segments[i], @segments[i], cents, @frame_micros)
+    }
+  }
+
   segments = @segments.map(segment => Segment { ..segment, shape: segment.shape.transposed(cents) })
   Outline { ..self, segments }
 }
@@ -89,4 +101,17 @@ pub fn Outline.transposed(self, cents: Int) -> Outline fails OutOfRange {
 pub fn Outline.centered_on(self, middle: Pitch) -> Outline fails OutOfRange {
   range = @range() else return self
   @transposed(middle - (range.low + range.high) / 2)
+}
+
+// Whether a segment has the same frames as the original, and each of them is higher by `cents`.
+spec fn is_moved(moved: Segment, original: Segment, cents: Int, frame_micros: FrameMicros) -> Bool {
+  moved.start == original.start
+    and moved.end == original.end
+    and every frame in original.start..original.end {
+      match original.pitch_at(frame, frame_micros) {
+        some(before) =>
+          moved.pitch_at(frame, frame_micros) is some(after) and after == before + cents
+        none => moved.pitch_at(frame, frame_micros) is none
+      }
+    }
 }

@@ -95,7 +95,7 @@ pub fn Glide.pitch_at(self, elapsed: Frame, length: Frame) -> Pitch {
 
   if elapsed == 0 { return @first }
   span = length - 1
-  (2 * (@first * (span - elapsed) + @last * elapsed) + span) / (2 * span)
+  @first + (2 * (@last - @first) * elapsed + span).floor_div(2 * span)
 }
 
 pub fn Waver.pitch_at(self, elapsed: Frame, frame_micros: FrameMicros) -> Pitch {
