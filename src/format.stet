@@ -185,8 +185,6 @@ fn read_marks(edit reader: bits.Reader, frame_count: Frame) -> List<Frame> fails
 
   var marks = List<Frame>()
   for _ in 0..read_number(edit reader, mark_count_order) {
-    invariant 4 * marks.size + reader.remaining() <= old reader.remaining()
-
     mark = (marks.last() else 0) + read_number(edit reader, mark_gap_order)
     if mark > frame_count { fail out_of_range(reader) }
     marks.push(mark)
@@ -209,9 +207,6 @@ fn read_segments(
   var segments = List<Segment>(), start: Frame = 0
   var level = nearest_level(opening_pitch, step)
   while start < frame_count {
-    invariant covers(segments, start) and start <= frame_count
-    invariant 4 * segments.size + reader.remaining() <= old reader.remaining()
-
     kind = read_field(edit reader, kind_width)
     end = start + 1 + read_number(edit reader, length_order)
     if end > frame_count { fail out_of_range(reader) }

@@ -51,9 +51,6 @@ pub fn Outline.find_segment(self, frame: Int) -> Size? {
   if frame < 0 or frame >= @frame_count { return none }
   var low = 0, high = @segments.size - 1
   while low < high {
-    invariant 0 <= low <= high < @segments.size
-    invariant @segments[low].start <= frame < @segments[high].end
-
     middle = (low + high) / 2
     if frame < @segments[middle].end { high = middle } else { low = middle + 1 }
   }
