@@ -11,12 +11,29 @@ fn is_found(finder: Finder, shape: Shape, length: Length, seed: u32) -> Bool {
     finder.target(drawn + [-1, 1][rng.below(2)] * finder.tolerance)
   })
 
-  var found = false
+  var found: Candidate? = none
   finder.each(targets, candidate => {
-    if candidate.shape == shape and candidate.length == length { found = true }
+    if candidate.shape == shape and candidate.length == length { found = candidate }
   })
 
-  found
+  candidate = found else return false
+
+  // Eight more of a piece take as many bytes as one takes bits.
+  written_bits = guide_size(finder, candidate, 9) - guide_size(finder, candidate, 1)
+  expect candidate.bits + format.jump_bits(candidate.entry - candidate.exit) == written_bits
+  true
+}
+
+// A long breath follows the pieces, so that the rest of the guide is the same size for any count.
+fn guide_size(finder: Finder, piece: Candidate, count: Size) -> Size {
+  var segments = List.filled_by(count, i => Segment {
+    start: i * piece.length,
+    end: (i + 1) * piece.length,
+    shape: piece.shape,
+  })
+
+  segments.push(Segment { start: count * piece.length, end: 100_000, shape: :breath })
+  format.write(finder.frame_micros, finder.tolerance, segments, []).size
 }
 
 type Narrow = Int where 0 <= it <= 300
