@@ -5,7 +5,6 @@
 
 must not panic
 
-import arrays
 import math { tau }
 
 pub const max_pitch = 14_400
@@ -123,7 +122,14 @@ const sine_scale = 1 << 14
 
 type Sine = Int where -sine_scale <= it <= sine_scale
 
-const sines: [Sine; 256] = arrays.filled_by(angle => {
-  scaled = (tau * F64(angle) / 256.0).sin() * F64(sine_scale)
-  scaled.round().to_int(-sine_scale, sine_scale) else panic("a sine is between -1 and 1")
-})
+const sines = sine_table() else panic("a sine is between -1 and 1")
+
+fn sine_table() -> [Sine; 256]? {
+  var values: [Sine; 256] = [0; 256]
+  for angle, edit value in values {
+    scaled = (tau * F64(angle) / 256.0).sin() * F64(sine_scale)
+    value = try scaled.round().to_int(-sine_scale, sine_scale)
+  }
+
+  values
+}
