@@ -96,8 +96,9 @@ fn View.trace_piece(
 ) -> List<Point> {
   require piece.start <= start < end <= piece.end, piece.shape is not :breath
 
-  var points = List<Point>()
-  if piece.pitch_at(start, frame_micros) is some(pitch) { points.push(@point(start, pitch)) }
+  first = piece.pitch_at(start, frame_micros) else panic("a piece has a pitch at each frame")
+  last = piece.pitch_at(end - 1, frame_micros) else panic("a piece has a pitch at each frame")
+  var points: List<Point> = [@point(start, first)]
   if piece.shape is :waver(waver) {
     if @can_show_cycles(waver, frame_micros) {
       stride = max((@end - @start) / @width, 1)
@@ -112,7 +113,7 @@ fn View.trace_piece(
     }
   }
 
-  if piece.pitch_at(end - 1, frame_micros) is some(pitch) { points.push(@point(end - 1, pitch)) }
+  points.push(@point(end - 1, last))
   points
 }
 
