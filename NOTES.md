@@ -12,3 +12,10 @@
 4. No other choice of candidate pieces would make the guide shorter.
 5. No file, however damaged, crashes or hangs a student's phone.
 6. The melody has the same shape in every vocal range.
+
+## Other rules
+- Of the pieces that lead to equally few bits, each is chosen in turn for the least mean square error.
+- A guide may have a piece that isn't a candidate, such as one of over 1,024 frames. It's read and drawn like any other.
+- A breath is drawn at least one pixel wide, and a mark at the very end of a view is drawn in its last column.
+- Neighboring pieces are drawn as one unbroken line, unless there's a breath between them.
+- A waver with under four pixels to a cycle is drawn as a zigzag of its full depth.

@@ -1,2 +1,78 @@
 # melody
-Stores a voice's pitch contour as holds, glides and wavers, small enough to send to students as a practice guide.
+Stores a voice's pitch contour as holds, glides and wavers, small enough to send to students as a practice guide. It keeps the teacher's breaths and phrase marks, draws the melody in any vocal range, and judges nothing.
+
+Add it with `stet add DIR school/melody`, where DIR is this folder.
+
+```stet
+import school/melody { Track, View }
+
+fn main() {
+  // The teacher's side: a frequency for every 10 ms, with 0 where there's no voice.
+  hertz = List.filled(80, 146.8) + List.filled(40, 0.0) + List.filled(120, 160.1)
+  track = Track.from_hertz(frame_micros: 10_000, hertz, marks: [0, 120])
+  guide = melody.encode(track, tolerance: 25)
+  Console.print("{guide.size} bytes")
+
+  // The student's side: the same melody around 330 Hz, as lines for a screen.
+  voice = melody.pitch_of(330.0) else panic("330 Hz is a pitch")
+  outline = melody.decode(guide).centered_on(voice)
+  picture = View.of(outline, width: 720, height: 360).draw(outline)
+  Console.print("{picture.strokes.size} strokes, and phrases at x = {picture.marks}")
+}
+```
+
+Pitches are whole cents, which are hundredths of a semitone, and 6900 is 440 Hz. A tolerance of 25 cents is a good start. The package follows the track faithfully, so remove a tracker's octave errors first.
+
+| Call | What it does |
+|-|-|
+| `Track.from_hertz(frame_micros, hertz, marks)` | Rounds frequencies to cents. Zero, a negative number or NaN is a frame with no voice. You can also build a `Track` from pitches. |
+| `encode(track, tolerance)` | Returns the guide's bytes ([FORMAT.md](FORMAT.md)). Marks can be in any order, from frame 0 to the track's end. |
+| `decode(guide)` | Returns an `Outline`, with its `segments` and sorted `marks`. It refuses bytes that are cut short or impossible, but there's no checksum. |
+| `outline.pitch_at(frame)` | Returns the pitch at a frame, or none in a breath. |
+| `outline.transposed(cents)`, `outline.centered_on(pitch)` | Move the melody to another vocal range. |
+| `View.of(outline, width, height)` | Fits the whole passage on a screen. Change its `start` and `end` to scroll or zoom. |
+| `view.draw(outline)` | Returns a line for each piece, a band for each breath and a column for each mark. `view.x(frame)` and `view.y(pitch)` place a cursor. |
+
+## The demo
+    stet build demo/main.stet -o tmp/demo
+    tmp/demo > tmp/guide.svg
+
+That draws a made-up recitation. To draw your own, pass a file that has a frequency for every 10 ms, with a `|` before each phrase:
+
+    echo "| 220 221 219 0 0 | 247 247" > tmp/track.txt
+    tmp/demo tmp/track.txt > tmp/guide.svg
+
+## The candidate pieces
+Pitches and depths are rounded to steps of about two thirds of the tolerance. A candidate is any of these that stays within the tolerance, has no unvoiced frame and lasts at most 1,024 frames:
+- A **hold** at one pitch.
+- A **glide** in a straight line from one pitch to another.
+- A **waver** of at least two cycles, each of at least four frames. It's a sine wave from 2 to 9.75 Hz in quarters of a hertz, 2 to 17 steps deep, that begins at any eighth of a cycle.
+
+A piece's pitch is stored as a jump from the piece before, so the search finds the fewest bits for the whole track at once, even across breaths.
+
+## Size and speed
+bench/main.stet measured these on one core of a server, for an hour at 100 frames a second. The recitation is synthetic, and no real recording has been tried.
+
+| Track | Tolerance in cents | Bytes a second | Time to encode |
+|-|-:|-:|-:|
+| A recitation | 10 | 12.2 | 0.9 s |
+| A recitation | 25 | 5.4 | 1.1 s |
+| A recitation | 50 | 4.2 | 1.6 s |
+| Random pitches | 25 | 191 | 1.4 s |
+| One unbroken note, the slowest case that was found | 25 | 0.2 | 18 s |
+
+The hour's recitation decodes in under a millisecond, and ten seconds of it are turned into lines in about 0.1 ms.
+
+## How far to trust it
+**Checked on every call.** `encode` decodes its own guide and compares it with the track, and would panic rather than return a wrong one. It's proved that a guide which passes that check has every voiced frame within the tolerance, every breath and mark at its exact frame, and no piece across a breath. That the check always passes is only tested.
+
+**Proved.**
+- `encode` refuses a track only for a mark outside it, or for more than 2^32 frames or marks.
+- No bytes can make `decode` panic or loop forever, and it returns at most two segments or marks for each byte. An outline's segments cover its frames in order, with no gap or overlap.
+- A transposition that succeeds moves every voiced frame by the same number of cents, and leaves breaths and marks where they were.
+- `draw` always ends, and never panics. `view.y` never puts a higher pitch below a lower one.
+
+**Only tested.**
+- No other division into candidates has fewer bits. The search is compared with a plain model that tries them all (tests/model.tests).
+- The bytes, and the curves of glides and wavers, are as FORMAT.md says.
+- Frequencies become the right cents, and a picture's lines are in the right places, and the same in every vocal range.

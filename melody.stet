@@ -39,7 +39,8 @@ pub type Stroke = drawing.Stroke
 pub type Point = drawing.Point
 pub type Band = drawing.Band
 
-// Returns the shortest guide whose pieces keep every voiced frame within `tolerance` cents.
+// Returns a guide that keeps every voiced frame within `tolerance` cents, in the fewest bits that
+// the candidate pieces allow. README.md lists those.
 pub fn encode(measured: Track, tolerance: Tolerance) -> List<u8> fails InvalidTrack {
   claim fails
     == (measured.pitches.size > max_frames

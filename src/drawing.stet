@@ -59,6 +59,7 @@ pub proof fn higher_is_never_lower(view: View, lower: Pitch, higher: Pitch) {
 }
 
 pub fn View.draw(self, outline: Outline) -> Picture {
+  claim never panics
   claim terminates
 
   var strokes = List<Stroke>(), breaths = List<Band>()
