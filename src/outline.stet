@@ -2,7 +2,9 @@
 
 must not panic
 
-import ./segment { Frame, FrameMicros, OutOfRange, Pitch, Range, Segment, max_frames }
+import ./segment {
+  Frame, FrameMicros, OutOfRange, Pitch, Range, Segment, is_moved_pitch, is_moved_range, max_frames,
+}
 
 // How many cents a drawn pitch may be from the measured one, in either direction.
 pub type Tolerance = Int where 0 <= it <= 1200
@@ -22,6 +24,16 @@ pub spec fn covers(segments: [Segment], frame_count: Int) -> Bool {
   (segments.last()?.end else 0) == frame_count
     and (segments.first()?.start else 0) == 0
     and every i in 1..segments.size { segments[i - 1].end == segments[i].start }
+}
+
+pub proof fn segments_are_in_order(segments: [Segment], frame_count: Int) {
+  require covers(segments, frame_count)
+
+  claim every j in 0..segments.size {
+    every i in 0..j { segments[i].end <= segments[j].start }
+  }
+
+  claim every segment in segments { segment.end <= frame_count }
 }
 
 // Whether the marks are in order, and none is past the end of the passage.
@@ -60,11 +72,23 @@ pub fn Outline.find_segment(self, frame: Int) -> Size? {
 
 // Returns the pitch that's drawn at a frame, or none in a breath or outside the passage.
 pub fn Outline.pitch_at(self, frame: Int) -> Pitch? {
+  claim if not (0 <= frame < @frame_count) { result is none }
+  claim every segment in @segments {
+    if segment.start <= frame < segment.end { result == segment.pitch_at(frame, @frame_micros) }
+  }
+
+  proof segments_are_in_order(@segments, @frame_count)
   @segments[try @find_segment(frame)].pitch_at(frame, @frame_micros)
 }
 
 // Returns the pitches that the melody stays between, or none if it has no voiced frame.
 pub fn Outline.range(self) -> Range? {
+  claim (result is none) == every segment in @segments { segment.shape is :breath }
+  claim if result is some(range) { is_range_of(range, @segments) }
+  claim every frame in 0..@frame_count {
+    if @pitch_at(frame) is some(pitch) { result is some(range) and range.has(pitch) }
+  }
+
   var found: Range? = none
   for segment in @segments {
     range = segment.shape.range() else continue
@@ -75,40 +99,90 @@ pub fn Outline.range(self) -> Range? {
   found
 }
 
+// Whether this is the narrowest range that takes in every piece's.
+spec fn is_range_of(range: Range, segments: [Segment]) -> Bool {
+  (every segment in segments {
+    if segment.shape.range() is some(part) { range.has(part.low) and range.has(part.high) }
+  })
+    and (any segment in segments { segment.shape.range()?.low == range.low })
+    and (any segment in segments { segment.shape.range()?.high == range.high })
+}
+
 // Returns the same melody, higher by this many cents, or lower if that's negative.
 pub fn Outline.transposed(self, cents: Int) -> Outline fails OutOfRange {
-  claim if succeeds {
-    result.frame_count == @frame_count
-      and result.frame_micros == @frame_micros
-      and result.marks == @marks
-  }
-
-  claim if succeeds {
-    result.segments.size == @segments.size and every i in 0..@segments.size {
-      is_moved(result.segments[i], @segments[i], cents, @frame_micros)
-    }
-  }
+  claim fails == (@range() is some(range) and not range.can_move(cents))
+  claim if succeeds { is_transposition(result, self, cents) }
 
   segments = @segments.map(segment => Segment { ..segment, shape: segment.shape.transposed(cents) })
-  Outline { ..self, segments }
+  prove every i in 0..segments.size { is_moved(segments[i], @segments[i], cents, @frame_micros) }
+
+  moved = Outline { ..self, segments }
+  prove every frame in 0..@frame_count {
+    is_moved_pitch(moved.pitch_at(frame), @pitch_at(frame), cents)
+  } by {
+    frame_is_moved(moved, self, cents, frame)
+  }
+
+  moved
 }
 
 // Returns the same melody, moved so that the middle of its range is at the middle of a student's
 // voice.
 pub fn Outline.centered_on(self, middle: Pitch) -> Outline fails OutOfRange {
+  spec cents = if @range() is some(sung) { middle - (sung.low + sung.high) / 2 } else { 0 }
+
+  claim fails == (@range() is some(sung) and not sung.can_move(cents))
+  claim if succeeds { is_transposition(result, self, cents) }
+
+  // The student has to reach as far up as down, to within a cent.
+  claim if succeeds and result.range() is some(moved) {
+    0 <= (moved.high - middle) - (middle - moved.low) <= 1
+  }
+
   range = @range() else return self
   @transposed(middle - (range.low + range.high) / 2)
+}
+
+// Whether every pitch is higher by `cents`, and all else is the same.
+pub spec fn is_transposition(moved: Outline, original: Outline, cents: Int) -> Bool {
+  moved.frame_count == original.frame_count
+    and moved.frame_micros == original.frame_micros
+    and moved.tolerance == original.tolerance
+    and moved.marks == original.marks
+    and moved.segments.size == original.segments.size
+    and (every i in 0..original.segments.size {
+      is_moved(moved.segments[i], original.segments[i], cents, original.frame_micros)
+    })
+    and (every frame in 0..original.frame_count {
+      is_moved_pitch(moved.pitch_at(frame), original.pitch_at(frame), cents)
+    })
+    and is_moved_range(moved.range(), original.range(), cents)
 }
 
 // Whether a segment has the same frames as the original, and each of them is higher by `cents`.
 spec fn is_moved(moved: Segment, original: Segment, cents: Int, frame_micros: FrameMicros) -> Bool {
   moved.start == original.start
     and moved.end == original.end
+    and is_moved_range(moved.shape.range(), original.shape.range(), cents)
     and every frame in original.start..original.end {
-      match original.pitch_at(frame, frame_micros) {
-        some(before) =>
-          moved.pitch_at(frame, frame_micros) is some(after) and after == before + cents
-        none => moved.pitch_at(frame, frame_micros) is none
-      }
+      is_moved_pitch(
+        moved.pitch_at(frame, frame_micros),
+        original.pitch_at(frame, frame_micros),
+        cents,
+      )
     }
+}
+
+proof fn frame_is_moved(moved: Outline, original: Outline, cents: Int, frame: Frame) {
+  require frame < original.frame_count, moved.frame_micros == original.frame_micros
+  require moved.segments.size == original.segments.size
+  require every i in 0..original.segments.size {
+    is_moved(moved.segments[i], original.segments[i], cents, original.frame_micros)
+  }
+
+  claim is_moved_pitch(moved.pitch_at(frame), original.pitch_at(frame), cents)
+
+  if original.find_segment(frame) is some(i) {
+    prove moved.pitch_at(frame) == moved.segments[i].pitch_at(frame, moved.frame_micros)
+  }
 }

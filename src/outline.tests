@@ -59,3 +59,9 @@ test "transposing moves every frame alike, and nothing else" {
       == original.pitch_at(frame).map(pitch => Int(pitch))
   }
 }
+
+test "a melody can be centered wherever it has room on both sides" {
+  expect outline_of(tune).centered_on(300).range() == Range { low: 0, high: 600 }
+  expect outline_of(tune).centered_on(14_100).range() == Range { low: 13_800, high: 14_400 }
+  expect outline_of(tune).centered_on(each(0, 299, 14_101, 14_400)) fails OutOfRange {}
+}

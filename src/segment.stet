@@ -42,6 +42,7 @@ pub fn Segment.pitch_at(self, frame: Frame, frame_micros: FrameMicros) -> Pitch?
   require @start <= frame < @end
 
   claim (result is none) == (@shape is :breath)
+  claim if result is some(pitch) { @shape.range() is some(range) and range.has(pitch) }
 
   elapsed = frame - @start
   match @shape {
@@ -54,6 +55,30 @@ pub fn Segment.pitch_at(self, frame: Frame, frame_micros: FrameMicros) -> Pitch?
 
 // The pitches from `low` to `high`, including both.
 pub data Range { low: Pitch, high: Pitch } where low <= high
+
+pub spec fn Range.has(self, pitch: Int) -> Bool { @low <= pitch <= @high }
+
+// Whether both ends would still be pitches if they were higher by `cents`.
+pub spec fn Range.can_move(self, cents: Int) -> Bool {
+  @low + cents >= 0 and @high + cents <= max_pitch
+}
+
+// Whether both ends are higher by `cents`, or there's no range before or after.
+pub spec fn is_moved_range(moved: Range?, original: Range?, cents: Int) -> Bool {
+  match original {
+    some(before) =>
+      moved is some(after) and after.low == before.low + cents and after.high == before.high + cents
+    none => moved is none
+  }
+}
+
+// Whether a pitch is higher by `cents`, or there's no voice before or after.
+pub spec fn is_moved_pitch(moved: Pitch?, original: Pitch?, cents: Int) -> Bool {
+  match original {
+    some(before) => moved is some(after) and after == before + cents
+    none => moved is none
+  }
+}
 
 // Returns the pitches that a piece stays between, or none for a breath.
 pub fn Shape.range(self) -> Range? {
@@ -73,6 +98,9 @@ OutOfRange is Shown {
 }
 
 pub fn Shape.transposed(self, cents: Int) -> Shape fails OutOfRange {
+  claim fails == (@range() is some(range) and not range.can_move(cents))
+  claim if succeeds { is_moved_range(result.range(), @range(), cents) }
+
   if @range() is some(range) and not (-range.low <= cents <= max_pitch - range.high) {
     fail OutOfRange {}
   }
