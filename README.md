@@ -30,7 +30,7 @@ Pitches are whole cents, which are hundredths of a semitone, and 6900 is 440 Hz.
 | `decode(guide)` | Returns an `Outline`, with its `segments` and sorted `marks`. It refuses bytes that are cut short or impossible, but there's no checksum. |
 | `outline.pitch_at(frame)` | Returns the pitch at a frame, or none in a breath. |
 | `outline.transposed(cents)`, `outline.centered_on(pitch)` | Move the melody to another vocal range. |
-| `View.of(outline, width, height)` | Fits the whole passage on a screen. Change its `start` and `end` to scroll or zoom. |
+| `View.of(outline, width, height)` | Fits the whole passage on a screen, with a `margin` of 100 cents above and below its `range`. Change its `start` and `end` to scroll or zoom. |
 | `view.draw(outline)` | Returns a line for each piece, a band for each breath and a column for each mark. `view.x(frame)` and `view.y(pitch)` place a cursor. |
 
 ## The demo

@@ -10,10 +10,17 @@ import ./segment {
 
 pub type Pixels = Int where 1 <= it <= 1 << 20
 
-// Shows the frames in `start..end` across `width` pixels, and `range` up `height` pixels. The view
-// can run past the end of the passage.
-pub data View { start: Frame, end: Frame, range: Range, width: Pixels, height: Pixels }
-  where start < end
+// Shows the frames in `start..end` across `width` pixels, and `range` up `height` pixels, with
+// `margin` cents to spare above and below it. The view can run past the end of the passage, and its
+// margin past the ends of Pitch's range.
+pub data View {
+  start: Frame,
+  end: Frame,
+  range: Range,
+  margin: Pitch = 0,
+  width: Pixels,
+  height: Pixels,
+} where start < end
 
 // The origin is at the top left.
 pub data Point { x: Int, y: Int }
@@ -29,9 +36,16 @@ pub data Picture { strokes: List<Stroke>, breaths: List<Band>, marks: List<Int> 
 
 // Returns a view of the whole passage, with a semitone to spare above and below.
 pub fn View.of(outline: Outline, width: Pixels, height: Pixels) -> View {
-  sung = outline.range() else Range { low: 0, high: max_pitch }
-  range = Range { low: max(sung.low - 100, 0), high: min(sung.high + 100, max_pitch) }
-  View { start: 0, end: max(outline.frame_count, 1), range, width, height }
+  claim result.start == 0 and result.end == max(outline.frame_count, 1)
+  claim result.width == width and result.height == height
+
+  // No part of the melody is off the top or the bottom.
+  claim every frame in 0..outline.frame_count {
+    if outline.pitch_at(frame) is some(pitch) { 0 <= result.y(pitch) < height }
+  }
+
+  range = outline.range() else Range { low: 0, high: max_pitch }
+  View { start: 0, end: max(outline.frame_count, 1), range, margin: 100, width, height }
 }
 
 // Returns the column at which a frame begins.
@@ -41,14 +55,14 @@ pub fn View.x(self, frame: Frame) -> Int {
   ((frame - @start) * @width).floor_div(@end - @start)
 }
 
-// Returns the row of a pitch. One that's outside the range is off the picture, for the canvas to
+// Returns the row of a pitch. One that's beyond the margin is off the picture, for the canvas to
 // clip.
 pub fn View.y(self, pitch: Pitch) -> Int {
-  claim if @range.low <= pitch <= @range.high { 0 <= result < @height }
+  claim (0 <= result < @height) == (@range.low - @margin <= pitch <= @range.high + @margin)
 
   // Each cent gets an equal share of the height, and is drawn at the middle of it.
-  cents = @range.high - @range.low + 1
-  ((2 * (@range.high - pitch) + 1) * @height).floor_div(2 * cents)
+  cents = @range.high - @range.low + 2 * @margin + 1
+  ((2 * (@range.high + @margin - pitch) + 1) * @height).floor_div(2 * cents)
 }
 
 // A rise in the voice is never drawn as a fall.

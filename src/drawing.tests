@@ -61,6 +61,17 @@ test "the picture is the same in every vocal range" (width: u8, height: u8, midd
   expect picture.breaths == original.breaths and picture.marks == original.marks
 }
 
+test "the picture keeps its margin at the ends of the pitch range" {
+  low = each(0, 1, 99, 5000, 14_001, 14_100)
+  segments: List<Segment> = [
+    Segment { start: 0, end: 5, shape: :hold(low) },
+    Segment { start: 5, end: 10, shape: :hold(low + 300) },
+  ]
+
+  notes = assemble(10_000, 10, 10, segments, [])
+  expect View.of(notes, 100, 100).draw(notes).strokes.map(stroke => stroke.points[0].y) == [79, 20]
+}
+
 test "every point is on the screen, from left to right" (start: u8, length: u8, width: u8) {
   first = Int(start) % 30
   view = View { ..View.of(tune(), Int(width) + 1, 50), start: first, end: first + length + 1 }
