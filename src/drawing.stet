@@ -3,7 +3,7 @@
 
 must not panic
 
-import ./outline { Outline }
+import ./outline { Outline, segments_are_in_order }
 import ./segment {
   Frame, FrameMicros, Pitch, Range, Segment, Shape, Waver, cycle_micros, max_pitch,
 }
@@ -51,6 +51,7 @@ pub fn View.of(outline: Outline, width: Pixels, height: Pixels) -> View {
 // Returns the column at which a frame begins.
 pub fn View.x(self, frame: Frame) -> Int {
   claim if @start <= frame < @end { 0 <= result < @width }
+  claim result * (@end - @start) <= (frame - @start) * @width < (result + 1) * (@end - @start)
 
   ((frame - @start) * @width).floor_div(@end - @start)
 }
@@ -61,6 +62,11 @@ pub fn View.y(self, pitch: Pitch) -> Int {
   claim (0 <= result < @height) == (@range.low - @margin <= pitch <= @range.high + @margin)
 
   // Each cent gets an equal share of the height, and is drawn at the middle of it.
+  spec halves = 2 * ((@range.high + @margin) - (@range.low - @margin) + 1)
+  spec halves_above = 2 * (@range.high + @margin - pitch) + 1
+
+  claim result * halves <= halves_above * @height < (result + 1) * halves
+
   cents = @range.high - @range.low + 2 * @margin + 1
   ((2 * (@range.high + @margin - pitch) + 1) * @height).floor_div(2 * cents)
 }
@@ -75,10 +81,18 @@ pub proof fn higher_is_never_lower(view: View, lower: Pitch, higher: Pitch) {
 pub fn View.draw(self, outline: Outline) -> Picture {
   claim never panics
   claim terminates
+  claim @are_strokes_of(result.strokes, @pieces_in(outline.segments), outline)
+  claim @are_bands_of(result.breaths, @breaths_in(outline.segments))
+  claim @are_columns_of(result.marks, outline.marks.filter(mark => @start <= mark <= @end))
 
   var strokes = List<Stroke>(), breaths = List<Band>()
   first = outline.find_segment(@start) else outline.segments.size
-  for segment in outline.segments[first..] {
+  proof segments_are_in_order(outline.segments, outline.frame_count)
+  for i in first..outline.segments.size {
+    invariant @are_strokes_of(strokes, @pieces_in(outline.segments[..i]), outline)
+    invariant @are_bands_of(breaths, @breaths_in(outline.segments[..i]))
+
+    segment = outline.segments[i]
     start = max(segment.start, @start)
     end = min(segment.end, @end)
     if start >= end { break }
@@ -86,14 +100,9 @@ pub fn View.draw(self, outline: Outline) -> Picture {
     if segment.shape is :breath {
       // Even the shortest breath gets a column, or a student couldn't see it.
       breaths.push(Band { left: @x(start), right: max(@x(end), @x(start) + 1) })
-      continue
+    } else {
+      strokes.push(@stroke(segment, start, end, outline))
     }
-
-    var points = @trace_piece(segment, start, end, outline.frame_micros)
-
-    // The voice doesn't stop between two pieces, so neither does the line.
-    if end < @end and outline.pitch_at(end) is some(next) { points.push(@point(end, next)) }
-    strokes.push(Stroke { shape: segment.shape, points })
   }
 
   Picture { strokes, breaths, marks: @mark_columns(outline.marks) }
@@ -101,30 +110,44 @@ pub fn View.draw(self, outline: Outline) -> Picture {
 
 fn View.point(self, frame: Frame, pitch: Pitch) -> Point { Point { x: @x(frame), y: @y(pitch) } }
 
+// `start..end` is the part of the piece that's in view.
+fn View.stroke(self, piece: Segment, start: Frame, end: Frame, outline: Outline) -> Stroke {
+  require piece.start <= start < end <= piece.end, piece.shape is not :breath
+  proved require outline.segments.has(piece)
+  proved require start == max(piece.start, @start), end == min(piece.end, @end)
+
+  claim @is_stroke_of(result, piece, outline)
+
+  var points = @trace_piece(piece, start, end, outline)
+
+  // The voice doesn't stop between two pieces, so neither does the line.
+  if end < @end and outline.pitch_at(end) is some(next) { points.push(@point(end, next)) }
+  Stroke { shape: piece.shape, points }
+}
+
 // Returns the points of a piece's frames in `start..end`.
 fn View.trace_piece(
   self,
   piece: Segment,
   start: Frame,
   end: Frame,
-  frame_micros: FrameMicros,
+  outline: Outline,
 ) -> List<Point> {
   require piece.start <= start < end <= piece.end, piece.shape is not :breath
+  require @start <= start, end <= @end
+  proved require outline.segments.has(piece)
 
+  claim @is_trace_of(result, piece.shape, start, end - 1, outline)
+
+  frame_micros = outline.frame_micros
   first = piece.pitch_at(start, frame_micros) else panic("a piece has a pitch at each frame")
   last = piece.pitch_at(end - 1, frame_micros) else panic("a piece has a pitch at each frame")
   var points: List<Point> = [@point(start, first)]
   if piece.shape is :waver(waver) {
     if @can_show_cycles(waver, frame_micros) {
-      stride = max((@end - @start) / @width, 1)
-      for frame in start + stride..end - 1 by stride {
-        points.push(@point(frame, waver.pitch_at(frame - piece.start, frame_micros)))
-      }
+      points.append(@samples(piece, waver, start, end - 1, outline))
     } else {
-      for x in @x(start) + 1..@x(end - 1) {
-        pitch = if x % 2 == 0 { waver.center + waver.depth } else { waver.center - waver.depth }
-        points.push(Point { x, y: @y(pitch) })
-      }
+      points.append(@zigzag(waver, start, end - 1))
     }
   }
 
@@ -132,14 +155,175 @@ fn View.trace_piece(
   points
 }
 
+// Returns a waver's points between two of its frames.
+fn View.samples(
+  self,
+  piece: Segment,
+  waver: Waver,
+  first: Frame,
+  last: Frame,
+  outline: Outline,
+) -> List<Point> {
+  require piece.start <= first <= last < piece.end
+  proved require outline.segments.has(piece), piece.shape == :waver(waver)
+
+  claim @are_samples(result, first, last, outline)
+
+  var points = List<Point>()
+  stride = max((@end - @start) / @width, 1)
+  for frame in first + stride..last by stride {
+    invariant frame == first + (points.size + 1) * stride
+    invariant every i in 0..points.size { @is_at(points[i], first + (i + 1) * stride, outline) }
+
+    points.push(@point(frame, waver.pitch_at(frame - piece.start, outline.frame_micros)))
+  }
+
+  points
+}
+
+// Returns a point for each column between two frames.
+fn View.zigzag(self, waver: Waver, first: Frame, last: Frame) -> List<Point> {
+  require @start <= first <= last < @end
+
+  claim @is_zigzag(result, first, last, waver)
+
+  var points = List<Point>()
+  for x in @x(first) + 1..@x(last) {
+    pitch = if x % 2 == 0 { waver.center + waver.depth } else { waver.center - waver.depth }
+    points.push(Point { x, y: @y(pitch) })
+  }
+
+  points
+}
+
 // With under four pixels to a cycle, samples of a waver could look like a slower one, or like a
 // hold. It's then drawn as a zigzag of its full depth.
 fn View.can_show_cycles(self, waver: Waver, frame_micros: FrameMicros) -> Bool {
+  claim result == (@pixels_per_cycle(waver, frame_micros) >= 4)
+
+  // If frames are left out, there are still four points to a cycle.
+  claim if result and @frames_per_point() > 1 {
+    4 * @frames_per_point() * frame_micros * waver.rate <= cycle_micros
+  } by {
+    turn = frame_micros * waver.rate
+    prove @frames_per_point() * @width <= @end - @start
+    prove @frames_per_point() * @width * turn <= (@end - @start) * turn
+  }
+
   4 * (@end - @start) * frame_micros * waver.rate <= cycle_micros * @width
 }
 
 // A mark at the view's end is drawn in the last column, so that one at the end of a passage is
 // seen.
 fn View.mark_columns(self, marks: [Frame]) -> List<Int> {
+  claim @are_columns_of(result, marks.filter(mark => @start <= mark <= @end))
+
   marks.filter(mark => @start <= mark <= @end).map(mark => min(@x(mark), @width - 1))
+}
+
+// ## What a picture has to show
+
+spec fn View.pieces_in(self, segments: [Segment]) -> [Segment] {
+  segments.filter(segment => @overlaps(segment) and segment.shape is not :breath)
+}
+
+spec fn View.breaths_in(self, segments: [Segment]) -> [Segment] {
+  segments.filter(segment => @overlaps(segment) and segment.shape is :breath)
+}
+
+spec fn View.overlaps(self, segment: Segment) -> Bool {
+  segment.start < @end and @start < segment.end
+}
+
+spec fn View.are_bands_of(self, bands: [Band], breaths: [Segment]) -> Bool {
+  bands.size == breaths.size and every i, band in bands {
+    band.left == @x(max(breaths[i].start, @start))
+      and band.right == max(@x(min(breaths[i].end, @end)), band.left + 1)
+  }
+}
+
+spec fn View.are_columns_of(self, columns: [Int], marks: [Frame]) -> Bool {
+  columns.size == marks.size and every i, mark in marks {
+    columns[i] == if mark == @end { @width - 1 } else { @x(mark) }
+  }
+}
+
+spec fn View.are_strokes_of(self, strokes: [Stroke], pieces: [Segment], outline: Outline) -> Bool {
+  strokes.size == pieces.size
+    and every i in 0..pieces.size { @is_stroke_of(strokes[i], pieces[i], outline) }
+}
+
+// A stroke traces the frames of its piece that are in view. It goes on to the next frame if that's
+// voiced and in view, and so never crosses a breath.
+spec fn View.is_stroke_of(self, stroke: Stroke, piece: Segment, outline: Outline) -> Bool {
+  opaque
+
+  (start, end) = (max(piece.start, @start), min(piece.end, @end))
+  is_joined = end < @end and outline.pitch_at(end) is not none
+  own = stroke.points.size - Int(is_joined)
+  stroke.shape == piece.shape
+    and own >= 0
+    and @is_trace_of(stroke.points[..own], piece.shape, start, end - 1, outline)
+    and (not is_joined or @is_at(stroke.points[own], end, outline))
+}
+
+// A hold or a glide is a straight line between its ends, and only a waver has points between them.
+spec fn View.is_trace_of(
+  self,
+  points: [Point],
+  shape: Shape,
+  first: Frame,
+  last: Frame,
+  outline: Outline,
+) -> Bool {
+  if points.size < 2 { return false }
+
+  between = points[1..points.size - 1]
+  @is_at(points[0], first, outline)
+    and @is_at(points[points.size - 1], last, outline)
+    and match shape {
+      :waver(waver) if @pixels_per_cycle(waver, outline.frame_micros) >= 4 =>
+        @are_samples(between, first, last, outline)
+      :waver(waver) => @is_zigzag(between, first, last, waver)
+      else => between.is_empty()
+    }
+}
+
+// Whether a point shows the outline's pitch at a frame.
+spec fn View.is_at(self, point: Point, frame: Int, outline: Outline) -> Bool {
+  0 <= frame < outline.frame_count
+    and outline.pitch_at(frame) is some(pitch)
+    and point.x == @x(frame)
+    and point.y == @y(pitch)
+}
+
+// A rate is in quarters of a hertz.
+spec fn View.pixels_per_cycle(self, waver: Waver, frame_micros: FrameMicros) -> Int {
+  4 * 1_000_000 * @width / ((@end - @start) * frame_micros * waver.rate)
+}
+
+// The whole frames in a pixel, or 1 if a frame is wider than that.
+spec fn View.frames_per_point(self) -> Int { max((@end - @start) / @width, 1) }
+
+// Whether the points are on the outline, and evenly spaced all the way between two frames.
+spec fn View.are_samples(
+  self,
+  points: [Point],
+  first: Frame,
+  last: Frame,
+  outline: Outline,
+) -> Bool {
+  points.size == max(last - first - 1, 0) / @frames_per_point() and every i in 0..points.size {
+    @is_at(points[i], first + (i + 1) * @frames_per_point(), outline)
+  }
+}
+
+// Whether each column between two frames has a point, at the waver's crest and its trough in turn.
+spec fn View.is_zigzag(self, points: [Point], first: Frame, last: Frame, waver: Waver) -> Bool {
+  points.size == max(@x(last) - @x(first) - 1, 0) and every i, point in points {
+    point.x == @x(first) + 1 + i
+      and point.y == @y(
+        if point.x % 2 == 0 { waver.center + waver.depth } else { waver.center - waver.depth }
+      )
+  }
 }

@@ -91,3 +91,20 @@ test "the longest waver takes a point for each pixel, and keeps its depth" {
   points = View { ..whole, end: max_frames }.draw(endless).strokes[0].points
   expect points.size == 260 and (points[1].y, points[2].y) == (90, 10)
 }
+
+test "a view that scrolls into a waver shows that part of its curve" {
+  picture = View { ..whole, start: 13, end: 18, width: 50 }.draw(tune())
+  expect picture.strokes.map(pairs) == [[(0, 22), (10, 50), (20, 78), (30, 90), (40, 78)]]
+}
+
+test "a waver has a point in each column, down to four columns a cycle" {
+  picture = View { ..whole, start: 10, width: 8 }.draw(tune())
+  expect pairs(picture.strokes[0])
+    == [(0, 50), (1, 10), (2, 50), (3, 90), (4, 50), (5, 10), (6, 50), (7, 90), (7, 78)]
+}
+
+test "a waver with under four columns a cycle is a zigzag between its ends" {
+  picture = View { ..whole, start: 10, width: 7 }.draw(tune())
+  expect pairs(picture.strokes[0])
+    == [(0, 50), (1, 90), (2, 10), (3, 90), (4, 10), (5, 90), (6, 78)]
+}
