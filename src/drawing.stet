@@ -3,9 +3,12 @@
 
 must not panic
 
-import ./outline { Outline, segments_are_in_order }
+part proofs/drawing
+
+import ./outline { Outline, are_moved, is_moved, is_transposition, segments_are_in_order }
 import ./segment {
-  Frame, FrameMicros, Pitch, Range, Segment, Shape, Waver, cycle_micros, max_pitch,
+  Frame, FrameMicros, Pitch, Range, Segment, Shape, Waver, cycle_micros, is_moved_range,
+  is_moved_shape, max_pitch,
 }
 
 pub type Pixels = Int where 1 <= it <= 1 << 20
@@ -85,6 +88,9 @@ pub fn View.draw(self, outline: Outline) -> Picture {
   claim @are_bands_of(result.breaths, @breaths_in(outline.segments))
   claim @are_columns_of(result.marks, outline.marks.filter(mark => @start <= mark <= @end))
 
+  // A few bytes can describe a waver of billions of frames, which mustn't fill a phone's memory.
+  claim every stroke in result.strokes { stroke.points.size <= 2 * @width + 2 }
+
   var strokes = List<Stroke>(), breaths = List<Band>()
   first = outline.find_segment(@start) else outline.segments.size
   proof segments_are_in_order(outline.segments, outline.frame_count)
@@ -108,6 +114,42 @@ pub fn View.draw(self, outline: Outline) -> Picture {
   Picture { strokes, breaths, marks: @mark_columns(outline.marks) }
 }
 
+// A student sees the same picture in every vocal range, at any size, scroll and zoom.
+pub proof fn picture_is_the_same(
+  outline: Outline,
+  cents: Int,
+  width: Pixels,
+  height: Pixels,
+  start: Frame,
+  end: Frame,
+) {
+  require start < end, outline.transposed(cents) succeeds
+
+  spec moved = outline.transposed(cents)
+  spec view = View { ..View.of(outline, width, height), start, end }
+  spec moved_view = View { ..View.of(moved, width, height), start, end }
+  spec before = view.draw(outline)
+  spec after = moved_view.draw(moved)
+
+  claim after.strokes.size == before.strokes.size
+    and (every i in 0..before.strokes.size { after.strokes[i].points == before.strokes[i].points })
+    and after.breaths == before.breaths
+    and after.marks == before.marks
+
+  move = Move { view, outline, moved_view, moved, cents }
+  shown_are_moved(move, moved.segments, outline.segments, outline.frame_micros)
+  prove every frame: Frame { moved_view.x(frame) == view.x(frame) }
+  prove after.breaths == before.breaths
+  prove after.marks == before.marks
+  prove every i in 0..before.strokes.size {
+    after.strokes[i].points == before.strokes[i].points
+  } by {
+    moved_piece = moved_view.pieces_in(moved.segments)[i]
+    piece = view.pieces_in(outline.segments)[i]
+    strokes_are_the_same(move, after.strokes[i], before.strokes[i], moved_piece, piece)
+  }
+}
+
 fn View.point(self, frame: Frame, pitch: Pitch) -> Point { Point { x: @x(frame), y: @y(pitch) } }
 
 // `start..end` is the part of the piece that's in view.
@@ -116,7 +158,7 @@ fn View.stroke(self, piece: Segment, start: Frame, end: Frame, outline: Outline)
   proved require outline.segments.has(piece)
   proved require start == max(piece.start, @start), end == min(piece.end, @end)
 
-  claim @is_stroke_of(result, piece, outline)
+  claim @is_stroke_of(result, piece, outline), result.points.size <= 2 * @width + 2
 
   var points = @trace_piece(piece, start, end, outline)
 
@@ -137,7 +179,7 @@ fn View.trace_piece(
   require @start <= start, end <= @end
   proved require outline.segments.has(piece)
 
-  claim @is_trace_of(result, piece.shape, start, end - 1, outline)
+  claim @is_trace_of(result, piece.shape, start, end - 1, outline), result.size <= 2 * @width + 1
 
   frame_micros = outline.frame_micros
   first = piece.pitch_at(start, frame_micros) else panic("a piece has a pitch at each frame")
@@ -164,13 +206,14 @@ fn View.samples(
   last: Frame,
   outline: Outline,
 ) -> List<Point> {
-  require piece.start <= first <= last < piece.end
+  require piece.start <= first <= last < piece.end, @start <= first, last < @end
   proved require outline.segments.has(piece), piece.shape == :waver(waver)
 
-  claim @are_samples(result, first, last, outline)
+  claim @are_samples(result, first, last, outline), result.size < 2 * @width
 
   var points = List<Point>()
   stride = max((@end - @start) / @width, 1)
+  prove @end - @start <= 2 * @width * stride
   for frame in first + stride..last by stride {
     invariant frame == first + (points.size + 1) * stride
     invariant every i in 0..points.size { @is_at(points[i], first + (i + 1) * stride, outline) }

@@ -3,7 +3,8 @@
 must not panic
 
 import ./segment {
-  Frame, FrameMicros, OutOfRange, Pitch, Range, Segment, is_moved_pitch, is_moved_range, max_frames,
+  Frame, FrameMicros, OutOfRange, Pitch, Range, Segment, is_moved_pitch, is_moved_range,
+  is_moved_shape, max_frames,
 }
 
 // How many cents a drawn pitch may be from the measured one, in either direction.
@@ -149,21 +150,33 @@ pub spec fn is_transposition(moved: Outline, original: Outline, cents: Int) -> B
     and moved.frame_micros == original.frame_micros
     and moved.tolerance == original.tolerance
     and moved.marks == original.marks
-    and moved.segments.size == original.segments.size
-    and (every i in 0..original.segments.size {
-      is_moved(moved.segments[i], original.segments[i], cents, original.frame_micros)
-    })
+    and are_moved(moved.segments, original.segments, cents, original.frame_micros)
     and (every frame in 0..original.frame_count {
       is_moved_pitch(moved.pitch_at(frame), original.pitch_at(frame), cents)
     })
     and is_moved_range(moved.range(), original.range(), cents)
 }
 
+pub spec fn are_moved(
+  moved: [Segment],
+  original: [Segment],
+  cents: Int,
+  frame_micros: FrameMicros,
+) -> Bool {
+  moved.size == original.size
+    and every i in 0..original.size { is_moved(moved[i], original[i], cents, frame_micros) }
+}
+
 // Whether a segment has the same frames as the original, and each of them is higher by `cents`.
-spec fn is_moved(moved: Segment, original: Segment, cents: Int, frame_micros: FrameMicros) -> Bool {
+pub spec fn is_moved(
+  moved: Segment,
+  original: Segment,
+  cents: Int,
+  frame_micros: FrameMicros,
+) -> Bool {
   moved.start == original.start
     and moved.end == original.end
-    and is_moved_range(moved.shape.range(), original.shape.range(), cents)
+    and is_moved_shape(moved.shape, original.shape, cents)
     and every frame in original.start..original.end {
       is_moved_pitch(
         moved.pitch_at(frame, frame_micros),
@@ -175,10 +188,7 @@ spec fn is_moved(moved: Segment, original: Segment, cents: Int, frame_micros: Fr
 
 proof fn frame_is_moved(moved: Outline, original: Outline, cents: Int, frame: Frame) {
   require frame < original.frame_count, moved.frame_micros == original.frame_micros
-  require moved.segments.size == original.segments.size
-  require every i in 0..original.segments.size {
-    is_moved(moved.segments[i], original.segments[i], cents, original.frame_micros)
-  }
+  require are_moved(moved.segments, original.segments, cents, original.frame_micros)
 
   claim is_moved_pitch(moved.pitch_at(frame), original.pitch_at(frame), cents)
 

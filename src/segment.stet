@@ -72,6 +72,14 @@ pub spec fn is_moved_range(moved: Range?, original: Range?, cents: Int) -> Bool 
   }
 }
 
+// Whether a shape's range is higher by `cents`, and a waver is still one of the same rate.
+pub spec fn is_moved_shape(moved: Shape, original: Shape, cents: Int) -> Bool {
+  is_moved_range(moved.range(), original.range(), cents) and match original {
+    :waver(before) => moved is :waver(after) and after.rate == before.rate
+    else => moved is not :waver(_)
+  }
+}
+
 // Whether a pitch is higher by `cents`, or there's no voice before or after.
 pub spec fn is_moved_pitch(moved: Pitch?, original: Pitch?, cents: Int) -> Bool {
   match original {
@@ -99,7 +107,7 @@ OutOfRange is Shown {
 
 pub fn Shape.transposed(self, cents: Int) -> Shape fails OutOfRange {
   claim fails == (@range() is some(range) and not range.can_move(cents))
-  claim if succeeds { is_moved_range(result.range(), @range(), cents) }
+  claim if succeeds { is_moved_shape(result, self, cents) }
 
   if @range() is some(range) and not (-range.low <= cents <= max_pitch - range.high) {
     fail OutOfRange {}
