@@ -15,9 +15,16 @@ fn expect_shortest(track: Track, tolerance: Tolerance) -> Outline {
   outline
 }
 
+// The same, and that each tie went to the closest piece.
+fn expect_best(track: Track, tolerance: Tolerance) -> Outline {
+  outline = expect_shortest(track, tolerance)
+  Model { track, tolerance }.expect_closest(outline.segments)
+  outline
+}
+
 test "any pitches at all" (pitches: List<Pitch?>, tolerance: Tolerance, marks: List<u8>) {
   inside = marks.map(mark => Int(mark) % (pitches.size + 1))
-  _ = expect_shortest(Track { frame_micros: 10_000, pitches, marks: inside }, tolerance)
+  _ = expect_best(Track { frame_micros: 10_000, pitches, marks: inside }, tolerance)
 }
 
 // Generated pitches are seldom close together, so this makes lines that only just fit, or don't.
@@ -36,7 +43,7 @@ test "notes and slides, with noise" (seed: u32) {
     if rng.chance(0.3) { pitches.grow_by(rng.between(1, 12), none) }
   }
 
-  _ = expect_shortest(Track { frame_micros: 10_000, pitches }, tolerance)
+  _ = expect_best(Track { frame_micros: 10_000, pitches }, tolerance)
 }
 
 // Some of these are too slow, fast, shallow or deep to be wavers, or reach the ends of the pitch
@@ -63,10 +70,57 @@ test "vibrato between two notes, with noise" {
 
     pitches.grow_by(rng.below(2), none)
     pitches.grow_by(rng.below(4), center)
-    outline = expect_shortest(Track { frame_micros, pitches }, tolerance)
+    outline = expect_best(Track { frame_micros, pitches }, tolerance)
     wavers += outline.segments.count(segment => segment.shape is :waver(_))
   }
 
   // Without wavers, this test would show nothing about them.
   expect wavers >= 15
+}
+
+fn vibrato(hertz: F64, depth: Int, phase: F64, frames: Size) -> List<Int> {
+  List.filled_by(frames, t => {
+    pitch = 5700.0 + F64(depth) * (tau * (phase + hertz * F64(t) / 100.0)).sin()
+    pitch.round().to_int() else panic("a sine is finite")
+  })
+}
+
+fn with_noise(pitches: [Int], noise: Int, seed: Int) -> Track {
+  var rng = random.new(seed)
+  noisy = List<Pitch?>.filled_by(pitches.size, t => pitches[t] + rng.between(-noise, noise))
+  Track { frame_micros: 10_000, pitches: noisy }
+}
+
+test "vibrato at 10 ms frames, from the slowest to the fastest" {
+  set_time_limit(120s)
+  hertz = each(2.0, 4.3, 5.5, 6.9, 9.75)
+  (tolerance, depth) = each((10, 119), (25, 45), (25, 90), (50, 200))
+  cycles = vibrato(hertz, depth, 0.375, (260.0 / hertz).to_int() else panic("a rate is positive"))
+  outline = expect_best(with_noise([5400, 5500] + cycles + [5900], tolerance / 3, depth), tolerance)
+
+  // Between two of the rates that a waver can have, a deep vibrato may drift out of the tolerance.
+  may_drift = depth > 10 * tolerance and (4.0 * hertz).round() != 4.0 * hertz
+  expect may_drift or outline.segments.any(segment => segment.shape is :waver(_))
+}
+
+test "a note that's about as long as a piece can be" {
+  set_time_limit(120s)
+  frames = each(1024, 1025)
+  outline = expect_shortest(with_noise(List.filled(frames, 5700), 4, frames), 4)
+  expect outline.segments.size == frames.ceil_div(1024)
+}
+
+test "a slide that's about as long as a piece can be" {
+  set_time_limit(120s)
+  frames = each(1024, 1025)
+  outline = expect_shortest(with_noise(List.filled_by(frames, t => 4500 + 3 * t), 4, frames), 4)
+  expect outline.segments.size == frames.ceil_div(1024)
+}
+
+test "a vibrato that's about as long as a piece can be" {
+  set_time_limit(120s)
+  frames = each(1024, 1025)
+  outline = expect_shortest(with_noise(vibrato(5.25, 85, 0.0, frames), 15, frames), 25)
+  expect outline.segments.size == frames.ceil_div(1024)
+  expect outline.segments.any(segment => segment.shape is :waver(_))
 }

@@ -2,7 +2,7 @@
 // It tries each candidate frame by frame, and goes forward where the real search goes backward.
 
 import math { tau }
-import melody { Segment, Track }
+import melody { Segment, Shape, Track }
 
 pub data Model { track: Track, tolerance: Int }
 
@@ -27,6 +27,16 @@ fn Model.step(self) -> Int { (2 * @tolerance).floor_div(3) + 1 }
 type Piece = line(Int, Int) | wave(Wave)
 
 data Wave { center: Int, depth: Int, rate: Int, phase: Int }
+
+fn piece_of(shape: Shape) -> Piece? {
+  match shape {
+    :breath => none
+    :hold(pitch) => :line(pitch, pitch)
+    :glide(glide) => :line(glide.first, glide.last)
+    :waver(waver) =>
+      :wave(Wave { center: waver.center, depth: waver.depth, rate: waver.rate, phase: waver.phase })
+  }
+}
 
 fn Model.draw(self, piece: Piece, t: Int, length: Int) -> Int {
   match piece {
@@ -159,20 +169,10 @@ pub fn Model.checked_bits(self, segments: [Segment]) -> Int {
     expect segment.start == frame
     frame = segment.end
     measured = @track.pitches[segment.start..segment.end]
-    piece: Piece = match segment.shape {
-      :breath => {
-        expect measured.all(pitch => pitch is none)
-        bits += 2 + number_bits(measured.size - 1, 3)
-        continue
-      }
-      :hold(pitch) => :line(pitch, pitch)
-      :glide(glide) => :line(glide.first, glide.last)
-      :waver(waver) => :wave(Wave {
-        center: waver.center,
-        depth: waver.depth,
-        rate: waver.rate,
-        phase: waver.phase,
-      })
+    piece = piece_of(segment.shape) else {
+      expect measured.all(pitch => pitch is none)
+      bits += 2 + number_bits(measured.size - 1, 3)
+      continue
     }
 
     for t, pitch in measured {
@@ -185,6 +185,62 @@ pub fn Model.checked_bits(self, segments: [Segment]) -> Int {
 
   expect frame == @track.pitches.size
   bits
+}
+
+// Checks that no piece could give way to one with a lower mean square error, at no cost in bits.
+pub fn Model.expect_closest(self, segments: [Segment]) {
+  choices = List.filled_by(@track.pitches.size, start => {
+    ahead = @track.pitches[start..].first_items(1024)
+    run = ahead.find_where(pitch => pitch is none) else ahead.size
+    @candidates(ahead[..run].filter_map(pitch => Int(try pitch)))
+  })
+
+  var known = Map<(Int, Int), Int>(), level = rounded(5700, @step())
+  for segment in segments {
+    chosen = piece_of(segment.shape) else continue
+    (start, chosen_length) = (segment.start, segment.end - segment.start)
+    fewest = @bits_from(start, level, choices, edit known)
+    chosen_error = @square_error(chosen, start, chosen_length)
+    for (piece, length) in choices[start] {
+      rest = @bits_from(start + length, @level_after(piece, length), choices, edit known)
+      if @piece_bits(piece, length, level) + rest == fewest {
+        expect chosen_error * length <= @square_error(piece, start, length) * chosen_length
+      }
+    }
+
+    level = @level_after(chosen, chosen_length)
+  }
+}
+
+// The fewest bits for the pieces from `start` on. `choices` has the candidates at each frame.
+fn Model.bits_from(
+  self,
+  start: Int,
+  level: Int,
+  choices: [List<(Piece, Int)>],
+  edit known: Map<(Int, Int), Int>,
+) -> Int {
+  if start == choices.size { return 0 }
+  if @track.pitches[start] is none { return @bits_from(start + 1, level, choices, edit known) }
+  if known.get((start, level)) is some(bits) { return bits }
+
+  var fewest = Int.max_value()
+  for (piece, length) in choices[start] {
+    rest = @bits_from(start + length, @level_after(piece, length), choices, edit known)
+    fewest = min(fewest, @piece_bits(piece, length, level) + rest)
+  }
+
+  known[(start, level)] = fewest
+  fewest
+}
+
+fn Model.square_error(self, piece: Piece, start: Int, length: Int) -> Int {
+  var sum = 0
+  for t, pitch in @track.pitches[start..start + length] {
+    sum += (@draw(piece, t, length) - (pitch else panic("a piece's frames are voiced"))).pow(2)
+  }
+
+  sum
 }
 
 // The bits that come before the segments.
