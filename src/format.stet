@@ -3,9 +3,9 @@
 
 must only panic explicitly
 
-import cursor/bits
 import ./outline { Outline, Tolerance, assemble, covers, are_marks }
 import ./segment { Frame, FrameMicros, Glide, Pitch, Segment, Shape, Waver, max_frames, max_pitch }
+import ./stream { Reader, Width, Writer }
 
 const version = 1
 const kind_width = 2
@@ -87,7 +87,7 @@ pub fn write(
 ) -> List<u8> {
   require marks.is_sorted(), marks.size <= max_frames
 
-  var writer = bits.Writer.new()
+  var writer = Writer()
   writer.put(version, 8)
   put_number(edit writer, frame_micros, frame_micros_order)
   put_number(edit writer, tolerance, tolerance_order)
@@ -119,7 +119,7 @@ table kind_code(shape: Shape) -> Int {
   :waver(_) => 3
 }
 
-fn put_segment(edit writer: bits.Writer, segment: Segment, level: Pitch, step: Step) {
+fn put_segment(edit writer: Writer, segment: Segment, level: Pitch, step: Step) {
   writer.put(kind_code(segment.shape), kind_width)
   put_number(edit writer, segment.end - segment.start - 1, length_order)
   match segment.shape {
@@ -133,18 +133,20 @@ fn put_segment(edit writer: bits.Writer, segment: Segment, level: Pitch, step: S
     }
     :waver(waver) => {
       put_number(edit writer, zigzag(waver.center / step - level), jump_order)
-      writer.put(waver.depth / step - least_depth, depth_width)
+      depth_code = waver.depth / step - least_depth
+      if not (0 <= depth_code < depth_count) { panic("a waver's depth fits its field") }
+      writer.put(depth_code, depth_width)
       writer.put(waver.rate - least_rate, rate_width)
       writer.put(waver.phase, phase_width)
     }
   }
 }
 
-fn put_number(edit writer: bits.Writer, number: Frame, order: Order) {
+fn put_number(edit writer: Writer, number: Frame, order: Order) {
   biased = number + (1 << order)
   width = u64(biased).bit_width() - 1
-  writer.unary(u32(width - order))
-  writer.put(biased, width)
+  writer.put_unary(width - order)
+  writer.put(biased - (1 << width), width)
 }
 
 // `out_of_range` says how many bytes had been read when the impossible value was found.
@@ -162,7 +164,7 @@ Damaged is Shown {
 }
 
 pub fn read(guide: [u8]) -> Outline fails Damaged {
-  var reader = bits.reader(guide)
+  var reader = Reader(guide)
   found = read_field(edit reader, 8)
   if found != version { fail Damaged.unknown_version(found) }
 
@@ -172,12 +174,12 @@ pub fn read(guide: [u8]) -> Outline fails Damaged {
   frame_count = read_number(edit reader, frame_count_order)
   marks = read_marks(edit reader, frame_count)
   segments = read_segments(edit reader, frame_count, frame_micros, step_for(tolerance))
-  if reader.align() != 0 or reader.remaining() > 0 { fail Damaged.trailing_data }
+  if not reader.is_at_end() { fail Damaged.trailing_data }
 
   assemble(frame_micros, tolerance, frame_count, segments, marks)
 }
 
-fn read_marks(edit reader: bits.Reader, frame_count: Frame) -> List<Frame> fails Damaged {
+fn read_marks(edit reader: Reader, frame_count: Frame) -> List<Frame> fails Damaged {
   claim if succeeds { are_marks(result, frame_count) }
   claim if succeeds {
     4 * result.size + reader.remaining() <= old reader.remaining()
@@ -194,7 +196,7 @@ fn read_marks(edit reader: bits.Reader, frame_count: Frame) -> List<Frame> fails
 }
 
 fn read_segments(
-  edit reader: bits.Reader,
+  edit reader: Reader,
   frame_count: Frame,
   frame_micros: FrameMicros,
   step: Step,
@@ -220,8 +222,7 @@ fn read_segments(
   segments
 }
 
-fn read_shape(edit reader: bits.Reader, kind: Int, level: Pitch, step: Step) -> Shape
-    fails Damaged {
+fn read_shape(edit reader: Reader, kind: Int, level: Pitch, step: Step) -> Shape fails Damaged {
   if kind == 0 { return :breath }
 
   jump = from_zigzag(read_number(edit reader, jump_order))
@@ -240,8 +241,8 @@ fn read_shape(edit reader: bits.Reader, kind: Int, level: Pitch, step: Step) -> 
   :waver(Waver { center: pitch, depth, rate, phase: read_field(edit reader, phase_width) })
 }
 
-fn read_number(edit reader: bits.Reader, order: Order) -> Frame fails Damaged {
-  zeros = reader.unary() catch _ { fail Damaged.truncated }
+fn read_number(edit reader: Reader, order: Order) -> Frame fails Damaged {
+  zeros = reader.unary() else fail Damaged.truncated
   if zeros > 32 - order { fail out_of_range(reader) }
 
   width = zeros + order
@@ -249,12 +250,10 @@ fn read_number(edit reader: bits.Reader, order: Order) -> Frame fails Damaged {
   Frame.of(number) else fail out_of_range(reader)
 }
 
-fn read_field(edit reader: bits.Reader, width: Int) -> Int fails Damaged {
-  require 0 <= width <= 32
-
+fn read_field(edit reader: Reader, width: Width) -> Int fails Damaged {
   claim if succeeds { 0 <= result < 1 << width }
 
-  reader.unsigned(width) catch _ { fail Damaged.truncated }
+  reader.field(width) else fail Damaged.truncated
 }
 
-fn out_of_range(reader: bits.Reader) -> Damaged { :out_of_range(reader.bytes_read().size) }
+fn out_of_range(reader: Reader) -> Damaged { :out_of_range(reader.position.ceil_div(8)) }

@@ -1,3 +1,5 @@
+import cursor/bits
+
 // Packs a string of ones and zeros, ignoring spaces.
 fn packed(digits: Str) -> List<u8> {
   var writer = bits.Writer.new()
@@ -44,10 +46,10 @@ test "the format, worked by hand" {
 }
 
 test "a number reads back, and takes the bits that it's said to" (number: Frame, order: Order) {
-  var writer = bits.Writer.new()
+  var writer = Writer()
   put_number(edit writer, number, order)
   bytes = writer.finish()
-  var reader = bits.reader(bytes)
+  var reader = Reader(bytes)
   expect read_number(edit reader, order) == number
   expect reader.position == number_bits(number, order)
 }
