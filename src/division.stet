@@ -1,14 +1,13 @@
 // Divides a pitch track into the segments that take the fewest bits, by dynamic programming.
 //
 // A piece's bits depend on the level that the one before it ended at. So the search goes backward
-// through the voiced frames, and finds the fewest bits for the rest of the track from each frame
-// and each such level. It then goes forward, and picks pieces that keep to those totals. Breaths
-// take the same bits in every division, so neither pass counts them.
+// through the frames, and finds the fewest bits for the rest of the track from each frame and each
+// such level. It then goes forward, and picks pieces that keep to those totals.
 
 import ./candidates { Candidate, Finder, Target }
-import ./format { depth_count, jump_bits, least_depth, nearest_level, opening_pitch }
-import ./outline { Tolerance }
-import ./segment { FrameMicros, Pitch, Segment, max_pitch }
+import ./format { depth_count, frame_bits, jump_bits, least_depth, nearest_level, opening_pitch }
+import ./outline { Tolerance, covers }
+import ./segment { FrameMicros, Pitch, Segment, max_frames, max_pitch }
 
 // The pitches within the tolerance of a frame span less than three steps, so a piece that ends
 // there has one of four neighboring levels. Each has its total at `level % exit_count`.
@@ -23,44 +22,63 @@ const entry_count = 3 + 2 * deepest
 
 const unreachable = 1 << 62
 
-// Voiced frames with no breath between them. They begin at `frame` in the track, and are
-// `start..end` among the voiced frames.
-data Stretch { frame: Size, start: Size, end: Size }
-
 type Search {
   finder: Finder,
   targets: List<Target>,
-  remaining: List<Totals>,  // This has a row for each target, and a last one of zeros.
+  remaining: List<Totals>,  // This has a row for each frame, and a last one of zeros.
 }
 
 pub fn divide(pitches: [Pitch?], frame_micros: FrameMicros, tolerance: Tolerance) -> List<Segment> {
+  require pitches.size <= max_frames
+
+  claim covers(result, pitches.size)
+
   finder = Finder(frame_micros, tolerance)
-  targets = pitches.filter_map(pitch => finder.target(try pitch))
-  remaining = List.filled(targets.size + 1, [0; exit_count])
+  targets = targets_of(pitches, finder)
+  remaining = List.filled(pitches.size + 1, [0; exit_count])
   var search = Search { finder, targets, remaining }
 
-  stretches = find_stretches(pitches)
-  for stretch in reverse stretches {
-    for start in reverse stretch.start..stretch.end {
-      search.remaining[start] = search.totals_from(start, stretch.end)
+  var end = pitches.size
+  for start in reverse 0..pitches.size {
+    if (pitches[start] is none) != (pitches[end - 1] is none) { end = start + 1 }
+    search.remaining[start] = if pitches[start] is none {
+      search.totals_over_breath(start, end)
+    } else {
+      search.totals_from(start, end)
     }
   }
 
-  search.choose_segments(stretches, pitches.size)
+  search.choose_segments(pitches)
 }
 
-fn find_stretches(pitches: [Pitch?]) -> List<Stretch> {
-  var stretches = List<Stretch>(), frame: Size = 0, start: Size = 0
-  for run in pitches.chunks_by(pitch => pitch is none) {
-    if run[0] is not none {
-      stretches.push(Stretch { frame, start, end: start + run.size })
-      start += run.size
-    }
-
-    frame += run.size
+// A breath doesn't change the level, so its frames repeat the target before it.
+fn targets_of(pitches: [Pitch?], finder: Finder) -> List<Target> {
+  var targets = List<Target>(), target = finder.target(opening_pitch)
+  for pitch in pitches {
+    if pitch is some(sung) { target = finder.target(sung) }
+    targets.push(target)
   }
 
-  stretches
+  targets
+}
+
+// Returns the end of the breath, or of the voice between two breaths, that has this frame.
+fn run_end(pitches: [Pitch?], start: Size) -> Size {
+  require start < pitches.size
+
+  claim start < result <= pitches.size
+
+  for frame in start + 1..pitches.size {
+    if (pitches[frame] is none) != (pitches[start] is none) { return frame }
+  }
+
+  pitches.size
+}
+
+fn Search.totals_over_breath(self, start: Size, end: Size) -> Totals {
+  var totals = @remaining[end]
+  for edit total in totals { total += frame_bits(end - start) }
+  totals
 }
 
 // The fewest bits from `start` to the end of the track if this piece comes first, without its jump.
@@ -93,30 +111,26 @@ fn Search.totals_from(self, start: Size, end: Size) -> Totals {
   totals
 }
 
-fn Search.choose_segments(self, stretches: [Stretch], frame_count: Size) -> List<Segment> {
-  var segments = List<Segment>()
-  var level = nearest_level(opening_pitch, @finder.step)
-  for stretch in stretches {
-    breathe_until(edit segments, stretch.frame)
-    var start = stretch.start
-    while start < stretch.end {
-      decreases stretch.end - start
+fn Search.choose_segments(self, pitches: [Pitch?]) -> List<Segment> {
+  claim covers(result, pitches.size)
 
-      piece = @choose_piece(start, stretch.end, level)
-      frame = stretch.frame + start - stretch.start
-      segments.push(Segment { start: frame, end: frame + piece.length, shape: piece.shape })
+  var segments = List<Segment>(), start: Size = 0, end: Size = 0
+  var level = nearest_level(opening_pitch, @finder.step)
+  while start < pitches.size {
+    if start == end { end = run_end(pitches, start) }
+    if pitches[start] is none {
+      segments.push(Segment { start, end, shape: :breath })
+      start = end
+    } else {
+      piece = @choose_piece(start, end, level)
+      if start + piece.length > end { panic("a piece ends by the next breath") }
+      segments.push(Segment { start, end: start + piece.length, shape: piece.shape })
       level = piece.exit
       start += piece.length
     }
   }
 
-  breathe_until(edit segments, frame_count)
   segments
-}
-
-fn breathe_until(edit segments: List<Segment>, end: Size) {
-  start = segments.last()?.end else 0
-  if start < end { segments.push(Segment { start, end, shape: :breath }) }
 }
 
 // Of the pieces that lead to the fewest bits, returns the one that's closest to the voice.
