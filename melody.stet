@@ -50,7 +50,9 @@ pub fn encode(measured: Track, tolerance: Tolerance) -> List<u8> fails InvalidTr
 
   marks = sorted_marks(measured)
   segments = division.divide(measured.pitches, measured.frame_micros, tolerance)
-  guide = format.write(measured.frame_micros, tolerance, segments, marks)
+  divided =
+    outline.assemble(measured.frame_micros, tolerance, measured.pitches.size, segments, marks)
+  guide = format.write(divided)
   if not is_guide_to(guide, measured, tolerance) { panic("the guide doesn't match its track") }
 
   guide

@@ -33,7 +33,7 @@ fn guide_size(finder: Finder, piece: Candidate, count: Size) -> Size {
   })
 
   segments.push(Segment { start: count * piece.length, end: 100_000, shape: :breath })
-  format.write(finder.frame_micros, finder.tolerance, segments, []).size
+  format.write(outline.assemble(finder.frame_micros, finder.tolerance, 100_000, segments, [])).size
 }
 
 type Narrow = Int where 0 <= it <= 300

@@ -3,9 +3,11 @@
 
 must only panic explicitly
 
+part layout
+
 import ./outline { Outline, Tolerance, assemble, covers, are_marks }
 import ./segment { Frame, FrameMicros, Glide, Pitch, Segment, Shape, Waver, max_frames, max_pitch }
-import ./stream { Reader, Width, Writer }
+import ./stream { Reader, Width, Writer, ends_at, has_field, has_unary }
 
 const version = 1
 const kind_width = 2
@@ -78,33 +80,109 @@ fn number_bits(number: Frame, order: Order) -> Int {
   2 * u64(number + (1 << order)).bit_width() - 1 - order
 }
 
-// Every pitch and depth in the segments has to be a whole number of the tolerance's steps.
-pub fn write(
-  frame_micros: FrameMicros,
-  tolerance: Tolerance,
-  segments: [Segment],
-  marks: [Frame],
-) -> List<u8> {
-  require marks.is_sorted(), marks.size <= max_frames
+// Whether the format has a way to write this shape.
+pub fn is_storable(shape: Shape, step: Step) -> Bool {
+  match shape {
+    :breath => true
+    :hold(pitch) => pitch % step == 0
+    :glide(glide) =>
+      glide.first % step == 0 and glide.last % step == 0 and glide.first != glide.last
+    :waver(waver) =>
+      waver.center % step == 0 and waver.depth % step == 0 and 2 <= waver.depth / step <= 17
+  }
+}
+
+pub fn can_write(outline: Outline) -> Bool {
+  outline.marks.size <= max_frames
+    and outline.segments.all(segment => is_storable(segment.shape, step_for(outline.tolerance)))
+}
+
+pub fn write(outline: Outline) -> List<u8> {
+  require can_write(outline)
+
+  claim never panics
+  claim is_guide(result, outline)
+  claim result.size == guide_bits(outline).ceil_div(8)
 
   var writer = Writer()
-  writer.put(version, 8)
-  put_number(edit writer, frame_micros, frame_micros_order)
-  put_number(edit writer, tolerance, tolerance_order)
-  put_number(edit writer, segments.last()?.end else 0, frame_count_order)
-  put_number(edit writer, marks.size, mark_count_order)
-  for i, mark in marks {
-    put_number(edit writer, if i == 0 { mark } else { mark - marks[i - 1] }, mark_gap_order)
+  put_header(edit writer, outline)
+  put_marks(edit writer, outline.marks)
+  put_segments(edit writer, outline.segments, outline.frame_micros, step_for(outline.tolerance))
+  writer.finish()
+}
+
+// What's written reads back.
+pub proof fn reads_back(outline: Outline) {
+  require can_write(outline)
+
+  claim read(write(outline)) == outline
+}
+
+fn put_header(edit writer: Writer, outline: Outline) {
+  require outline.marks.size <= max_frames, writer.position == 0
+
+  claim writer.position == header_bits(outline)
+  claim every guide: List<u8> {
+    if writer.is_start_of(guide) { has_header(guide, outline) }
   }
 
-  step = step_for(tolerance)
+  writer.put(version, 8)
+  put_number(edit writer, outline.frame_micros, frame_micros_order)
+  put_number(edit writer, outline.tolerance, tolerance_order)
+  put_number(edit writer, outline.frame_count, frame_count_order)
+  put_number(edit writer, outline.marks.size, mark_count_order)
+}
+
+fn put_marks(edit writer: Writer, marks: [Frame]) {
+  require marks.is_sorted()
+
+  spec at = old writer.position
+
+  claim writer.position == at + marks_bits(marks)
+  claim every guide: List<u8> {
+    if writer.is_start_of(guide) {
+      (old writer).is_start_of(guide) and has_marks(guide, at, marks)
+    }
+  }
+
+  for i, mark in marks {
+    invariant writer.position == at + marks_bits(marks[..i])
+    invariant every guide: List<u8> {
+      if writer.is_start_of(guide) {
+        (old writer).is_start_of(guide) and has_marks(guide, at, marks[..i])
+      }
+    }
+
+    put_number(edit writer, if i == 0 { mark } else { mark - marks[i - 1] }, mark_gap_order)
+  }
+}
+
+fn put_segments(edit writer: Writer, segments: [Segment], frame_micros: FrameMicros, step: Step) {
+  spec at = old writer.position
+  spec grid = Grid { frame_micros, step }
+
+  proved require every segment in segments { is_storable(segment.shape, step) }
+
+  claim writer.position == at + segments_bits(segments, grid)
+  claim every guide: List<u8> {
+    if writer.is_start_of(guide) {
+      (old writer).is_start_of(guide) and has_segments(guide, at, segments, grid)
+    }
+  }
+
   var level = nearest_level(opening_pitch, step)
-  for segment in segments {
+  for i, segment in segments {
+    invariant level == current_level(segments[..i], grid)
+    invariant writer.position == at + segments_bits(segments[..i], grid)
+    invariant every guide: List<u8> {
+      if writer.is_start_of(guide) {
+        (old writer).is_start_of(guide) and has_segments(guide, at, segments[..i], grid)
+      }
+    }
+
     put_segment(edit writer, segment, level, step)
     level = level_after(segment, frame_micros, step) else level
   }
-
-  writer.finish()
 }
 
 // Returns the level that the next piece jumps from, or none for a breath, which doesn't change it.
@@ -120,9 +198,32 @@ table kind_code(shape: Shape) -> Int {
 }
 
 fn put_segment(edit writer: Writer, segment: Segment, level: Pitch, step: Step) {
+  proved require is_storable(segment.shape, step)
+
+  claim writer.position == old writer.position + segment_bits(segment, level, step)
+  claim every guide: List<u8> {
+    if writer.is_start_of(guide) {
+      (old writer).is_start_of(guide)
+        and has_segment(guide, old writer.position, segment, level, step)
+    }
+  }
+
   writer.put(kind_code(segment.shape), kind_width)
   put_number(edit writer, segment.end - segment.start - 1, length_order)
-  match segment.shape {
+  put_shape(edit writer, segment.shape, level, step)
+}
+
+fn put_shape(edit writer: Writer, shape: Shape, level: Pitch, step: Step) {
+  proved require is_storable(shape, step)
+
+  claim writer.position == old writer.position + shape_bits(shape, level, step)
+  claim every guide: List<u8> {
+    if writer.is_start_of(guide) {
+      (old writer).is_start_of(guide) and has_shape(guide, old writer.position, shape, level, step)
+    }
+  }
+
+  match shape {
     :breath => {}
     :hold(pitch) => put_number(edit writer, zigzag(pitch / step - level), jump_order)
     :glide(glide) => {
@@ -143,6 +244,13 @@ fn put_segment(edit writer: Writer, segment: Segment, level: Pitch, step: Step) 
 }
 
 fn put_number(edit writer: Writer, number: Frame, order: Order) {
+  claim writer.position == old writer.position + code_bits(number, order)
+  claim every guide: List<u8> {
+    if writer.is_start_of(guide) {
+      (old writer).is_start_of(guide) and has_number(guide, old writer.position, number, order)
+    }
+  }
+
   biased = number + (1 << order)
   width = u64(biased).bit_width() - 1
   writer.put_unary(width - order)
@@ -164,6 +272,10 @@ Damaged is Shown {
 }
 
 pub fn read(guide: [u8]) -> Outline fails Damaged {
+  claim every written: Outline {
+    if is_guide(guide, written) { succeeds and result == written }
+  }
+
   var reader = Reader(guide)
   found = read_field(edit reader, 8)
   if found != version { fail Damaged.unknown_version(found) }
@@ -172,21 +284,41 @@ pub fn read(guide: [u8]) -> Outline fails Damaged {
     FrameMicros.of(read_number(edit reader, frame_micros_order)) else fail out_of_range(reader)
   tolerance = Tolerance.of(read_number(edit reader, tolerance_order)) else fail out_of_range(reader)
   frame_count = read_number(edit reader, frame_count_order)
-  marks = read_marks(edit reader, frame_count)
+  mark_count = read_number(edit reader, mark_count_order)
+  marks = read_marks(edit reader, mark_count, frame_count)
   segments = read_segments(edit reader, frame_count, frame_micros, step_for(tolerance))
   if not reader.is_at_end() { fail Damaged.trailing_data }
 
   assemble(frame_micros, tolerance, frame_count, segments, marks)
 }
 
-fn read_marks(edit reader: Reader, frame_count: Frame) -> List<Frame> fails Damaged {
+fn read_marks(edit reader: Reader, count: Frame, frame_count: Frame) -> List<Frame> fails Damaged {
   claim if succeeds { are_marks(result, frame_count) }
   claim if succeeds {
     4 * result.size + reader.remaining() <= old reader.remaining()
   }
 
+  spec at = old reader.position
+
+  claim every written: List<Frame> {
+    if written.size == count
+        and are_marks(written, frame_count)
+        and has_marks(reader.bytes, at, written) {
+      succeeds and result == written and reader.position == at + marks_bits(written)
+    }
+  }
+
   var marks = List<Frame>()
-  for _ in 0..read_number(edit reader, mark_count_order) {
+  for i in 0..count {
+    invariant marks.size == i
+    invariant every written: List<Frame> {
+      if written.size == count
+          and are_marks(written, frame_count)
+          and has_marks(reader.bytes, at, written) {
+        marks == written[..i] and reader.position == at + marks_bits(marks)
+      }
+    }
+
     mark = (marks.last() else 0) + read_number(edit reader, mark_gap_order)
     if mark > frame_count { fail out_of_range(reader) }
     marks.push(mark)
@@ -206,23 +338,71 @@ fn read_segments(
     4 * result.size + reader.remaining() <= old reader.remaining()
   }
 
+  spec at = old reader.position
+  spec grid = Grid { frame_micros, step }
+
+  claim every written: List<Segment> {
+    if covers(written, frame_count) and has_segments(reader.bytes, at, written, grid) {
+      succeeds and result == written and reader.position == at + segments_bits(written, grid)
+    }
+  }
+
   var segments = List<Segment>(), start: Frame = 0
   var level = nearest_level(opening_pitch, step)
   while start < frame_count {
-    kind = read_field(edit reader, kind_width)
-    end = start + 1 + read_number(edit reader, length_order)
-    if end > frame_count { fail out_of_range(reader) }
+    invariant covers(segments, start), level == current_level(segments, grid)
+    invariant every written: List<Segment> {
+      if covers(written, frame_count) and has_segments(reader.bytes, at, written, grid) {
+        segments.is_prefix_of(written) and reader.position == at + segments_bits(segments, grid)
+      }
+    }
 
-    segment = Segment { start, end, shape: read_shape(edit reader, kind, level, step) }
+    segment = read_segment(edit reader, start, frame_count, level, step)
     level = level_after(segment, frame_micros, step) else level
     segments.push(segment)
-    start = end
+    start = segment.end
   }
 
   segments
 }
 
+fn read_segment(
+  edit reader: Reader,
+  start: Frame,
+  frame_count: Frame,
+  level: Pitch,
+  step: Step,
+) -> Segment fails Damaged {
+  spec at = old reader.position
+
+  claim if succeeds {
+    result.start == start and result.end <= frame_count and reader.position >= at + 4
+  }
+
+  claim every written: Segment {
+    if written.start == start
+        and written.end <= frame_count
+        and has_segment(reader.bytes, at, written, level, step) {
+      succeeds and result == written and reader.position == at + segment_bits(written, level, step)
+    }
+  }
+
+  kind = read_field(edit reader, kind_width)
+  end = start + 1 + read_number(edit reader, length_order)
+  if end > frame_count { fail out_of_range(reader) }
+
+  Segment { start, end, shape: read_shape(edit reader, kind, level, step) }
+}
+
 fn read_shape(edit reader: Reader, kind: Int, level: Pitch, step: Step) -> Shape fails Damaged {
+  spec at = old reader.position
+
+  claim every written: Shape {
+    if kind_code(written) == kind and has_shape(reader.bytes, at, written, level, step) {
+      succeeds and result == written and reader.position == at + shape_bits(written, level, step)
+    }
+  }
+
   if kind == 0 { return :breath }
 
   jump = from_zigzag(read_number(edit reader, jump_order))
@@ -242,6 +422,14 @@ fn read_shape(edit reader: Reader, kind: Int, level: Pitch, step: Step) -> Shape
 }
 
 fn read_number(edit reader: Reader, order: Order) -> Frame fails Damaged {
+  spec at = old reader.position
+
+  claim every written: Frame {
+    if has_number(reader.bytes, at, written, order) {
+      succeeds and result == written and reader.position == at + code_bits(written, order)
+    }
+  }
+
   zeros = reader.unary() else fail Damaged.truncated
   if zeros > 32 - order { fail out_of_range(reader) }
 

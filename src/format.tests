@@ -39,7 +39,7 @@ test "the format, worked by hand" {
       + "11 0001001001 010 0001 01110 010"  // a waver, which jumps by -1
   )
 
-  expect write(10_000, 29, sample, [20, 100]) == guide
+  expect write(assemble(10_000, 29, 100, sample, [20, 100])) == guide
   outline = read(guide)
   expect outline.segments == sample and outline.marks == [20, 100]
   expect (outline.frame_micros, outline.tolerance, outline.frame_count) == (10_000, 29, 100)
@@ -56,12 +56,12 @@ test "a number reads back, and takes the bits that it's said to" (number: Frame,
 
 test "the longest passage, as one breath" {
   breath = Segment { start: 0, end: max_frames, shape: :breath }
-  outline = read(write(1, 0, [breath], [max_frames]))
+  outline = read(write(assemble(1, 0, max_frames, [breath], [max_frames])))
   expect outline.segments == [breath] and outline.marks == [max_frames]
 }
 
 test "a guide that's cut short anywhere is refused" {
-  guide = write(10_000, 29, sample, [20, 100])
+  guide = write(assemble(10_000, 29, 100, sample, [20, 100]))
   expect read(guide[..each(0..guide.size)]) fails :truncated
 }
 
