@@ -1,6 +1,18 @@
 import random
 import ./segment { Segment }
 
+type Wanted { shape: Shape, length: Length, found: Candidate? = none }
+
+Wanted is Visitor {
+  spec fn accepts(self, _piece: Candidate) -> Bool { true }
+
+  spec fn has_weighed(self, _piece: Candidate) -> Bool { true }
+
+  fn visit(edit self, piece: Candidate) {
+    if piece.shape == @shape and piece.length == @length { @found = piece }
+  }
+}
+
 // The quick tests that skip candidates are most likely to go wrong for a voice that's at the very
 // edge of the tolerance, so each frame of this one is.
 fn is_found(finder: Finder, shape: Shape, length: Length, seed: u32) -> Bool {
@@ -11,12 +23,9 @@ fn is_found(finder: Finder, shape: Shape, length: Length, seed: u32) -> Bool {
     finder.target(drawn + [-1, 1][rng.below(2)] * finder.tolerance)
   })
 
-  var found: Candidate? = none
-  finder.each(targets, candidate => {
-    if candidate.shape == shape and candidate.length == length { found = candidate }
-  })
-
-  candidate = found else return false
+  var wanted = Wanted { shape, length }
+  finder.each(targets, edit wanted)
+  candidate = wanted.found else return false
 
   // Eight more of a piece take as many bytes as one takes bits.
   written_bits = guide_size(finder, candidate, 9) - guide_size(finder, candidate, 1)

@@ -4,7 +4,7 @@
 // through the frames, and finds the fewest bits for the rest of the track from each frame and each
 // such level. It then goes forward, and picks pieces that keep to those totals.
 
-import ./candidates { Candidate, Finder, Target }
+import ./candidates { Candidate, Finder, Target, Visitor }
 import ./format { depth_count, frame_bits, jump_bits, least_depth, nearest_level, opening_pitch }
 import ./outline { Tolerance, covers }
 import ./segment { FrameMicros, Pitch, Segment, max_frames, max_pitch }
@@ -27,6 +27,7 @@ type Search {
   targets: List<Target>,
   remaining: List<Totals>,  // This has a row for each frame, and a last one of zeros.
 }
+  claim every target in @targets { @finder.is_target(target) }
 
 pub fn divide(pitches: [Pitch?], frame_micros: FrameMicros, tolerance: Tolerance) -> List<Segment> {
   require pitches.size <= max_frames
@@ -53,6 +54,8 @@ pub fn divide(pitches: [Pitch?], frame_micros: FrameMicros, tolerance: Tolerance
 
 // A breath doesn't change the level, so its frames repeat the target before it.
 fn targets_of(pitches: [Pitch?], finder: Finder) -> List<Target> {
+  claim every target in result { finder.is_target(target) }
+
   var targets = List<Target>(), target = finder.target(opening_pitch)
   for pitch in pitches {
     if pitch is some(sung) { target = finder.target(sung) }
@@ -86,21 +89,44 @@ fn Search.total_with(self, start: Size, piece: Candidate) -> Int {
   piece.bits + @remaining[start + piece.length][piece.exit % exit_count]
 }
 
+// Pieces with the same entry have the same jump, so only the best of them is tried from each level.
+type BestByEntry {
+  search: read Search,
+  start: Size,
+  end: Size,
+  first_entry: Int,
+  totals: [Int; entry_count],
+}
+
+BestByEntry is Visitor {
+  spec fn accepts(self, piece: Candidate) -> Bool { true }
+
+  spec fn has_weighed(self, piece: Candidate) -> Bool { true }
+
+  fn visit(edit self, piece: Candidate) {
+    total = @search.total_with(@start, piece)
+    edit best = @totals[piece.entry - @first_entry]
+    best = min(best, total)
+  }
+}
+
 fn Search.totals_from(self, start: Size, end: Size) -> Totals {
-  // Pieces with the same entry have the same jump, so only the best of them is tried from each
-  // level.
   first_entry = @targets[start].lowest - deepest
-  var by_entry = [unreachable; entry_count]
-  @finder.each(@targets[start..end], piece => {
-    edit best = by_entry[piece.entry - first_entry]
-    best = min(best, @total_with(start, piece))
-  })
+  var by_entry = BestByEntry {
+    search: self,
+    start,
+    end,
+    first_entry,
+    totals: [unreachable; entry_count],
+  }
+
+  @finder.each(@targets[start..end], edit by_entry)
 
   before = if start == 0 { opening_pitch } else { @targets[start - 1].pitch }
   lowest = nearest_level(max(before - @finder.tolerance, 0), @finder.step)
   highest = nearest_level(min(before + @finder.tolerance, max_pitch), @finder.step)
   var totals = [unreachable; exit_count]
-  for i, total in by_entry {
+  for i, total in by_entry.totals {
     if total == unreachable { continue }
     for level in lowest..=highest {
       edit best = totals[level % exit_count]
@@ -133,17 +159,33 @@ fn Search.choose_segments(self, pitches: [Pitch?]) -> List<Segment> {
   segments
 }
 
-// Of the pieces that lead to the fewest bits, returns the one that's closest to the voice.
-fn Search.choose_piece(self, start: Size, end: Size, level: Pitch) -> Candidate {
-  fewest = @remaining[start][level % exit_count]
-  var chosen: Candidate? = none, least_error = F64.infinity()
-  @finder.each(@targets[start..end], piece => {
-    if jump_bits(piece.entry - level) + @total_with(start, piece) > fewest { return }
-    error = @mean_square_error(start, piece)
-    if error < least_error { (chosen, least_error) = (piece, error) }
-  })
+// Of the pieces that lead to the fewest bits, keeps the one that's closest to the voice.
+type Closest {
+  search: read Search,
+  start: Size,
+  end: Size,
+  level: Pitch,
+  chosen: Candidate? = none,
+  least_error: F64 = 0.0,
+}
 
-  chosen else panic("the backward pass got its total from one of these pieces")
+Closest is Visitor {
+  spec fn accepts(self, piece: Candidate) -> Bool { true }
+
+  spec fn has_weighed(self, piece: Candidate) -> Bool { true }
+
+  fn visit(edit self, piece: Candidate) {
+    fewest = @search.remaining[@start][@level % exit_count]
+    if jump_bits(piece.entry - @level) + @search.total_with(@start, piece) > fewest { return }
+    error = @search.mean_square_error(@start, piece)
+    if @chosen is none or error < @least_error { (@chosen, @least_error) = (piece, error) }
+  }
+}
+
+fn Search.choose_piece(self, start: Size, end: Size, level: Pitch) -> Candidate {
+  var closest = Closest { search: self, start, end, level }
+  @finder.each(@targets[start..end], edit closest)
+  closest.chosen else panic("the backward pass got its total from one of these pieces")
 }
 
 fn Search.mean_square_error(self, start: Size, piece: Candidate) -> F64 {
