@@ -101,11 +101,15 @@ pub spec fn Finder.fits(self, piece: Candidate, ahead: [Target]) -> Bool {
     and entry_level(piece.shape, @step) == Int(piece.entry)
     and piece.exit == nearest_level(@drawn(piece, piece.length - 1), @step)
     and piece.bits
-      == frame_bits(piece.length) + match piece.shape {
-        :glide(_) => if piece.exit == piece.entry { 0 } else { rise_bits(piece.exit - piece.entry) }
-        :waver(_) => waver_bits
-        else => 0
-      }
+      == frame_bits(piece.length) + parameter_bits(piece.shape, piece.entry, piece.exit)
+}
+
+spec fn parameter_bits(shape: Shape, entry: Pitch, exit: Pitch) -> Int {
+  match shape {
+    :glide(_) if exit != entry => rise_bits(exit - entry)
+    :waver(_) => waver_bits
+    else => 0
+  }
 }
 
 pub spec fn Finder.is_near(self, pitch: Int, target: Target) -> Bool {

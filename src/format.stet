@@ -62,6 +62,20 @@ pub fn rise_bits(rise: Change) -> Int {
 // The number of bits that a waver takes for its depth, rate and phase.
 pub const waver_bits = depth_width + rate_width + phase_width
 
+// The prices above add up to what's written for a segment.
+pub proof fn prices_are_right(segment: Segment, level: Pitch, step: Step) {
+  require is_storable(segment.shape, step)
+
+  claim segment_bits(segment, level, step)
+    == frame_bits(segment.end - segment.start) + match segment.shape {
+      :breath => 0
+      :hold(pitch) => jump_bits(pitch / step - level)
+      :glide(glide) =>
+        jump_bits(glide.first / step - level) + rise_bits(glide.last / step - glide.first / step)
+      :waver(waver) => jump_bits(waver.center / step - level) + waver_bits
+    }
+}
+
 // The difference between two levels.
 type Change = Int where -max_pitch <= it <= max_pitch
 
@@ -77,6 +91,8 @@ fn from_zigzag(code: Size) -> Int {
 }
 
 fn number_bits(number: Frame, order: Order) -> Int {
+  claim 1 <= result <= 65
+
   2 * u64(number + (1 << order)).bit_width() - 1 - order
 }
 

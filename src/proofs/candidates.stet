@@ -12,7 +12,7 @@ spec fn goes_on_from<V: Visitor>(visitor: V, before: V) -> Bool {
 
 // ## Levels
 
-pub spec fn Target.has(self, level: Int) -> Bool { @lowest <= level <= @highest }
+spec fn Target.has(self, level: Int) -> Bool { @lowest <= level <= @highest }
 
 proof fn levels_between(low: Pitch, high: Pitch, step: Step, level: Int) {
   claim (low.ceil_div(step) <= level) == (low <= level * step)
@@ -163,7 +163,7 @@ proof fn line_is_described(finder: Finder, piece: Candidate, ahead: [Target]) {
   level_is_near(finder, ahead[piece.length - 1], piece.exit)
 }
 
-pub proof fn one_frame_fits(finder: Finder, ahead: [Target], entry: Pitch) {
+proof fn one_frame_fits(finder: Finder, ahead: [Target], entry: Pitch) {
   require ahead.size > 0 and ahead[0].has(entry), every target in ahead { finder.is_target(target) }
 
   claim entry * finder.step <= max_pitch
@@ -503,4 +503,64 @@ proof fn waver_fits(
 
 spec fn Finder.is_depth(self, depth: Pitch) -> Bool {
   depth % @step == 0 and 2 <= depth / @step <= 17
+}
+
+// ## For the division
+
+// The candidate that has this shape and length.
+pub spec fn Finder.priced(self, shape: Shape, length: Length) -> Candidate {
+  entry = entry_level(shape, @step) else 0
+  bare = Candidate { length, shape, entry, exit: 0, bits: 0 }
+  exit = nearest_level(@drawn(bare, length - 1), @step)
+  Candidate { ..bare, exit, bits: frame_bits(length) + parameter_bits(shape, entry, exit) }
+}
+
+pub proof fn price_is_right(
+  finder: Finder,
+  piece: Candidate,
+  ahead: [Target],
+  part: segment.Segment,
+  level: Pitch,
+) {
+  require finder.fits(piece, ahead),
+    part.shape == piece.shape,
+    part.end - part.start == piece.length
+
+  claim format.segment_bits(part, level, finder.step)
+    == format.jump_bits(piece.entry - level) + piece.bits
+
+  unfold finder.fits(piece, ahead)
+  if piece.shape is :glide(glide) {
+    level_is_exact(glide.last / finder.step, finder.step)
+    prove piece.exit == glide.last / finder.step
+  }
+
+  format.prices_are_right(part, level, finder.step)
+}
+
+pub proof fn a_hold_fits(finder: Finder, ahead: [Target]) {
+  require ahead.size > 0, every target in ahead { finder.is_target(target) }
+
+  claim any piece: Candidate { finder.fits(piece, ahead) }
+
+  prove ahead[0] == finder.target(ahead[0].pitch)
+
+  one_frame_fits(finder, ahead, ahead[0].lowest)
+}
+
+pub proof fn entry_is_near(finder: Finder, piece: Candidate, ahead: [Target]) {
+  require finder.fits(piece, ahead), ahead.size > 0 and finder.is_target(ahead[0])
+
+  claim ahead[0].lowest - 17 <= piece.entry <= ahead[0].lowest + 2 + 17
+
+  unfold finder.fits(piece, ahead)
+  unfold finder.is_target(ahead[0])
+  (first, step) = (finder.drawn(piece, 0), finder.step)
+  prove finder.is_near(first, ahead[0])
+  prove (piece.entry - 17) * step <= first <= (piece.entry + 17) * step
+  low = max(ahead[0].pitch - finder.tolerance, 0)
+  prove 2 * finder.tolerance < 3 * step
+  levels_between(low, low, step, piece.entry + 17)
+  levels_between(low, low, step, ahead[0].lowest)
+  prove (piece.entry - 17) * step < (ahead[0].lowest + 3) * step
 }
