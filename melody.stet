@@ -42,17 +42,32 @@ pub type Band = drawing.Band
 // Returns a guide that keeps every voiced frame within `tolerance` cents, in the fewest bits that
 // the candidate pieces allow. README.md lists those.
 pub fn encode(measured: Track, tolerance: Tolerance) -> List<u8> fails InvalidTrack {
+  claim never panics
+  claim terminates
   claim fails
     == (measured.pitches.size > max_frames
       or measured.marks.size > max_frames
       or any mark in measured.marks { mark < 0 or mark > measured.pitches.size })
   claim if succeeds { is_faithful(decode(result), measured, tolerance) }
+  claim if succeeds { is_made_of_candidates(decode(result), measured, tolerance) }
+  claim if succeeds { result.size == format.guide_bits(decode(result)).ceil_div(8) }
+  claim if succeeds {
+    every other: Outline {
+      if is_made_of_candidates(other, measured, tolerance) {
+        format.guide_bits(decode(result)) <= format.guide_bits(other)
+      }
+    }
+  }
 
   marks = sorted_marks(measured)
   segments = division.divide(measured.pitches, measured.frame_micros, tolerance)
   divided =
     outline.assemble(measured.frame_micros, tolerance, measured.pitches.size, segments, marks)
+  proof passes_the_check(divided, measured, tolerance)
   guide = format.write(divided)
+  prove decode(guide) == divided
+
+  // This is proved never to panic. It costs little, and doesn't rest on the prover.
   if not is_guide_to(guide, measured, tolerance) { panic("the guide doesn't match its track") }
 
   guide
@@ -71,6 +86,8 @@ pub fn decode(guide: [u8]) -> Outline fails Damaged {
 pub fn pitch_of(hertz: F64) -> Pitch? { track.pitch_of(hertz) }
 
 fn sorted_marks(measured: Track) -> List<Frame> fails InvalidTrack {
+  claim if succeeds { result.map(mark => Int(mark)) == measured.marks.sorted() }
+
   if max(measured.pitches.size, measured.marks.size) > max_frames { fail InvalidTrack.too_long }
 
   var marks = List<Frame>()
@@ -111,6 +128,25 @@ spec fn is_faithful(received: Outline, measured: Track, tolerance: Int) -> Bool 
     and keeps_pitches(received, measured.pitches, tolerance)
     and keeps_breaths(received, measured.pitches)
     and is_permutation(received.marks.map(mark => Int(mark)), measured.marks)
+}
+
+// Whether an outline is one of those that the search chooses from.
+spec fn is_made_of_candidates(other: Outline, measured: Track, tolerance: Tolerance) -> Bool {
+  other.frame_micros == measured.frame_micros
+    and other.tolerance == tolerance
+    and other.marks.map(mark => Int(mark)) == measured.marks.sorted()
+    and division.is_division(other.segments, measured.pitches, measured.frame_micros, tolerance)
+}
+
+proof fn passes_the_check(divided: Outline, measured: Track, tolerance: Tolerance) {
+  require is_made_of_candidates(divided, measured, tolerance)
+
+  claim every part in divided.segments {
+    follows(part, measured, tolerance)
+      and format.is_storable(part.shape, format.step_for(tolerance))
+  } by {
+    unfold division.is_part(part, measured.pitches, measured.frame_micros, tolerance)
+  }
 }
 
 // Each voiced frame is drawn within the tolerance, and nothing is drawn at any other.

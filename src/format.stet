@@ -97,7 +97,7 @@ fn number_bits(number: Frame, order: Order) -> Int {
 }
 
 // Whether the format has a way to write this shape.
-pub fn is_storable(shape: Shape, step: Step) -> Bool {
+pub spec fn is_storable(shape: Shape, step: Step) -> Bool {
   match shape {
     :breath => true
     :hold(pitch) => pitch % step == 0
@@ -108,13 +108,13 @@ pub fn is_storable(shape: Shape, step: Step) -> Bool {
   }
 }
 
-pub fn can_write(outline: Outline) -> Bool {
+pub spec fn can_write(outline: Outline) -> Bool {
   outline.marks.size <= max_frames
     and outline.segments.all(segment => is_storable(segment.shape, step_for(outline.tolerance)))
 }
 
 pub fn write(outline: Outline) -> List<u8> {
-  require can_write(outline)
+  proved require can_write(outline)
 
   claim never panics
   claim is_guide(result, outline)
