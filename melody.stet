@@ -50,11 +50,19 @@ pub fn encode(measured: Track, tolerance: Tolerance) -> List<u8> fails InvalidTr
       or any mark in measured.marks { mark < 0 or mark > measured.pitches.size })
   claim if succeeds { is_faithful(decode(result), measured, tolerance) }
   claim if succeeds { is_made_of_candidates(decode(result), measured, tolerance) }
-  claim if succeeds { result.size == format.guide_bits(decode(result)).ceil_div(8) }
   claim if succeeds {
     every other: Outline {
       if is_made_of_candidates(other, measured, tolerance) {
         format.guide_bits(decode(result)) <= format.guide_bits(other)
+      }
+    }
+  }
+
+  // No shorter file would do for a student, however it was made.
+  claim if succeeds {
+    every file: List<u8> {
+      if decode(file) returns other and is_made_of_candidates(other, measured, tolerance) {
+        result.size <= file.size
       }
     }
   }
@@ -78,6 +86,10 @@ pub fn decode(guide: [u8]) -> Outline fails Damaged {
   claim never panics
   claim terminates
   claim if succeeds { result.segments.size + result.marks.size <= 2 * guide.size }
+  claim if succeeds { format.is_guide(guide, result) }
+  claim every written: Outline {
+    if format.is_guide(guide, written) { succeeds and result == written }
+  }
 
   format.read(guide)
 }

@@ -150,7 +150,7 @@ fn put_header(edit writer: Writer, outline: Outline) {
 }
 
 fn put_marks(edit writer: Writer, marks: [Frame]) {
-  require marks.is_sorted()
+  proved require marks.is_sorted()
 
   spec at = old writer.position
 
@@ -288,6 +288,10 @@ Damaged is Shown {
 }
 
 pub fn read(guide: [u8]) -> Outline fails Damaged {
+  claim if succeeds {
+    is_guide(guide, result) and guide.size == guide_bits(result).ceil_div(8)
+  }
+
   claim every written: Outline {
     if is_guide(guide, written) { succeeds and result == written }
   }
@@ -316,22 +320,29 @@ fn read_marks(edit reader: Reader, count: Frame, frame_count: Frame) -> List<Fra
 
   spec at = old reader.position
 
+  claim if succeeds {
+    result.size == count
+      and has_marks(reader.bytes, at, result)
+      and reader.position == at + marks_bits(result)
+  }
+
   claim every written: List<Frame> {
     if written.size == count
         and are_marks(written, frame_count)
         and has_marks(reader.bytes, at, written) {
-      succeeds and result == written and reader.position == at + marks_bits(written)
+      succeeds and result == written
     }
   }
 
   var marks = List<Frame>()
   for i in 0..count {
     invariant marks.size == i
+    invariant has_marks(reader.bytes, at, marks), reader.position == at + marks_bits(marks)
     invariant every written: List<Frame> {
       if written.size == count
           and are_marks(written, frame_count)
           and has_marks(reader.bytes, at, written) {
-        marks == written[..i] and reader.position == at + marks_bits(marks)
+        marks == written[..i]
       }
     }
 
@@ -357,9 +368,14 @@ fn read_segments(
   spec at = old reader.position
   spec grid = Grid { frame_micros, step }
 
+  claim if succeeds {
+    has_segments(reader.bytes, at, result, grid)
+      and reader.position == at + segments_bits(result, grid)
+  }
+
   claim every written: List<Segment> {
     if covers(written, frame_count) and has_segments(reader.bytes, at, written, grid) {
-      succeeds and result == written and reader.position == at + segments_bits(written, grid)
+      succeeds and result == written
     }
   }
 
@@ -367,9 +383,11 @@ fn read_segments(
   var level = nearest_level(opening_pitch, step)
   while start < frame_count {
     invariant covers(segments, start), level == current_level(segments, grid)
+    invariant has_segments(reader.bytes, at, segments, grid)
+    invariant reader.position == at + segments_bits(segments, grid)
     invariant every written: List<Segment> {
       if covers(written, frame_count) and has_segments(reader.bytes, at, written, grid) {
-        segments.is_prefix_of(written) and reader.position == at + segments_bits(segments, grid)
+        segments.is_prefix_of(written)
       }
     }
 
@@ -395,11 +413,16 @@ fn read_segment(
     result.start == start and result.end <= frame_count and reader.position >= at + 4
   }
 
+  claim if succeeds {
+    has_segment(reader.bytes, at, result, level, step)
+      and reader.position == at + segment_bits(result, level, step)
+  }
+
   claim every written: Segment {
     if written.start == start
         and written.end <= frame_count
         and has_segment(reader.bytes, at, written, level, step) {
-      succeeds and result == written and reader.position == at + segment_bits(written, level, step)
+      succeeds and result == written
     }
   }
 
@@ -411,11 +434,19 @@ fn read_segment(
 }
 
 fn read_shape(edit reader: Reader, kind: Int, level: Pitch, step: Step) -> Shape fails Damaged {
+  require 0 <= kind < 1 << kind_width
+
   spec at = old reader.position
+
+  claim if succeeds {
+    kind_code(result) == kind
+      and has_shape(reader.bytes, at, result, level, step)
+      and reader.position == at + shape_bits(result, level, step)
+  }
 
   claim every written: Shape {
     if kind_code(written) == kind and has_shape(reader.bytes, at, written, level, step) {
-      succeeds and result == written and reader.position == at + shape_bits(written, level, step)
+      succeeds and result == written
     }
   }
 
@@ -440,10 +471,12 @@ fn read_shape(edit reader: Reader, kind: Int, level: Pitch, step: Step) -> Shape
 fn read_number(edit reader: Reader, order: Order) -> Frame fails Damaged {
   spec at = old reader.position
 
+  claim if succeeds {
+    has_number(reader.bytes, at, result, order) and reader.position == at + code_bits(result, order)
+  }
+
   claim every written: Frame {
-    if has_number(reader.bytes, at, written, order) {
-      succeeds and result == written and reader.position == at + code_bits(written, order)
-    }
+    if has_number(reader.bytes, at, written, order) { succeeds and result == written }
   }
 
   zeros = reader.unary() else fail Damaged.truncated

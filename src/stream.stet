@@ -150,7 +150,10 @@ pub fn Reader.field(edit self, width: Width) -> Size? {
 
 // Counts the zeros before the next one, and moves past them all. Returns none if there's no one.
 pub fn Reader.unary(edit self) -> Size? {
-  claim if result is some(zeros) { @position == old @position + zeros + 1 }
+  claim if result is some(zeros) {
+    has_unary(@bytes, old @position, zeros) and @position == old @position + zeros + 1
+  }
+
   claim every zeros: Size {
     if has_unary(@bytes, old @position, zeros) { result == zeros }
   }
