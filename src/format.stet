@@ -40,7 +40,11 @@ pub type Step = Int where 1 <= it <= 1200
 
 pub fn step_for(tolerance: Tolerance) -> Step { tolerance * 2 / 3 + 1 }
 
-pub fn nearest_level(pitch: Pitch, step: Step) -> Pitch { (pitch + step / 2) / step }
+pub fn nearest_level(pitch: Pitch, step: Step) -> Pitch {
+  claim -step < 2 * (result * step - pitch) <= step
+
+  (pitch + step / 2) / step
+}
 
 // The number of bits in a segment's kind and length, which is all that a breath has.
 pub fn frame_bits(length: Frame) -> Int {

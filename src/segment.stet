@@ -127,6 +127,7 @@ pub fn Glide.pitch_at(self, elapsed: Frame, length: Frame) -> Pitch {
 
   claim min(@first, @last) <= result <= max(@first, @last)
   claim if elapsed == 0 { result == @first } else if elapsed == length - 1 { result == @last }
+  claim (2 * ((result - @first) * (length - 1) - (@last - @first) * elapsed)).abs() <= length - 1
 
   if elapsed == 0 { return @first }
   span = length - 1

@@ -13,6 +13,21 @@ pub data Track { frame_micros: FrameMicros, pitches: List<Pitch?>, marks: List<I
 // frame as zero, a negative number or NaN, so all of those mean that.
 pub fn Track.from_hertz(frame_micros: FrameMicros, hertz: [F64], marks: [Int] = []) -> Track
     fails InvalidTrack {
+  claim fails == any frequency in hertz { frequency > 0.0 and pitch_of(frequency) is none }
+  claim if succeeds {
+    result.frame_micros == frame_micros and result.marks == marks
+  }
+
+  claim if succeeds {
+    result.pitches.size == hertz.size and every frame, pitch in result.pitches {
+      if hertz[frame] > 0.0 {
+        pitch is not none and pitch == pitch_of(hertz[frame])
+      } else {
+        pitch is none
+      }
+    }
+  }
+
   var pitches = List<Pitch?>()
   for frame, frequency in hertz {
     if frequency.is_nan() or frequency <= 0.0 {

@@ -52,6 +52,12 @@ fn Model.draw(self, piece: Piece, t: Int, length: Int) -> Int {
   }
 }
 
+// The pitches that FORMAT.md gives a segment's frames.
+pub fn Model.curve(self, segment: Segment) -> List<Int?> {
+  length = segment.end - segment.start
+  List.filled_by(length, t => piece_of(segment.shape).map(piece => @draw(piece, t, length)))
+}
+
 fn Model.piece_bits(self, piece: Piece, length: Int, level: Int) -> Int {
   (pitch, parameter_bits) = match piece {
     :line(first, last) if first == last => (first, 0)
