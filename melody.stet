@@ -156,8 +156,6 @@ proof fn passes_the_check(divided: Outline, measured: Track, tolerance: Toleranc
   claim every part in divided.segments {
     follows(part, measured, tolerance)
       and format.is_storable(part.shape, format.step_for(tolerance))
-  } by {
-    unfold division.is_part(part, measured.pitches, measured.frame_micros, tolerance)
   }
 }
 

@@ -44,10 +44,8 @@ pub fn Finder.new(frame_micros: FrameMicros, tolerance: Tolerance) -> Finder {
   var forms = List<Form>()
   for rate in 8..40 {
     invariant every form in forms { form.is_valid(frame_micros, tolerance) }
-    invariant has_forms_below(forms, frame_micros, rate, 0)
 
     for phase in 0..8 {
-      invariant every form in forms { form.is_valid(frame_micros, tolerance) }
       invariant has_forms_below(forms, frame_micros, rate, phase)
 
       if Form.of(rate, phase, frame_micros, tolerance) is some(form) { forms.push(form) }
@@ -127,7 +125,7 @@ pub spec fn Finder.drawn(self, piece: Candidate, elapsed: Frame) -> Pitch {
   }
 }
 
-// Is shown candidates one at a time. Unlike a closure, it can say which ones it has weighed.
+// Receives candidates one at a time. Unlike a closure, it can say which ones it has weighed.
 pub trait Visitor {
   spec accepts(self, piece: Candidate) -> Bool
   spec has_weighed(self, piece: Candidate) -> Bool
@@ -175,7 +173,6 @@ inline fn Finder.each_straight<V: Visitor>(self, ahead: [Target], edit visitor: 
   }
 
   for entry in ahead[0].lowest..ahead[0].highest + 1 {
-    invariant goes_on_from(visitor, old visitor)
     invariant every piece: Candidate {
       if @fits_line(piece, ahead) and piece.entry < entry { visitor.has_weighed(piece) }
     }
@@ -205,9 +202,6 @@ inline fn Slopes.narrow(edit self, other: Slopes) {
   claim @floor.run > 0, @ceiling.run > 0
   claim every slope: Slope {
     if slope.run > 0 { @has(slope) == ((old self).has(slope) and other.has(slope)) }
-  } by {
-    slopes_are_ordered(old @floor, other.floor, slope)
-    slopes_are_ordered(old @ceiling, other.ceiling, slope)
   }
 
   if @floor.is_below(other.floor) { @floor = other.floor }
@@ -234,12 +228,11 @@ inline fn Finder.each_line<V: Visitor>(self, ahead: [Target], entry: Pitch, edit
 
   proof level_is_near(self, ahead[0], entry)
   first = entry * @step
-  proof one_frame_fits(self, ahead, entry)
   visitor.visit(@line(entry, entry, 1))
 
   var slopes = Slopes { floor: Slope { rise: -1, run: 0 }, ceiling: Slope { rise: 1, run: 0 } }
   for run in 1..min(ahead.size, max_piece_frames) {
-    invariant goes_on_from(visitor, old visitor), slopes.is_valid()
+    // These are exactly the slopes that fit the frames so far.
     invariant @are_slopes_of(slopes, first, ahead, run)
     invariant every piece: Candidate {
       if @fits_line(piece, ahead) and piece.entry == entry and piece.length <= run {
@@ -255,10 +248,6 @@ inline fn Finder.each_line<V: Visitor>(self, ahead: [Target], entry: Pitch, edit
     }
 
     @each_exit(ahead, entry, run, slopes, edit visitor)
-  }
-
-  prove every piece: Candidate {
-    if @fits(piece, ahead) { piece.length <= ahead.size }
   }
 }
 
@@ -339,7 +328,6 @@ inline fn Finder.each_wavering<V: Visitor>(self, ahead: [Target], edit visitor: 
   }
 
   for at, form in @forms {
-    invariant goes_on_from(visitor, old visitor)
     invariant every i in 0..at {
       every piece: Candidate {
         if @fits(piece, ahead) and @forms[i].matches(piece) { visitor.has_weighed(piece) }
@@ -369,7 +357,6 @@ inline fn Finder.each_depth<V: Visitor>(self, ahead: [Target], form: Form, edit 
 
   (narrowest, widest) = form.gaps(frame => ahead[frame].pitch)
   for i, limits in form.gap_limits {
-    invariant goes_on_from(visitor, old visitor)
     invariant every piece: Candidate {
       if @fits(piece, ahead) and form.matches(piece) and @depth_index(piece) < i {
         visitor.has_weighed(piece)
@@ -463,11 +450,9 @@ inline fn Finder.each_center<V: Visitor>(
     }
   } by {
     waver_is_described(self, piece, _ahead, form, depth)
-    levels_between(centers.low, centers.high, @step, piece.entry)
   }
 
   for entry in lowest..highest + 1 {
-    invariant goes_on_from(visitor, old visitor)
     invariant every piece: Candidate {
       if @fits_waver(piece, _ahead, form, depth)
           and piece.length == length
@@ -476,7 +461,6 @@ inline fn Finder.each_center<V: Visitor>(
       }
     }
 
-    proof levels_between(centers.low, centers.high, @step, entry)
     proof waver_fits(self, _ahead, entry, form, depth, length)
     visitor.visit(@waver(entry, form, depth, length))
   }
@@ -570,7 +554,6 @@ fn Form.find_gap_limits(
 
   var limits = [GapLimits { least: 0, most: 0 }; depth_count], least = i32.max_value()
   for i in reverse 0..depth_count {
-    invariant @are_limits_from(i, limits, frame_micros, tolerance)
     invariant every j in i..depth_count { least <= limits[j].least }
 
     depth = (least_depth + i) * format.step_for(tolerance)

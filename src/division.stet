@@ -98,7 +98,6 @@ fn targets_of(pitches: [Pitch?], finder: Finder) -> List<Target> {
 
   var targets = List<Target>(), target = finder.target(opening_pitch)
   for frame, pitch in pitches {
-    invariant are_targets(targets, pitches[..frame], finder)
     invariant finder.is_target(target), target.pitch == pitch_before(targets, frame)
 
     if pitch is some(sung) { target = finder.target(sung) }
@@ -122,7 +121,6 @@ fn Search.levels_before(self, frame: Size) -> Range {
 
   before = pitch_before(@targets, frame)
   (low, high) = (max(before - @finder.tolerance, 0), min(before + @finder.tolerance, max_pitch))
-  proof levels_keep_order(low, high, @finder.step)
   Range { low: nearest_level(low, @finder.step), high: nearest_level(high, @finder.step) }
 }
 
@@ -146,14 +144,12 @@ fn Search.find_totals(self) -> List<Totals> {
   var remaining = List.filled(@pitches.size + 1, [0; exit_count])
   var end = @pitches.size
   for start in reverse 0..@pitches.size {
+    // Each row so far has the least totals of any segment, given the rows after it.
     invariant @is_solved_from(start, remaining)
     invariant start == end == @pitches.size or is_run(@pitches, start, end)
 
     if (@pitches[start] is none) != (@pitches[end - 1] is none) { end = start + 1 }
-    prove is_run(@pitches, start, end)
-    proof runs_are_unique(@pitches, start, end)
     row = @totals_from(start, end, remaining[start + 1..])
-    proof one_more_row(self, remaining, start, row)
     remaining[start] = row
   }
 
@@ -190,7 +186,6 @@ inline fn Fork.total_with(self, piece: Candidate) -> Int {
 
   claim result == @rest_bits(piece), 0 <= result < unreachable
 
-  proof total_is_small(self, piece, 0)
   piece.bits + @later[piece.length - 1][piece.exit % exit_count]
 }
 
@@ -229,9 +224,6 @@ fn Fork.totals(self, levels: Range) -> Totals {
 
   var totals = [0; exit_count]
   for level in levels.low..levels.high + 1 {
-    invariant every done in levels.low..level { @is_fewest(totals[done % exit_count], done) }
-    invariant is_small(totals, @later.size + 1)
-
     totals[level % exit_count] = @fewest_from(level, best.totals)
   }
 
@@ -272,6 +264,7 @@ fn Search.choose_segments(self, remaining: [Totals]) -> List<Segment> {
   var level = nearest_level(opening_pitch, @finder.step)
   proof opening_level_is_possible(self)
   while start < @pitches.size {
+    // The level is always one that the backward pass found a total for.
     invariant start <= @pitches.size
       and @is_start(segments, start)
       and @levels_before(start).has(level)
@@ -282,7 +275,6 @@ fn Search.choose_segments(self, remaining: [Totals]) -> List<Segment> {
     decreases @pitches.size - start
 
     if start == end { end = run_end(@pitches, start) }
-    proof runs_are_unique(@pitches, start, end)
     segment = @choose_segment(start, end, level, remaining)
     level = level_after(segment, @finder.frame_micros, @finder.step) else level
     segments.push(segment)
@@ -316,7 +308,6 @@ fn Search.choose_segment(
     return breath
   }
 
-  proof row_is_fewest(self, remaining, start, level)
   fork = @fork(start, end, remaining[start + 1..])
   piece = fork.choose(level, remaining[start][level % exit_count])
   proof piece_is_a_part(self, remaining, start, piece, level)

@@ -138,9 +138,7 @@ pub proof fn picture_is_the_same(
 
   move = Move { view, outline, moved_view, moved, cents }
   shown_are_moved(move, moved.segments, outline.segments, outline.frame_micros)
-  prove every frame: Frame { moved_view.x(frame) == view.x(frame) }
   prove after.breaths == before.breaths
-  prove after.marks == before.marks
   prove every i in 0..before.strokes.size {
     after.strokes[i].points == before.strokes[i].points
   } by {
@@ -249,7 +247,6 @@ fn View.can_show_cycles(self, waver: Waver, frame_micros: FrameMicros) -> Bool {
     4 * @frames_per_point() * frame_micros * waver.rate <= cycle_micros
   } by {
     turn = frame_micros * waver.rate
-    prove @frames_per_point() * @width <= @end - @start
     prove @frames_per_point() * @width * turn <= (@end - @start) * turn
   }
 

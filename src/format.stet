@@ -166,13 +166,6 @@ fn put_marks(edit writer: Writer, marks: [Frame]) {
   }
 
   for i, mark in marks {
-    invariant writer.position == at + marks_bits(marks[..i])
-    invariant every guide: List<u8> {
-      if writer.is_start_of(guide) {
-        (old writer).is_start_of(guide) and has_marks(guide, at, marks[..i])
-      }
-    }
-
     put_number(edit writer, if i == 0 { mark } else { mark - marks[i - 1] }, mark_gap_order)
   }
 }
@@ -193,12 +186,6 @@ fn put_segments(edit writer: Writer, segments: [Segment], frame_micros: FrameMic
   var level = nearest_level(opening_pitch, step)
   for i, segment in segments {
     invariant level == current_level(segments[..i], grid)
-    invariant writer.position == at + segments_bits(segments[..i], grid)
-    invariant every guide: List<u8> {
-      if writer.is_start_of(guide) {
-        (old writer).is_start_of(guide) and has_segments(guide, at, segments[..i], grid)
-      }
-    }
 
     put_segment(edit writer, segment, level, step)
     level = level_after(segment, frame_micros, step) else level
@@ -340,7 +327,6 @@ fn read_marks(edit reader: Reader, count: Frame, frame_count: Frame) -> List<Fra
 
   var marks = List<Frame>()
   for i in 0..count {
-    invariant marks.size == i
     invariant has_marks(reader.bytes, at, marks), reader.position == at + marks_bits(marks)
     invariant every written: List<Frame> {
       if written.size == count
@@ -387,7 +373,6 @@ fn read_segments(
   var level = nearest_level(opening_pitch, step)
   while start < frame_count {
     invariant covers(segments, start), level == current_level(segments, grid)
-    invariant has_segments(reader.bytes, at, segments, grid)
     invariant reader.position == at + segments_bits(segments, grid)
     invariant every written: List<Segment> {
       if covers(written, frame_count) and has_segments(reader.bytes, at, written, grid) {

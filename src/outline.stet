@@ -78,7 +78,6 @@ pub fn Outline.pitch_at(self, frame: Int) -> Pitch? {
     if segment.start <= frame < segment.end { result == segment.pitch_at(frame, @frame_micros) }
   }
 
-  proof segments_are_in_order(@segments, @frame_count)
   @segments[try @find_segment(frame)].pitch_at(frame, @frame_micros)
 }
 
@@ -120,8 +119,6 @@ pub fn Outline.transposed(self, cents: Int) -> Outline fails OutOfRange {
   moved = Outline { ..self, segments }
   prove every frame in 0..@frame_count {
     is_moved_pitch(moved.pitch_at(frame), @pitch_at(frame), cents)
-  } by {
-    frame_is_moved(moved, self, cents, frame)
   }
 
   moved
@@ -184,15 +181,4 @@ pub spec fn is_moved(
         cents,
       )
     }
-}
-
-proof fn frame_is_moved(moved: Outline, original: Outline, cents: Int, frame: Frame) {
-  require frame < original.frame_count, moved.frame_micros == original.frame_micros
-  require are_moved(moved.segments, original.segments, cents, original.frame_micros)
-
-  claim is_moved_pitch(moved.pitch_at(frame), original.pitch_at(frame), cents)
-
-  if original.find_segment(frame) is some(i) {
-    prove moved.pitch_at(frame) == moved.segments[i].pitch_at(frame, moved.frame_micros)
-  }
 }

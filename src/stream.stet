@@ -160,8 +160,6 @@ pub fn Reader.unary(edit self) -> Size? {
 
   start = @position
   for at in start..8 * @bytes.size {
-    invariant are_zeros(@bytes, start, at), @position == start
-
     if is_set(@bytes, at) {
       @position = at + 1
       return at - start

@@ -25,14 +25,6 @@ proof fn level_is_near(finder: Finder, target: Target, level: Pitch) {
   spec pitch = level * finder.step
 
   claim target.has(level) == (pitch <= max_pitch and finder.is_near(pitch, target))
-
-  unfold finder.is_target(target)
-  levels_between(
-    max(target.pitch - finder.tolerance, 0),
-    min(target.pitch + finder.tolerance, max_pitch),
-    finder.step,
-    level,
-  )
 }
 
 proof fn level_is_exact(level: Pitch, step: Step) {
@@ -41,9 +33,6 @@ proof fn level_is_exact(level: Pitch, step: Step) {
   claim level * step / step == level,
     level * step % step == 0,
     nearest_level(level * step, step) == level
-
-  index_splits(level, 0, step)
-  index_splits(level, step / 2, step)
 }
 
 // ## Holds and glides
@@ -73,29 +62,6 @@ spec fn Finder.are_slopes_of(
     if slope.run > 0 {
       slopes.has(slope) == @stays_near(slope, first, ahead, length)
     }
-  }
-}
-
-// If a is below b, and c isn't below b, then a is below c.
-proof fn is_below_carries(a: Slope, b: Slope, c: Slope) {
-  require a.run > 0, b.run > 0, c.run > 0
-
-  claim if a.is_below(b) and not c.is_below(b) { a.is_below(c) } by {
-    prove a.rise * b.run * c.run < b.rise * a.run * c.run
-    prove b.rise * c.run * a.run <= c.rise * b.run * a.run
-    prove a.rise * c.run * b.run < c.rise * a.run * b.run
-  }
-}
-
-proof fn slopes_are_ordered(a: Slope, b: Slope, slope: Slope) {
-  require a.run > 0 or a.rise != 0, b.run > 0, slope.run > 0
-
-  claim if slope.is_below(a) and not b.is_below(a) { slope.is_below(b) }
-  claim if slope.is_below(b) and not a.is_below(b) { slope.is_below(a) }
-
-  if a.run > 0 {
-    is_below_carries(slope, a, b)
-    is_below_carries(slope, b, a)
   }
 }
 
@@ -154,13 +120,9 @@ proof fn line_is_described(finder: Finder, piece: Candidate, ahead: [Target]) {
     and ahead[piece.length - 1].has(piece.exit)
   claim piece.length > 1 or piece.exit == piece.entry
 
-  unfold finder.fits(piece, ahead)
   (first, last) = (finder.drawn(piece, 0), finder.drawn(piece, piece.length - 1))
   prove first == piece.entry * finder.step, last == last / finder.step * finder.step
-  level_is_exact(last / finder.step, finder.step)
-  prove last == piece.exit * finder.step
   level_is_near(finder, ahead[0], piece.entry)
-  level_is_near(finder, ahead[piece.length - 1], piece.exit)
 }
 
 proof fn one_frame_fits(finder: Finder, ahead: [Target], entry: Pitch) {
@@ -175,15 +137,6 @@ proof fn one_frame_fits(finder: Finder, ahead: [Target], entry: Pitch) {
     }
 
   level_is_near(finder, ahead[0], entry)
-  level_is_exact(entry, finder.step)
-  unfold finder.fits(finder.line(entry, entry, 1), ahead)
-  prove every piece: Candidate {
-    if finder.fits_line(piece, ahead) and piece.entry == entry and piece.length == 1 {
-      piece == finder.line(entry, entry, 1)
-    }
-  } by {
-    line_is_described(finder, piece, ahead)
-  }
 }
 
 proof fn line_fits(finder: Finder, ahead: [Target], entry: Pitch, exit: Pitch, run: Run) {
@@ -197,17 +150,12 @@ proof fn line_fits(finder: Finder, ahead: [Target], entry: Pitch, exit: Pitch, r
 
   level_is_near(finder, ahead[0], entry)
   level_is_exact(entry, finder.step)
-  level_is_exact(exit, finder.step)
-  prove finder.drawn(piece, 0) == entry * finder.step,
-    finder.drawn(piece, run) == exit * finder.step
   prove every t in 1..run + 1 {
     finder.slopes_to(entry * finder.step, ahead[t], t).has(slope)
       == finder.is_near(finder.drawn(piece, t), ahead[t])
   } by {
     slope_decides(finder, ahead[t], entry, exit, run, t)
   }
-
-  unfold finder.fits(piece, ahead)
 }
 
 proof fn slopes_decide(
@@ -244,10 +192,6 @@ proof fn no_longer_line_fits(
   } by {
     line_is_described(finder, piece, ahead)
     line_fits(finder, ahead, entry, piece.exit, piece.length - 1)
-    slope = finder.slope(entry, piece.exit, piece.length - 1)
-    prove finder.stays_near(slope, entry * finder.step, ahead, run + 1)
-    prove slopes.has(slope)
-    is_below_carries(slope, slopes.ceiling, slopes.floor)
   }
 }
 
@@ -396,14 +340,6 @@ proof fn long_enough(form: Form, length: Int, frame_micros: FrameMicros, toleran
   require form.is_valid(frame_micros, tolerance)
 
   claim is_regular(form.rate, length, frame_micros) == (length >= form.least_length)
-
-  ceiling_is_at_most(2 * cycle_micros, frame_micros * form.rate, length)
-}
-
-proof fn ceiling_is_at_most(n: Int, divisor: Int, limit: Int) {
-  require n >= 0, divisor > 0
-
-  claim (n.ceil_div(divisor) <= limit) == (n <= limit * divisor)
 }
 
 proof fn waver_has_a_form(finder: Finder, piece: Candidate, ahead: [Target]) {
@@ -411,11 +347,7 @@ proof fn waver_has_a_form(finder: Finder, piece: Candidate, ahead: [Target]) {
 
   claim any form in finder.forms { form.matches(piece) }
 
-  unfold finder.fits(piece, ahead)
-  if piece.shape is :waver(waver) {
-    prove is_regular(waver.rate, max_piece_frames, finder.frame_micros)
-    prove has_form(finder.forms, waver.rate, waver.phase)
-  }
+  if piece.shape is :waver(waver) { prove has_form(finder.forms, waver.rate, waver.phase) }
 }
 
 proof fn waver_is_described(
@@ -433,11 +365,6 @@ proof fn waver_is_described(
     and piece == finder.waver(piece.entry, form, depth, piece.length)
 
   unfold finder.fits(piece, ahead)
-  long_enough(form, piece.length, finder.frame_micros, finder.tolerance)
-  prove piece.shape is :waver(waver) and waver.center == piece.entry * finder.step
-  prove every t in 0..piece.length {
-    finder.drawn(piece, t) == piece.entry * finder.step + form.offset(depth, t, finder.frame_micros)
-  }
 }
 
 proof fn waver_passes_gaps(finder: Finder, piece: Candidate, form: Form, ahead: [Target]) {
@@ -448,31 +375,8 @@ proof fn waver_passes_gaps(finder: Finder, piece: Candidate, form: Form, ahead: 
   claim finder.passes_gaps(piece, form, ahead)
 
   (depth, i) = (depth_of(piece), finder.depth_index(piece))
-  prove 0 <= i < depth_count and depth == (least_depth + i) * finder.step by {
-    unfold finder.fits(piece, ahead)
-  }
 
   waver_is_described(finder, piece, ahead, form, depth)
-  prove are_limits(
-    form.gap_limits[i],
-    form.rate,
-    form.phase,
-    form.crests,
-    form.troughs,
-    depth,
-    finder.frame_micros,
-    finder.tolerance,
-  )
-  unfold are_limits(
-    form.gap_limits[i],
-    form.rate,
-    form.phase,
-    form.crests,
-    form.troughs,
-    depth,
-    finder.frame_micros,
-    finder.tolerance,
-  )
 }
 
 proof fn waver_fits(
@@ -494,11 +398,6 @@ proof fn waver_fits(
 
   level_is_exact(entry, finder.step)
   long_enough(form, length, finder.frame_micros, finder.tolerance)
-  prove every t in 0..length {
-    finder.drawn(piece, t) == entry * finder.step + form.offset(depth, t, finder.frame_micros)
-  }
-
-  unfold finder.fits(piece, ahead)
 }
 
 spec fn Finder.is_depth(self, depth: Pitch) -> Bool {
@@ -529,21 +428,13 @@ pub proof fn price_is_right(
   claim format.segment_bits(part, level, finder.step)
     == format.jump_bits(piece.entry - level) + piece.bits
 
-  unfold finder.fits(piece, ahead)
-  if piece.shape is :glide(glide) {
-    level_is_exact(glide.last / finder.step, finder.step)
-    prove piece.exit == glide.last / finder.step
-  }
-
-  format.prices_are_right(part, level, finder.step)
+  if piece.shape is :glide(glide) { level_is_exact(glide.last / finder.step, finder.step) }
 }
 
 pub proof fn a_hold_fits(finder: Finder, ahead: [Target]) {
   require ahead.size > 0, every target in ahead { finder.is_target(target) }
 
   claim any piece: Candidate { finder.fits(piece, ahead) }
-
-  prove ahead[0] == finder.target(ahead[0].pitch)
 
   one_frame_fits(finder, ahead, ahead[0].lowest)
 }
@@ -553,14 +444,8 @@ pub proof fn entry_is_near(finder: Finder, piece: Candidate, ahead: [Target]) {
 
   claim ahead[0].lowest - 17 <= piece.entry <= ahead[0].lowest + 2 + 17
 
-  unfold finder.fits(piece, ahead)
-  unfold finder.is_target(ahead[0])
   (first, step) = (finder.drawn(piece, 0), finder.step)
-  prove finder.is_near(first, ahead[0])
   prove (piece.entry - 17) * step <= first <= (piece.entry + 17) * step
   low = max(ahead[0].pitch - finder.tolerance, 0)
-  prove 2 * finder.tolerance < 3 * step
-  levels_between(low, low, step, piece.entry + 17)
   levels_between(low, low, step, ahead[0].lowest)
-  prove (piece.entry - 17) * step < (ahead[0].lowest + 3) * step
 }

@@ -19,19 +19,6 @@ spec fn is_run(pitches: [Pitch?], start: Int, end: Int) -> Bool {
     and (end == pitches.size or (pitches[end] is none) != (pitches[start] is none))
 }
 
-proof fn runs_are_unique(pitches: [Pitch?], start: Size, end: Size) {
-  require is_run(pitches, start, end)
-
-  claim run_end(pitches, start) == end
-}
-
-proof fn levels_keep_order(low: Pitch, high: Pitch, step: format.Step) {
-  require low <= high
-
-  claim nearest_level(low, step) <= nearest_level(high, step)
-  claim if high - low < 3 * step { nearest_level(high, step) - nearest_level(low, step) <= 3 }
-}
-
 // ## Totals stay far below `unreachable`
 
 // No segment takes more than this.
@@ -100,22 +87,6 @@ spec fn Fork.is_matched(self, piece: Candidate, by_entry: [Int; entry_count]) ->
   0 <= @place_of(piece) < entry_count and by_entry[@place_of(piece)] <= @rest_bits(piece)
 }
 
-proof fn total_is_small(fork: Fork, piece: Candidate, level: Pitch) {
-  require fork.is_valid(), fork.fits(piece)
-
-  claim piece.length <= fork.ahead.size, 0 <= piece.bits <= 500
-  claim 0
-    <= fork.rest_bits(piece)
-    <= fork.bits_with(piece, level)
-    <= most_bits * (fork.later.size + 1)
-
-  prove piece.length <= fork.ahead.size, 0 <= piece.bits <= 500 by {
-    unfold fork.finder.fits(piece, fork.ahead)
-  }
-
-  prove is_small(fork.later[piece.length - 1], fork.later.size)
-}
-
 proof fn entry_has_a_place(fork: Fork, piece: Candidate) {
   require fork.is_valid(), fork.fits(piece)
 
@@ -145,8 +116,6 @@ proof fn place_is_weighed(fork: Fork, by_entry: [Int; entry_count], place: Size,
 
   prove every piece: Candidate {
     if fork.fits(piece) { 0 <= fork.rest_bits(piece) < unreachable }
-  } by {
-    total_is_small(fork, piece, level)
   }
 }
 
@@ -159,16 +128,6 @@ proof fn some_piece_fits(fork: Fork, fewest: Int, level: Pitch) {
   claim fork.is_fewest(fewest, level), 0 <= fewest <= most_bits * (fork.later.size + 1)
 
   candidates.a_hold_fits(fork.finder, fork.ahead)
-  prove every piece: Candidate {
-    if fork.fits(piece) {
-      0 <= fork.bits_with(piece, level) <= most_bits * (fork.later.size + 1)
-    }
-  } by {
-    total_is_small(fork, piece, level)
-  }
-
-  prove fewest != unreachable
-  unfold fork.is_fewest(fewest, level)
 }
 
 // ## The table of totals
@@ -206,22 +165,6 @@ spec fn Search.is_solved_from(self, start: Int, remaining: [Totals]) -> Bool {
     }
 }
 
-proof fn one_more_row(search: Search, remaining: [Totals], start: Size, row: Totals) {
-  require search.is_solved_from(start + 1, remaining)
-    and search.is_row(row, start, remaining[start + 1..])
-  require is_small(row, remaining.size - start)
-
-  spec next = remaining.with_item_at(start, row)
-
-  claim search.is_solved_from(start, next)
-
-  prove every frame in start..search.pitches.size {
-    search.is_row(next[frame], frame, next[frame + 1..])
-  } by {
-    prove next[frame + 1..] == remaining[frame + 1..]
-  }
-}
-
 proof fn row_is_fewest(search: Search, remaining: [Totals], start: Size, level: Pitch) {
   require search.is_solved_from(0, remaining)
   require start < search.pitches.size
@@ -235,10 +178,6 @@ proof fn row_is_fewest(search: Search, remaining: [Totals], start: Size, level: 
   claim every piece: Candidate {
     if fork.fits(piece) { total <= fork.bits_with(piece, level) }
   }
-
-  unfold search.is_row(remaining[start], start, remaining[start + 1..])
-  prove fork.is_fewest(total, level)
-  unfold fork.is_fewest(total, level)
 }
 
 // ## Divisions
@@ -279,16 +218,10 @@ proof fn level_is_possible(search: Search, frame: Size, pitch: Pitch) {
     and (pitch - pitch_before(search.targets, frame)).abs() <= search.finder.tolerance
 
   claim search.levels_before(frame).has(nearest_level(pitch, search.finder.step))
-
-  before = pitch_before(search.targets, frame)
-  levels_keep_order(max(before - search.finder.tolerance, 0), pitch, search.finder.step)
-  levels_keep_order(pitch, min(before + search.finder.tolerance, max_pitch), search.finder.step)
 }
 
 proof fn opening_level_is_possible(search: Search) {
   claim search.levels_before(0).has(nearest_level(opening_pitch, search.finder.step))
-
-  level_is_possible(search, 0, opening_pitch)
 }
 
 proof fn breath_keeps_the_total(
@@ -305,14 +238,9 @@ proof fn breath_keeps_the_total(
   claim search.has_part(breath), search.levels_before(breath.end).has(level)
   claim search.bits_through(breath, level, remaining) == remaining[breath.start][level % exit_count]
 
-  runs_are_unique(search.pitches, breath.start, breath.end)
   prove every frame in breath.start..breath.end {
     search.targets[frame].pitch == pitch_before(search.targets, breath.start)
   }
-
-  prove pitch_before(search.targets, breath.end) == pitch_before(search.targets, breath.start)
-  unfold search.is_row(remaining[breath.start], breath.start, remaining[breath.start + 1..])
-  format.prices_are_right(breath, level, search.finder.step)
 }
 
 proof fn piece_is_a_part(
@@ -335,22 +263,13 @@ proof fn piece_is_a_part(
     and search.bits_through(segment, level, remaining) == fork.bits_with(piece, level)
 
   finder = search.finder
-  unfold finder.fits(piece, fork.ahead)
-  prove start + piece.length <= run_end(search.pitches, start)
   prove every frame in start..segment.end {
     search.pitches[frame] is some(sung)
       and segment.pitch_at(frame, finder.frame_micros) is some(drawn)
       and sung - finder.tolerance <= drawn <= sung + finder.tolerance
-  } by {
-    prove finder.is_near(finder.drawn(piece, frame - start), fork.ahead[frame - start])
-    prove segment.pitch_at(frame, finder.frame_micros) == finder.drawn(piece, frame - start)
   }
 
-  prove search.has_part(segment)
   last = finder.drawn(piece, piece.length - 1)
-  prove segment.pitch_at(segment.end - 1, finder.frame_micros) == last
-  prove search.next_level(segment, level) == piece.exit
-  prove finder.is_near(last, fork.ahead[piece.length - 1])
   level_is_possible(search, segment.end, last)
   candidates.price_is_right(finder, piece, fork.ahead, segment, level)
 }
@@ -364,7 +283,6 @@ proof fn no_part_is_shorter(search: Search, remaining: [Totals], segment: Segmen
     <= search.bits_through(segment, level, remaining)
 
   (finder, start) = (search.finder, segment.start)
-  unfold is_part(segment, search.pitches, finder.frame_micros, finder.tolerance)
   if segment.shape is :breath {
     breath_keeps_the_total(search, remaining, segment, level)
   } else {
@@ -396,14 +314,7 @@ proof fn part_is_a_piece(search: Search, segment: Segment) {
 
   finder = search.finder
   unfold is_part(segment, search.pitches, finder.frame_micros, finder.tolerance)
-  prove search.pitches[segment.start] is not none
-  prove segment.end <= run_end(search.pitches, segment.start)
-  prove every t in 0..piece.length { finder.is_near(finder.drawn(piece, t), ahead[t]) } by {
-    prove segment.pitch_at(segment.start + t, finder.frame_micros) == finder.drawn(piece, t)
-    prove search.pitches[segment.start + t] == ahead[t].pitch
-  }
-
-  unfold finder.fits(piece, ahead)
+  prove every t in 0..piece.length { finder.is_near(finder.drawn(piece, t), ahead[t]) }
 }
 
 proof fn none_is_shorter(search: Search, remaining: [Totals], segments: [Segment], end: Frame) {

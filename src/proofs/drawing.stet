@@ -54,16 +54,9 @@ proof fn samples_are_the_same(
   claim after == before
 
   places_are_the_same(move)
-  prove move.moved_view.frames_per_point() == move.view.frames_per_point()
   prove every i in 0..before.size { after[i] == before[i] } by {
     frame = first + (i + 1) * move.view.frames_per_point()
     prove move.view.is_at(before[i], frame, move.outline)
-    prove move.moved_view.is_at(after[i], frame, move.moved)
-    prove segment.is_moved_pitch(
-      move.moved.pitch_at(frame),
-      move.outline.pitch_at(frame),
-      move.cents,
-    )
   }
 }
 
@@ -83,8 +76,6 @@ proof fn traces_are_the_same(
   claim after == before
 
   places_are_the_same(move)
-  prove after[0] == before[0]
-  prove after[after.size - 1] == before[before.size - 1]
   (moved_between, between) = (after[1..after.size - 1], before[1..before.size - 1])
   prove moved_between == between by {
     if shape is :waver(waver) and moved_shape is :waver(moved_waver) {
@@ -92,17 +83,9 @@ proof fn traces_are_the_same(
       prove move.moved_view.pixels_per_cycle(moved_waver, move.moved.frame_micros) == pixels
       if pixels >= 4 {
         samples_are_the_same(move, moved_between, between, first, last)
-      } else {
-        prove move.moved_view.is_zigzag(moved_between, first, last, moved_waver)
-        prove move.view.is_zigzag(between, first, last, waver)
-        prove moved_between.size == between.size
-        prove every i in 0..between.size { moved_between[i] == between[i] }
       }
     }
   }
-
-  prove after == [after[0]] + moved_between + [after[after.size - 1]]
-  prove before == [before[0]] + between + [before[before.size - 1]]
 }
 
 proof fn strokes_are_the_same(
@@ -119,8 +102,6 @@ proof fn strokes_are_the_same(
 
   claim after.points == before.points
 
-  unfold move.moved_view.is_stroke_of(after, moved_piece, move.moved)
-  unfold move.view.is_stroke_of(before, piece, move.outline)
   (start, end) = (max(piece.start, move.view.start), min(piece.end, move.view.end))
   joints = Int(end < move.view.end and move.outline.pitch_at(end) is not none)
   prove (move.moved.pitch_at(end) is none) == (move.outline.pitch_at(end) is none)
