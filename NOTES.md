@@ -15,6 +15,8 @@
 
 ## Other rules
 - Of the pieces that lead to equally few bits, each is chosen in turn for the least mean square error.
+- A breath is stored whole, as one segment, however long it is.
+- A melody's range counts a waver's full depth, even if no frame falls on its crest or its trough.
 - A guide may have a piece that isn't a candidate, such as one of over 1,024 frames. It's read and drawn like any other.
 - A breath is drawn at least one pixel wide, and a mark at the very end of a view is drawn in its last column.
 - Neighboring pieces are drawn as one unbroken line, unless there's a breath between them.

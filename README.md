@@ -45,7 +45,7 @@ That draws a made-up recitation. To draw your own, pass a file that has a freque
 ## The candidate pieces
 Pitches and depths are rounded to steps of about two thirds of the tolerance. A candidate is any of these that stays within the tolerance, has no unvoiced frame and lasts at most 1,024 frames:
 - A **hold** at one pitch.
-- A **glide** in a straight line from one pitch to another.
+- A **glide** in a straight line from one pitch to another, over at least two frames.
 - A **waver** of at least two cycles, each of at least four frames. It's a sine wave from 2 to 9.75 Hz in quarters of a hertz, 2 to 17 steps deep, that begins at any eighth of a cycle.
 
 A piece's pitch is stored as a jump from the piece before, so the search finds the fewest bits for the whole track at once, even across breaths.
@@ -64,15 +64,27 @@ bench/main.stet measured these on one core of a server, for an hour at 100 frame
 The hour's recitation decodes in under a millisecond, and ten seconds of it are turned into lines in about 0.1 ms.
 
 ## How far to trust it
-**Checked on every call.** `encode` decodes its own guide and compares it with the track, and would panic rather than return a wrong one. It's proved that a guide which passes that check has every voiced frame within the tolerance, every breath and mark at its exact frame, and no piece across a breath. That the check always passes is only tested.
+**Proved.** `stet prove --list-claims` lists the claims.
+- `encode` returns a guide for every track, and never panics or hangs. It refuses only a mark outside the track, or more than 2^32 frames or marks.
+- That guide decodes to an outline with every voiced frame within the tolerance, every breath and mark at its exact frame, and no piece across a breath.
+- Its pieces are candidates, and no other division into candidates and whole breaths takes fewer bits. No shorter file decodes to such a division with the same marks, frame time and tolerance.
+- What's written reads back, and `decode` accepts exactly the bytes that src/layout.stet describes. No bytes can make it panic or hang, and it returns at most two segments or marks for each byte. An outline's segments cover its frames in order, with no gap or overlap.
+- `Track.from_hertz` keeps each frame and mark, and a frame is voiced exactly if its frequency is above zero.
+- `range` takes in every pitch of an outline. `transposed` and `centered_on` fail exactly if that range would leave 0 to 14,400 cents. Otherwise they move every voiced frame by the same number of cents, and leave breaths and marks where they were. `centered_on` puts the range's middle within half a cent of the pitch that it's given.
+- `draw` never panics or hangs. It returns one stroke, band or column for each piece, breath or mark in view, in order, and nothing else.
+  - A stroke's points are the outline's pitches at their frames, as `view.x` and `view.y` place them. They include the piece's first and last frames in view, and never cross a breath.
+  - A waver's points are at most a pixel or a frame apart. With under four pixels to a cycle, those between its ends are its crest and trough in turn, and not its pitches.
+  - No stroke has more than 2 × width + 2 points.
+- `view.x` and `view.y` are in proportion to frames and cents, rounded down, and a higher pitch is never below a lower one. `View.of` has every frame on the screen.
+- A transposed outline has the same points, bands and marks in its own `View.of`, at any size, scroll and zoom.
 
-**Proved.**
-- `encode` refuses a track only for a mark outside it, or for more than 2^32 frames or marks.
-- No bytes can make `decode` panic or loop forever, and it returns at most two segments or marks for each byte. An outline's segments cover its frames in order, with no gap or overlap.
-- A transposition that succeeds moves every voiced frame by the same number of cents, and leaves breaths and marks where they were.
-- `draw` always ends, and never panics. `view.y` never puts a higher pitch below a lower one.
+**Where the proofs stop.** They don't limit time, or cover running out of memory. They take a frame's pitch to be what `pitch_at` returns, and a guide's layout to be src/layout.stet, which shares its field widths, kind codes and levels with the code. A picture is proved as far as its points, and the lines between them are the canvas's.
+
+**Also checked on every call.** `encode` decodes its own guide and compares it with the track. That check is proved to pass.
 
 **Only tested.**
-- No other division into candidates has fewer bits. The search is compared with a plain model that tries them all (tests/model.tests).
-- The bytes, and the curves of glides and wavers, are as FORMAT.md says.
-- Frequencies become the right cents, and a picture's lines are in the right places, and the same in every vocal range.
+- The bytes, and the curves of glides and wavers, are as FORMAT.md says. They're compared with a guide worked by hand, and with a plain model that was written from that page (tests/model.tests).
+- A tie goes to the piece with the least mean square error. The model tries every other piece.
+- Frequencies become the right cents.
+- A piece's range is no wider than its ends, or its crest and trough.
+- A recitation takes at most 6 bytes a second at 25 cents (test/long_passage.stet).
