@@ -321,12 +321,38 @@ spec fn View.is_trace_of(
   between = points[1..points.size - 1]
   @is_at(points[0], first, outline)
     and @is_at(points[points.size - 1], last, outline)
+    and (shape is not :waver(_) or @is_true_to(points, first, last, outline))
     and match shape {
       :waver(waver) if @pixels_per_cycle(waver, outline.frame_micros) >= 4 =>
         @are_samples(between, first, last, outline)
       :waver(waver) => @is_zigzag(between, first, last, waver)
       else => between.is_empty()
     }
+}
+
+// A student sees no pitch that the outline doesn't have there, and misses no rise or fall. A piece
+// that `encode` writes has at most 1,024 frames.
+spec fn View.is_true_to(
+  self,
+  points: [Point],
+  first: Frame,
+  last: Frame,
+  outline: Outline,
+) -> Bool {
+  opaque
+
+  (every point in points {
+    any frame in first..last + 1 { @is_at(point, frame, outline) }
+  })
+    and (last - first >= 1024
+      or every frame in first..last + 1 { @reaches(points, frame, outline) })
+}
+
+// Whether the points in a frame's column go as high as its pitch, and as low.
+spec fn View.reaches(self, points: [Point], frame: Frame, outline: Outline) -> Bool {
+  outline.pitch_at(frame) is some(pitch)
+    and (any point in points { point.x == @x(frame) and point.y <= @y(pitch) })
+    and (any point in points { point.x == @x(frame) and point.y >= @y(pitch) })
 }
 
 // Whether a point shows the outline's pitch at a frame.

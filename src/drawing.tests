@@ -1,5 +1,6 @@
+import random
 import ./outline { assemble }
-import ./segment { Glide, max_frames }
+import ./segment { Glide, Phase, Rate, max_frames }
 
 const vibrato = Waver { center: 5050, depth: 40, rate: 20, phase: 0 }
 
@@ -107,4 +108,48 @@ test "a waver with under four columns a cycle is a zigzag between its ends" {
   picture = View { ..whole, start: 10, width: 7 }.draw(tune())
   expect pairs(picture.strokes[0])
     == [(0, 50), (1, 90), (2, 10), (3, 90), (4, 10), (5, 90), (6, 78)]
+}
+
+// Returns the top and the bottom row of each column that has a point.
+fn spans(points: [Point]) -> Map<Int, (Int, Int)> {
+  var found = Map<Int, (Int, Int)>()
+  for point in points {
+    (top, bottom) = found.get(point.x) else (point.y, point.y)
+    found[point.x] = (min(top, point.y), max(bottom, point.y))
+  }
+
+  found
+}
+
+// Half of these may be longer than a candidate, which the claims leave out.
+test "each column of a waver spans what its frames do" (rate: Rate, phase: Phase, seed: u32) {
+  var rng = random.new(seed)
+  frame_micros = [1, 30, 200, 1000, 2902, 10_000, 25_000][rng.below(7)]
+  end = 3 + rng.between(1, [1024, 20_000][rng.below(2)])
+  waver = Waver { center: 7200, depth: rng.between(2, 300), rate, phase }
+  segments: List<Segment> = [
+    Segment { start: 0, end: 3, shape: :breath },
+    Segment { start: 3, end, shape: :waver(waver) },
+  ]
+
+  sung = assemble(frame_micros, 25, end, segments, [])
+  start = rng.below(end)
+  fitted = View.of(sung, width: rng.between(1, [4, 720][rng.below(2)]), height: 1000)
+  view = View { ..fitted, start, end: start + rng.between(1, 2 * end) }
+
+  var every_frame = List<Point>()
+  for frame in view.start..view.end {
+    if sung.pitch_at(frame) is some(pitch) { every_frame.push(view.point(frame, pitch)) }
+  }
+
+  drawn = spans(view.draw(sung).strokes.flat_map(stroke => stroke.points))
+  expect drawn.keys() == spans(every_frame).keys()
+
+  // A phone can't visit billions of frames, so a crowded column may fall short by what the waver
+  // moves in a 256th of a cycle.
+  is_crowded = end - 3 > 1024 and view.end - view.start > 1024 * view.width
+  slack = if is_crowded { 12 } else { 0 }
+  for x, (top, bottom) in spans(every_frame) {
+    expect top <= drawn[x].0 <= top + slack and bottom - slack <= drawn[x].1 <= bottom
+  }
 }
