@@ -20,4 +20,3 @@
 - A guide may have a piece that isn't a candidate, such as one of over 1,024 frames. It's read and drawn like any other.
 - A breath is drawn at least one pixel wide, and a mark at the very end of a view is drawn in its last column.
 - Neighboring pieces are drawn as one unbroken line, unless there's a breath between them.
-- A waver with under four pixels to a cycle is drawn as a zigzag of its full depth.

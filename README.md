@@ -73,8 +73,8 @@ The hour's recitation decodes in under a millisecond, and ten seconds of it are 
 - `range` takes in every pitch of an outline. `transposed` and `centered_on` fail exactly if that range would leave 0 to 14,400 cents. Otherwise they move every voiced frame by the same number of cents, and leave breaths and marks where they were. `centered_on` puts the range's middle within half a cent of the pitch that it's given.
 - `draw` never panics or hangs. It returns one stroke, band or column for each piece, breath or mark in view, in order, and nothing else.
   - A stroke's points are the outline's pitches at their frames, as `view.x` and `view.y` place them. They include the piece's first and last frames in view, and never cross a breath.
-  - A waver's points are at most a pixel or a frame apart. With under four pixels to a cycle, those between its ends are its crest and trough in turn, and not its pitches.
-  - No stroke has more than 2 × width + 2 points.
+  - In each column, a waver's points go as high and as low as its frames there do. That's for wavers of up to 1,024 frames, which are all that `encode` writes.
+  - Between its ends, a stroke has at most twice as many points as columns. None has more than 2 × width + 3.
 - `view.x` and `view.y` are in proportion to frames and cents, rounded down, and a higher pitch is never below a lower one. `View.of` has every frame on the screen.
 - A transposed outline has the same points, bands and marks in its own `View.of`, at any size, scroll and zoom.
 
@@ -85,6 +85,7 @@ The hour's recitation decodes in under a millisecond, and ten seconds of it are 
 **Only tested.**
 - The bytes, and the curves of glides and wavers, are as FORMAT.md says. They're compared with a guide worked by hand, and with a plain model that was written from that page (tests/model.tests).
 - A tie goes to the piece with the least mean square error. The model tries every other piece.
+- A waver of over 1,024 frames is drawn in the same way. A column with over 1,024 of them may fall a little short of its crest or trough.
 - Frequencies become the right cents.
 - A piece's range is no wider than its ends, or its crest and trough.
 - A recitation takes at most 6 bytes a second at 25 cents (test/long_passage.stet).

@@ -8,6 +8,7 @@ import ./src/division
 import ./src/drawing
 import ./src/format
 import ./src/outline
+import ./src/sampling
 import ./src/segment { max_frames }
 import ./src/track
 
@@ -33,7 +34,7 @@ pub type OutOfRange = segment.OutOfRange
 
 // What a phone draws.
 pub type View = drawing.View
-pub type Pixels = drawing.Pixels
+pub type Pixels = sampling.Pixels
 pub type Picture = drawing.Picture
 pub type Stroke = drawing.Stroke
 pub type Point = drawing.Point

@@ -1,17 +1,15 @@
-// Turns an outline into lines for any canvas to draw. The work depends on the number of pixels and
-// of segments in view, and not on the number of frames.
+// Turns an outline into lines for any canvas to draw. There's a limit to the work for each pixel,
+// each segment in view and each of the outline's marks, however many frames there are.
 
 must not panic
 
 part proofs/drawing
 
 import ./outline { Outline, are_moved, is_moved, is_transposition, segments_are_in_order }
+import ./sampling { Axis, Pixels }
 import ./segment {
-  Frame, FrameMicros, Pitch, Range, Segment, Shape, Waver, cycle_micros, is_moved_range,
-  is_moved_shape, max_pitch,
+  Frame, FrameMicros, Pitch, Range, Segment, Shape, is_moved_range, is_moved_shape, max_pitch,
 }
-
-pub type Pixels = Int where 1 <= it <= 1 << 20
 
 // Shows the frames in `start..end` across `width` pixels, and `range` up `height` pixels, with
 // `margin` cents to spare above and below it. The view can run past the end of the passage, and its
@@ -56,8 +54,10 @@ pub fn View.x(self, frame: Frame) -> Int {
   claim if @start <= frame < @end { 0 <= result < @width }
   claim result * (@end - @start) <= (frame - @start) * @width < (result + 1) * (@end - @start)
 
-  ((frame - @start) * @width).floor_div(@end - @start)
+  @axis().x(frame)
 }
+
+fn View.axis(self) -> Axis { Axis { start: @start, end: @end, width: @width } }
 
 // Returns the row of a pitch. One that's beyond the margin is off the picture, for the canvas to
 // clip.
@@ -89,7 +89,7 @@ pub fn View.draw(self, outline: Outline) -> Picture {
   claim @are_columns_of(result.marks, outline.marks.filter(mark => @start <= mark <= @end))
 
   // A few bytes can describe a waver of billions of frames, which mustn't fill a phone's memory.
-  claim every stroke in result.strokes { stroke.points.size <= 2 * @width + 2 }
+  claim every stroke in result.strokes { stroke.points.size <= 2 * @width + 3 }
 
   var strokes = List<Stroke>(), breaths = List<Band>()
   first = outline.find_segment(@start) else outline.segments.size
@@ -156,7 +156,7 @@ fn View.stroke(self, piece: Segment, start: Frame, end: Frame, outline: Outline)
   proved require outline.segments.has(piece)
   proved require start == max(piece.start, @start), end == min(piece.end, @end)
 
-  claim @is_stroke_of(result, piece, outline), result.points.size <= 2 * @width + 2
+  claim @is_stroke_of(result, piece, outline), result.points.size <= 2 * @width + 3
 
   var points = @trace_piece(piece, start, end, outline)
 
@@ -177,80 +177,21 @@ fn View.trace_piece(
   require @start <= start, end <= @end
   proved require outline.segments.has(piece)
 
-  claim @is_trace_of(result, piece.shape, start, end - 1, outline), result.size <= 2 * @width + 1
+  claim @is_trace_of(result, piece, start, end - 1, outline), result.size <= 2 * @width + 2
 
-  frame_micros = outline.frame_micros
-  first = piece.pitch_at(start, frame_micros) else panic("a piece has a pitch at each frame")
-  last = piece.pitch_at(end - 1, frame_micros) else panic("a piece has a pitch at each frame")
-  var points: List<Point> = [@point(start, first)]
-  if piece.shape is :waver(waver) {
-    if @can_show_cycles(waver, frame_micros) {
-      points.append(@samples(piece, waver, start, end - 1, outline))
-    } else {
-      points.append(@zigzag(waver, start, end - 1))
-    }
-  }
+  frames = sampling.frames_to_draw(piece, start, end - 1, outline.frame_micros, @axis())
+  points = frames.map(frame => {
+    pitch =
+      piece.pitch_at(frame, outline.frame_micros) else panic("a piece has a pitch at each frame")
+    @point(frame, pitch)
+  })
 
-  points.push(@point(end - 1, last))
-  points
-}
-
-// Returns a waver's points between two of its frames.
-fn View.samples(
-  self,
-  piece: Segment,
-  waver: Waver,
-  first: Frame,
-  last: Frame,
-  outline: Outline,
-) -> List<Point> {
-  require piece.start <= first <= last < piece.end, @start <= first, last < @end
-  proved require outline.segments.has(piece), piece.shape == :waver(waver)
-
-  claim @are_samples(result, first, last, outline), result.size < 2 * @width
-
-  var points = List<Point>()
-  stride = max((@end - @start) / @width, 1)
-  prove @end - @start <= 2 * @width * stride
-  for frame in first + stride..last by stride {
-    invariant frame == first + (points.size + 1) * stride
-    invariant every i in 0..points.size { @is_at(points[i], first + (i + 1) * stride, outline) }
-
-    points.push(@point(frame, waver.pitch_at(frame - piece.start, outline.frame_micros)))
+  prove every i in 0..frames.size { @is_at(points[i], frames[i], outline) }
+  prove if piece.shape is :waver(_) { @is_true_to(points, start, end - 1, outline) } by {
+    waver_is_drawn_truly(self, points, piece, start, end - 1, outline)
   }
 
   points
-}
-
-// Returns a point for each column between two frames.
-fn View.zigzag(self, waver: Waver, first: Frame, last: Frame) -> List<Point> {
-  require @start <= first <= last < @end
-
-  claim @is_zigzag(result, first, last, waver)
-
-  var points = List<Point>()
-  for x in @x(first) + 1..@x(last) {
-    pitch = if x % 2 == 0 { waver.center + waver.depth } else { waver.center - waver.depth }
-    points.push(Point { x, y: @y(pitch) })
-  }
-
-  points
-}
-
-// With under four pixels to a cycle, samples of a waver could look like a slower one, or like a
-// hold. It's then drawn as a zigzag of its full depth.
-fn View.can_show_cycles(self, waver: Waver, frame_micros: FrameMicros) -> Bool {
-  claim result == (@pixels_per_cycle(waver, frame_micros) >= 4)
-
-  // If frames are left out, there are still four points to a cycle.
-  claim if result and @frames_per_point() > 1 {
-    4 * @frames_per_point() * frame_micros * waver.rate <= cycle_micros
-  } by {
-    turn = frame_micros * waver.rate
-    prove @frames_per_point() * @width * turn <= (@end - @start) * turn
-  }
-
-  4 * (@end - @start) * frame_micros * waver.rate <= cycle_micros * @width
 }
 
 // A mark at the view's end is drawn in the last column, so that one at the end of a passage is
@@ -303,30 +244,31 @@ spec fn View.is_stroke_of(self, stroke: Stroke, piece: Segment, outline: Outline
   own = stroke.points.size - Int(is_joined)
   stroke.shape == piece.shape
     and own >= 0
-    and @is_trace_of(stroke.points[..own], piece.shape, start, end - 1, outline)
+    and @is_trace_of(stroke.points[..own], piece, start, end - 1, outline)
     and (not is_joined or @is_at(stroke.points[own], end, outline))
 }
 
-// A hold or a glide is a straight line between its ends, and only a waver has points between them.
+// The points are on the outline, in order from one frame to another. A hold or a glide is a
+// straight line between its ends, and a waver adds at most two points to a column.
 spec fn View.is_trace_of(
   self,
   points: [Point],
-  shape: Shape,
+  piece: Segment,
   first: Frame,
   last: Frame,
   outline: Outline,
 ) -> Bool {
-  if points.size < 2 { return false }
+  if not (piece.start <= first <= last < piece.end) { return false }
 
-  between = points[1..points.size - 1]
-  @is_at(points[0], first, outline)
-    and @is_at(points[points.size - 1], last, outline)
-    and (shape is not :waver(_) or @is_true_to(points, first, last, outline))
-    and match shape {
-      :waver(waver) if @pixels_per_cycle(waver, outline.frame_micros) >= 4 =>
-        @are_samples(between, first, last, outline)
-      :waver(waver) => @is_zigzag(between, first, last, waver)
-      else => between.is_empty()
+  frames = sampling.frames_to_draw(piece, first, last, outline.frame_micros, @axis())
+  points.size == frames.size
+    and (every i in 0..frames.size { @is_at(points[i], frames[i], outline) })
+    and sampling.runs_from(frames, first, last)
+    and if piece.shape is :waver(_) {
+      @is_true_to(points, first, last, outline)
+        and points.size <= 2 + 2 * (@x(last) - @x(first) + 1)
+    } else {
+      points.size == 2
     }
 }
 
@@ -361,35 +303,4 @@ spec fn View.is_at(self, point: Point, frame: Int, outline: Outline) -> Bool {
     and outline.pitch_at(frame) is some(pitch)
     and point.x == @x(frame)
     and point.y == @y(pitch)
-}
-
-// A rate is in quarters of a hertz.
-spec fn View.pixels_per_cycle(self, waver: Waver, frame_micros: FrameMicros) -> Int {
-  4 * 1_000_000 * @width / ((@end - @start) * frame_micros * waver.rate)
-}
-
-// The whole frames in a pixel, or 1 if a frame is wider than that.
-spec fn View.frames_per_point(self) -> Int { max((@end - @start) / @width, 1) }
-
-// Whether the points are on the outline, and evenly spaced all the way between two frames.
-spec fn View.are_samples(
-  self,
-  points: [Point],
-  first: Frame,
-  last: Frame,
-  outline: Outline,
-) -> Bool {
-  points.size == max(last - first - 1, 0) / @frames_per_point() and every i in 0..points.size {
-    @is_at(points[i], first + (i + 1) * @frames_per_point(), outline)
-  }
-}
-
-// Whether each column between two frames has a point, at the waver's crest and its trough in turn.
-spec fn View.is_zigzag(self, points: [Point], first: Frame, last: Frame, waver: Waver) -> Bool {
-  points.size == max(@x(last) - @x(first) - 1, 0) and every i, point in points {
-    point.x == @x(first) + 1 + i
-      and point.y == @y(
-        if point.x % 2 == 0 { waver.center + waver.depth } else { waver.center - waver.depth }
-      )
-  }
 }

@@ -1,6 +1,6 @@
 import random
 import ./outline { assemble }
-import ./segment { Glide, Phase, Rate, max_frames }
+import ./segment { Glide, Phase, Rate, Waver, max_frames }
 
 const vibrato = Waver { center: 5050, depth: 40, rate: 20, phase: 0 }
 
@@ -81,7 +81,7 @@ test "every point is on the screen, from left to right" (start: u8, length: u8, 
   expect points.map(point => point.x).is_sorted()
 }
 
-test "the longest waver takes a point for each pixel, and keeps its depth" {
+test "the longest waver takes two points for each pixel, and keeps its depth" {
   endless = assemble(
     25_000,
     10,
@@ -90,7 +90,7 @@ test "the longest waver takes a point for each pixel, and keeps its depth" {
     [],
   )
   points = View { ..whole, end: max_frames }.draw(endless).strokes[0].points
-  expect points.size == 260 and (points[1].y, points[2].y) == (90, 10)
+  expect points.size == 2 * 260 + 2 and spans(points).values() == List.filled(260, (10, 90))
 }
 
 test "a view that scrolls into a waver shows that part of its curve" {
@@ -98,16 +98,16 @@ test "a view that scrolls into a waver shows that part of its curve" {
   expect picture.strokes.map(pairs) == [[(0, 22), (10, 50), (20, 78), (30, 90), (40, 78)]]
 }
 
-test "a waver has a point in each column, down to four columns a cycle" {
-  picture = View { ..whole, start: 10, width: 8 }.draw(tune())
-  expect pairs(picture.strokes[0])
-    == [(0, 50), (1, 10), (2, 50), (3, 90), (4, 50), (5, 10), (6, 50), (7, 90), (7, 78)]
+test "a waver with four columns a cycle keeps all its frames" {
+  points = View { ..whole, start: 10, width: 8 }.draw(tune()).strokes[0].points
+  expect points.map(point => point.x) == List.filled_by(16, frame => frame / 2)
+  expect points.map(point => point.y)
+    == List.filled_by(16, frame => [50, 22, 10, 22, 50, 78, 90, 78][frame % 8])
 }
 
-test "a waver with under four columns a cycle is a zigzag between its ends" {
-  picture = View { ..whole, start: 10, width: 7 }.draw(tune())
-  expect pairs(picture.strokes[0])
-    == [(0, 50), (1, 90), (2, 10), (3, 90), (4, 10), (5, 90), (6, 78)]
+test "a waver with a column to a cycle has its crests and troughs in order, between its ends" {
+  picture = View { ..whole, start: 10, width: 2 }.draw(tune())
+  expect pairs(picture.strokes[0]) == [(0, 50), (0, 10), (0, 90), (1, 10), (1, 90), (1, 78)]
 }
 
 // Returns the top and the bottom row of each column that has a point.

@@ -72,10 +72,11 @@ pub spec fn is_moved_range(moved: Range?, original: Range?, cents: Int) -> Bool 
   }
 }
 
-// Whether a shape's range is higher by `cents`, and a waver is still one of the same rate.
+// Whether a shape's range is higher by `cents`, and a waver keeps its rate and its phase.
 pub spec fn is_moved_shape(moved: Shape, original: Shape, cents: Int) -> Bool {
   is_moved_range(moved.range(), original.range(), cents) and match original {
-    :waver(before) => moved is :waver(after) and after.rate == before.rate
+    :waver(before) =>
+      moved is :waver(after) and after.rate == before.rate and after.phase == before.phase
     else => moved is not :waver(_)
   }
 }

@@ -1,6 +1,74 @@
-// Why a transposed outline has the same picture.
+// Why a waver's line misses no rise or fall, and why a transposed outline has the same picture.
 
 part of drawing
+
+proof fn waver_is_drawn_truly(
+  view: View,
+  points: [Point],
+  piece: Segment,
+  first: Frame,
+  last: Frame,
+  outline: Outline,
+) {
+  require piece.start <= first <= last < piece.end,
+    piece.shape is :waver(_),
+    outline.segments.has(piece)
+
+  spec frames = sampling.frames_to_draw(piece, first, last, outline.frame_micros, view.axis())
+
+  require points.size == frames.size
+  require every i in 0..frames.size { view.is_at(points[i], frames[i], outline) }
+
+  claim view.is_true_to(points, first, last, outline)
+
+  prove every i in 0..frames.size { first <= frames[i] <= last }
+  prove every point in points {
+    any frame in first..last + 1 { view.is_at(point, frame, outline) }
+  }
+
+  if last - first < 1024 {
+    prove every frame in first..last + 1 { view.reaches(points, frame, outline) } by {
+      if piece.shape is :waver(waver) {
+        wave = sampling.Wave.of(waver, piece.start, outline.frame_micros)
+        prove wave.is_between(frame, frames, view.axis())
+        prove every other in first..last + 1 {
+          outline.pitch_at(other) is some(pitch) and pitch == waver.center + wave.height(other)
+        }
+
+        frame_is_reached(view, points, frames, frame, wave, waver.center, outline)
+      }
+    }
+  }
+}
+
+proof fn frame_is_reached(
+  view: View,
+  points: [Point],
+  frames: [Frame],
+  frame: Frame,
+  wave: sampling.Wave,
+  center: Pitch,
+  outline: Outline,
+) {
+  require wave.is_between(frame, frames, view.axis()), points.size == frames.size
+  require outline.pitch_at(frame) is some(pitch) and pitch == center + wave.height(frame)
+  require every i in 0..frames.size {
+    wave.start <= frames[i]
+      and view.is_at(points[i], frames[i], outline)
+      and outline.pitch_at(frames[i]) is some(drawn)
+      and drawn == center + wave.height(frames[i])
+  }
+
+  claim view.reaches(points, frame, outline)
+
+  prove every a: Pitch {
+    every b: Pitch {
+      if a <= b { view.y(b) <= view.y(a) }
+    }
+  } by {
+    higher_is_never_lower(view, a, b)
+  }
+}
 
 // An outline in a view, and both of them moved by the same number of cents.
 spec data Move { view: View, outline: Outline, moved_view: View, moved: Outline, cents: Int }
@@ -40,51 +108,33 @@ proof fn shown_are_moved(move: Move, after: [Segment], before: [Segment], micros
   if last >= 0 { shown_are_moved(move, after[..last], before[..last], micros) }
 }
 
-proof fn samples_are_the_same(
-  move: Move,
-  after: [Point],
-  before: [Point],
-  first: Frame,
-  last: Frame,
-) {
-  require move.is_valid()
-  require move.moved_view.are_samples(after, first, last, move.moved)
-  require move.view.are_samples(before, first, last, move.outline)
-
-  claim after == before
-
-  places_are_the_same(move)
-  prove every i in 0..before.size { after[i] == before[i] } by {
-    frame = first + (i + 1) * move.view.frames_per_point()
-    prove move.view.is_at(before[i], frame, move.outline)
-  }
-}
-
 proof fn traces_are_the_same(
   move: Move,
-  moved_shape: Shape,
-  shape: Shape,
+  moved_piece: Segment,
+  piece: Segment,
   after: [Point],
   before: [Point],
   first: Frame,
   last: Frame,
 ) {
-  require move.is_valid(), is_moved_shape(moved_shape, shape, move.cents)
-  require move.moved_view.is_trace_of(after, moved_shape, first, last, move.moved)
-  require move.view.is_trace_of(before, shape, first, last, move.outline)
+  require move.is_valid(), is_moved(moved_piece, piece, move.cents, move.outline.frame_micros)
+  require move.moved_view.is_trace_of(after, moved_piece, first, last, move.moved)
+  require move.view.is_trace_of(before, piece, first, last, move.outline)
 
   claim after == before
 
   places_are_the_same(move)
-  (moved_between, between) = (after[1..after.size - 1], before[1..before.size - 1])
-  prove moved_between == between by {
-    if shape is :waver(waver) and moved_shape is :waver(moved_waver) {
-      pixels = move.view.pixels_per_cycle(waver, move.outline.frame_micros)
-      prove move.moved_view.pixels_per_cycle(moved_waver, move.moved.frame_micros) == pixels
-      if pixels >= 4 {
-        samples_are_the_same(move, moved_between, between, first, last)
-      }
-    }
+  frames = sampling.frames_to_draw(piece, first, last, move.outline.frame_micros, move.view.axis())
+  prove frames == sampling.frames_to_draw(
+    moved_piece,
+    first,
+    last,
+    move.moved.frame_micros,
+    move.moved_view.axis(),
+  )
+  prove every i in 0..before.size { after[i] == before[i] } by {
+    prove move.view.is_at(before[i], frames[i], move.outline)
+    prove move.moved_view.is_at(after[i], frames[i], move.moved)
   }
 }
 
@@ -108,5 +158,5 @@ proof fn strokes_are_the_same(
   places_are_the_same(move)
   moved_trace = after.points[..after.points.size - joints]
   own_trace = before.points[..before.points.size - joints]
-  traces_are_the_same(move, after.shape, before.shape, moved_trace, own_trace, start, end - 1)
+  traces_are_the_same(move, moved_piece, piece, moved_trace, own_trace, start, end - 1)
 }
