@@ -88,6 +88,8 @@ fn Wave.by_column(self, start: Frame, end: Frame, axis: Axis) -> List<Frame> {
       frames.is_sorted(),
       every frame in frames { start <= frame < min(from, end) }
     invariant frames.size <= 2 * (axis.x(from) - axis.x(start) + Int(from == end))
+
+    // The columns so far have their lowest and highest frames.
     invariant if end - start <= most_visits {
       every frame in start..from { @is_between(frame, frames, axis) }
     }
@@ -96,14 +98,8 @@ fn Wave.by_column(self, start: Frame, end: Frame, axis: Axis) -> List<Frame> {
 
     to = min(axis.column_end(from), end)
     (lowest, highest) = @extremes(from, to)
-    spec earlier = frames
     frames.push(min(lowest, highest))
     if lowest != highest { frames.push(max(lowest, highest)) }
-    prove frames.has(lowest) and frames.has(highest)
-    prove every frame in earlier { frames.has(frame) }
-    prove every frame in start..from {
-      if @is_between(frame, earlier, axis) { @is_between(frame, frames, axis) }
-    }
 
     prove every frame in from..to { axis.x(frame) == axis.x(from) }
     prove if end - start <= most_visits {

@@ -22,15 +22,11 @@ proof fn waver_is_drawn_truly(
   claim view.is_true_to(points, first, last, outline)
 
   prove every i in 0..frames.size { first <= frames[i] <= last }
-  prove every point in points {
-    any frame in first..last + 1 { view.is_at(point, frame, outline) }
-  }
 
   if last - first < 1024 {
     prove every frame in first..last + 1 { view.reaches(points, frame, outline) } by {
       if piece.shape is :waver(waver) {
         wave = sampling.Wave.of(waver, piece.start, outline.frame_micros)
-        prove wave.is_between(frame, frames, view.axis())
         prove every other in first..last + 1 {
           outline.pitch_at(other) is some(pitch) and pitch == waver.center + wave.height(other)
         }
@@ -65,8 +61,6 @@ proof fn frame_is_reached(
     every b: Pitch {
       if a <= b { view.y(b) <= view.y(a) }
     }
-  } by {
-    higher_is_never_lower(view, a, b)
   }
 }
 
@@ -134,7 +128,6 @@ proof fn traces_are_the_same(
   )
   prove every i in 0..before.size { after[i] == before[i] } by {
     prove move.view.is_at(before[i], frames[i], move.outline)
-    prove move.moved_view.is_at(after[i], frames[i], move.moved)
   }
 }
 
@@ -154,7 +147,6 @@ proof fn strokes_are_the_same(
 
   (start, end) = (max(piece.start, move.view.start), min(piece.end, move.view.end))
   joints = Int(end < move.view.end and move.outline.pitch_at(end) is not none)
-  prove (move.moved.pitch_at(end) is none) == (move.outline.pitch_at(end) is none)
   places_are_the_same(move)
   moved_trace = after.points[..after.points.size - joints]
   own_trace = before.points[..before.points.size - joints]
