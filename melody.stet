@@ -46,8 +46,8 @@ pub fn encode(measured: Track, tolerance: Tolerance) -> List<u8> fails InvalidTr
   claim never panics
   claim terminates
   claim fails
-    == (measured.pitches.size > max_frames
-      or measured.marks.size > max_frames
+    == (measured.pitches.size > 1 << 32
+      or measured.marks.size > 1 << 32
       or any mark in measured.marks { mark < 0 or mark > measured.pitches.size })
   claim if succeeds { is_faithful(decode(result), measured, tolerance) }
   claim if succeeds { is_made_of_candidates(decode(result), measured, tolerance) }

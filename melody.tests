@@ -13,9 +13,14 @@ test "marks can be unsorted, repeated, in a breath or at either end" {
   expect decode(encode(Track { ..phrase(), marks: [6, 3, 0, 3] }, 29)).marks == [0, 3, 3, 6]
 }
 
-test "a mark outside the track is refused" {
+test "a mark outside the track is refused, and named" {
   mark = each(-1, 7, Int.min_value(), Int.max_value())
-  expect encode(Track { ..phrase(), marks: [2, mark] }, 29) fails :mark_outside(_)
+  _ = encode(Track { ..phrase(), marks: [2, mark] }, 29) catch problem {
+    expect problem == :mark_outside(mark)
+    return
+  }
+
+  panic("the mark was accepted")
 }
 
 test "an empty track has a guide" {

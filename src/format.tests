@@ -86,3 +86,8 @@ test "an impossible value is refused" {
 
   expect read(packed(digits)) fails :out_of_range(_)
 }
+
+test "a refusal says how many bytes it took to find an impossible value" {
+  expect read(packed("00000001 10000000000000") + [0, 0]) fails :out_of_range(3)
+  expect read(packed(header + "00 0001101100") + [0, 0]) fails :out_of_range(8)
+}
