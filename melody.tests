@@ -69,3 +69,15 @@ test "a guide with any one bit flipped is refused, or can be drawn" {
   picture = View.of(received, 100, 100).draw(received)
   expect picture.strokes.size + picture.breaths.size == received.segments.size
 }
+
+test "every pitch is given to the frequencies within half a cent of it" {
+  offset = each(-0.499, 0.0, 0.499)
+  hertz = List.filled_by(14_401, cents => 440.0 * (2.0).pow((F64(cents - 6900) + offset) / 1200.0))
+  pitches = List<Pitch?>.filled_by(14_401, cents => cents)
+  expect hertz.map(pitch_of) == pitches
+  expect Track.from_hertz(10_000, hertz).pitches == pitches
+}
+
+test "a frequency outside the range has no pitch" {
+  expect pitch_of(each(0.0, -440.0, 8.17, 33_500.0, 0.0 / 0.0, F64.infinity())) is none
+}
