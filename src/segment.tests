@@ -33,3 +33,10 @@ test "a waver follows a true sine wave" (
   // The angle is up to a 256th of a cycle behind, which is 2.46 cents here, and then it's rounded.
   expect (F64(pitch) - exact).abs() < 2.97
 }
+
+// The claims on ranges and on transposing share `Shape.range` with the code. If it were too wide, a
+// melody would be off a student's center, or be refused where it has room.
+test "a piece's range is just what it draws, given enough frames" (shape: Shape) {
+  pitches = drawn(shape, 2000, 400).filter_map(pitch => pitch)
+  expect shape.range()?.low == pitches.min() and shape.range()?.high == pitches.max()
+}
