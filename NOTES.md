@@ -1,9 +1,12 @@
 # Notes
 
 ## Open questions
-- **Is every silence a breath?** A pitch track can't tell a breath from a voiceless consonant or a tracker's dropout. Every run of unvoiced frames is kept as a breath, however short.
+- **Is every silence a breath?** A pitch track can't tell a breath from a voiceless consonant or a tracker's dropout. Every run of unvoiced frames is kept as a breath, however short. Bridging short gaps would give a smoother picture, but would draw pitches that weren't measured.
 - **Does a phrase mark end a piece?** The spec only says so of breaths. A mark is stored apart from the pieces, and may fall inside a piece or a breath.
-- **How exact is a measured pitch?** Pitches are whole cents, and the tolerance is counted from those. A pitch that's given in hertz is first rounded, by at most half a cent.
+- **How exact is a measured pitch?** Pitches are whole cents, and the tolerance is counted from those. A pitch that's given in hertz is first rounded, by at most half a cent, so it may be drawn 25.5 cents away at a tolerance of 25. Counting from the frequency would need fractions of a cent in a track, and would rule out a tolerance of 0.
+- **Should a guide have a checksum?** It has none, and relies on how it's sent. About one flipped bit in four gives a wrong melody that decodes without an error. A checksum would take four bytes, and a new version of the format.
+- **Should `decode` limit a guide's size?** That's left to the caller. Decoding and drawing can take 300 times a crafted guide's size in memory, so a few megabytes could break rule 5 on a cheap phone. A limit would also refuse the longest real guides.
+- **Should there be more kinds of waver?** A vibrato that's deeper than 17 steps, which is 119 cents at a tolerance of 10, is stored as glides, at about 40 bytes a second. One between two rates takes several pieces. Wider fields would need a new version of the format.
 
 ## Rules that must always hold
 1. The guide never shows a voiced frame further from the teacher's pitch than the tolerance.

@@ -21,17 +21,17 @@ fn main() {
 }
 ```
 
-Pitches are whole cents, which are hundredths of a semitone, and 6900 is 440 Hz. A tolerance of 25 cents is a good start. The package follows the track faithfully, so remove a tracker's octave errors first.
+Pitches are whole cents, which are hundredths of a semitone, and 6900 is 440 Hz. A tolerance of 25 cents is a good start. It's counted from those whole cents, so a guide may be half a cent further from a frequency. The package follows the track faithfully, so remove a tracker's octave errors first.
 
 | Call | What it does |
 |-|-|
-| `Track.from_hertz(frame_micros, hertz, marks)` | Rounds frequencies to cents. Zero, a negative number or NaN is a frame with no voice. You can also build a `Track` from pitches. |
+| `Track.from_hertz(frame_micros, hertz, marks)` | Rounds frequencies to cents. Zero, a negative number or NaN is a frame with no voice, and any other frequency outside 8.2 Hz to 33 kHz is refused. You can also build a `Track` from pitches. |
 | `encode(track, tolerance)` | Returns the guide's bytes ([FORMAT.md](FORMAT.md)). Marks can be in any order, from frame 0 to the track's end. |
-| `decode(guide)` | Returns an `Outline`, with its `segments` and sorted `marks`. It refuses bytes that are cut short or impossible, but there's no checksum. |
+| `decode(guide)` | Returns an `Outline`, with its `segments` and sorted `marks`. It refuses bytes that are cut short or impossible, but there's no checksum, so a damaged guide may decode to another melody. |
 | `outline.pitch_at(frame)` | Returns the pitch at a frame, or none in a breath. |
 | `outline.transposed(cents)`, `outline.centered_on(pitch)` | Move the melody to another vocal range. |
 | `View.of(outline, width, height)` | Fits the whole passage on a screen, with a `margin` of 100 cents above and below its `range`. Change its `start` and `end` to scroll or zoom. |
-| `view.draw(outline)` | Returns a line for each piece, a band for each breath and a column for each mark. `view.x(frame)` and `view.y(pitch)` place a cursor. |
+| `view.draw(outline)` | Returns a line for each piece, a band for each breath and a column for each mark. `view.x(frame)` and `view.y(pitch)` place a cursor. Draw the lines with round caps, since a lone voiced frame is a line of no length. |
 
 ## The demo
     stet build demo/main.stet -o tmp/demo
@@ -63,18 +63,20 @@ bench/main.stet measured these on one core of a server, for an hour at 100 frame
 
 The hour's recitation decodes in under a millisecond, and ten seconds of it are turned into lines in about 0.1 ms.
 
+Limit the size of a guide from a stranger before you decode it. An hour's recitation is 19 KB, and a crafted megabyte can take 300 MB or 0.8 s to decode and draw.
+
 ## How far to trust it
 **Proved.** `stet prove --list-claims` lists the claims.
 - `encode` returns a guide for every track, and never panics or hangs. It refuses only a mark outside the track, or more than 2^32 frames or marks.
 - That guide decodes to an outline with every voiced frame within the tolerance, every breath and mark at its exact frame, and no piece across a breath.
 - Its pieces are candidates, and no other division into candidates and whole breaths takes fewer bits. No shorter file decodes to such a division with the same marks, frame time and tolerance.
 - What's written reads back, and `decode` accepts exactly the bytes that src/layout.stet describes. No bytes can make it panic or hang, and it returns at most two segments or marks for each byte. An outline's segments cover its frames in order, with no gap or overlap.
-- `Track.from_hertz` keeps each frame and mark, and a frame is voiced exactly if its frequency is above zero.
+- If `Track.from_hertz` succeeds, it keeps each frame and mark, and a frame is voiced exactly if its frequency is above zero.
 - `range` takes in every pitch of an outline. `transposed` and `centered_on` fail exactly if that range would leave 0 to 14,400 cents. Otherwise they move every voiced frame by the same number of cents, and leave breaths and marks where they were. `centered_on` puts the range's middle within half a cent of the pitch that it's given.
 - `draw` never panics or hangs. It returns one stroke, band or column for each piece, breath or mark in view, in order, and nothing else.
   - A stroke's points are the outline's pitches at their frames, as `view.x` and `view.y` place them. They include the piece's first and last frames in view, and never cross a breath.
   - In each column, a waver's points go as high and as low as its frames there do. That's for wavers of up to 1,024 frames, which are all that `encode` writes.
-  - Between its ends, a stroke has at most twice as many points as columns. None has more than 2 × width + 3.
+  - A stroke has at most two points for each column that it spans, and three more.
 - `view.x` and `view.y` are in proportion to frames and cents, rounded down, and a higher pitch is never below a lower one. `View.of` has every frame on the screen.
 - A transposed outline has the same points, bands and marks in its own `View.of`, at any size, scroll and zoom.
 
@@ -86,6 +88,6 @@ The hour's recitation decodes in under a millisecond, and ten seconds of it are 
 - The bytes, and the curves of glides and wavers, are as FORMAT.md says. They're compared with a guide worked by hand, and with a plain model that was written from that page (tests/model.tests).
 - A tie goes to the piece with the least mean square error. The model tries every other piece.
 - A waver of over 1,024 frames is drawn in the same way. A column with over 1,024 of them may fall a little short of its crest or trough.
-- Frequencies become the right cents.
+- Frequencies become the right cents, and only those out of range are refused.
 - A piece's range is no wider than its ends, or its crest and trough.
 - A recitation takes at most 6 bytes a second at 25 cents (test/long_passage.stet).
