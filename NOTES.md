@@ -1,25 +1,32 @@
 # Notes
 
 ## Open questions
-- **Is every silence a breath?** A pitch track can't tell a breath from a voiceless consonant or a tracker's dropout. Every run of unvoiced frames is kept as a breath, however short. Bridging short gaps would give a smoother picture, but would draw pitches that weren't measured.
-- **Does a phrase mark end a piece?** The spec only says so of breaths. A mark is stored apart from the pieces, and may fall inside a piece or a breath.
-- **How exact is a measured pitch?** Pitches are whole cents, and the tolerance is counted from those. A pitch that's given in hertz is first rounded, by at most half a cent, so it may be drawn 25.5 cents away at a tolerance of 25. Counting from the frequency would need fractions of a cent in a track, and would rule out a tolerance of 0.
-- **Should a guide have a checksum?** It has none, and relies on how it's sent. About one flipped bit in four gives a wrong melody that decodes without an error. A checksum would take four bytes, and a new version of the format.
-- **Should `decode` limit a guide's size?** That's left to the caller. Decoding and drawing can take 300 times a crafted guide's size in memory, so a few megabytes could break rule 5 on a cheap phone. A limit would also refuse the longest real guides.
-- **Should there be more kinds of waver?** A vibrato that's deeper than 17 steps, which is 119 cents at a tolerance of 10, is stored as glides, at about 40 bytes a second. One between two rates takes several pieces. Wider fields would need a new version of the format.
+- **Which reason is given for an end silence that's named both ways?** Two of the four reasons fit. It's refused as named both ways, which the ticket lists first.
+- **Does a stretch show a mark on the first frame of the breath after it?** It does, in its last column, as any view shows a mark at its very end. Leaving it out would also hide a mark at the end of the passage.
 
 ## Rules that must always hold
 1. The guide never shows a voiced frame further from the teacher's pitch than the tolerance.
-2. Every breath begins and ends at the frame where the teacher's did, and no piece runs across one.
+2. Every silence, whether a breath or a gap, begins and ends at the frame where the teacher's did, and no piece runs across one.
 3. Every phrase mark is at the frame where the teacher put it.
 4. No other choice of candidate pieces would make the guide shorter.
-5. No file, however damaged, crashes or hangs a student's phone.
-6. The melody has the same shape in every vocal range.
+5. No file, however damaged, crashes or hangs a student's phone. Limiting a guide's size is the app's job.
+6. The melody has the same shape in every vocal range, and so do its gaps, its bridges and each stretch.
+7. A student is shown a breath exactly where the teacher's choices put one, to the frame, and nowhere else.
+8. Every frame outside a breath is in exactly one stretch, and no stretch holds a breath.
+9. Choosing breaths never changes a pitch, a piece or a mark.
 
 ## Other rules
+- A silence at either end of the track is a breath. Any other is what the teacher named it, or else a breath if it lasts at least the shortest breath, and a gap if not.
+- A named frame is refused if it's voiced, outside the track, in a silence named both ways, or in an end silence named as a gap. The lowest such frame is given, but a mark outside the track is reported first.
+- A guide without gaps has the bytes that it had before there were gaps. One with gaps is larger by at most a bit for each silence, plus three bytes.
+- A guide is refused if it has a gap at either end or beside another silence, or says that it has gaps and has none.
+- Only a breath gets a band. Each gap with a frame in view gets a bridge between the voiced frames on its two sides, even if they're off the screen.
+- A stretch runs from a breath or the start to the next breath or the end, and is never empty, even between two breaths that touch.
+- A waver of any length has a point in every column that has one of its frames.
+- A phrase mark doesn't end a piece, and may fall inside a piece or a silence.
 - Of the pieces that lead to equally few bits, each is chosen in turn for the least mean square error.
-- A breath is stored whole, as one segment, however long it is.
-- A melody's range counts a waver's full depth, even if no frame falls on its crest or its trough.
+- A silence is stored whole, as one segment, however long it is.
+- A melody's or a stretch's range counts a waver's full depth, even if no frame falls on its crest or its trough.
 - A guide may have a piece that isn't a candidate, such as one of over 1,024 frames. It's read and drawn like any other.
 - A breath is drawn at least one pixel wide, and a mark at the very end of a view is drawn in its last column.
-- Neighboring pieces are drawn as one unbroken line, unless there's a breath between them.
+- Neighboring pieces are drawn as one unbroken line, unless there's a silence between them.
