@@ -75,6 +75,7 @@ Limit the size of a guide from a stranger before you decode it. An hour's recita
 - `range` takes in every pitch of an outline. `transposed` and `centered_on` fail exactly if that range would leave 0 to 14,400 cents. Otherwise they move every voiced frame by the same number of cents, and leave breaths and marks where they were. `centered_on` puts the range's middle within half a cent of the pitch that it's given.
 - `draw` never panics or hangs. It returns one stroke, band or column for each piece, breath or mark in view, in order, and nothing else.
   - A stroke's points are the outline's pitches at their frames, as `view.x` and `view.y` place them. They include the piece's first and last frames in view, and never cross a breath.
+  - A waver of any length has a point in every column that has one of its frames in view.
   - In each column, a waver's points go as high and as low as its frames there do. That's for wavers of up to 1,024 frames, which are all that `encode` writes.
   - A stroke has at most two points for each column that it spans, and three more.
 - `view.x` and `view.y` are in proportion to frames and cents, rounded down, and a higher pitch is never below a lower one. `View.of` has every frame on the screen.
@@ -87,7 +88,7 @@ Limit the size of a guide from a stranger before you decode it. An hour's recita
 **Only tested.**
 - The bytes, and the curves of glides and wavers, are as FORMAT.md says. They're compared with a guide worked by hand, and with a plain model that was written from that page (tests/model.tests).
 - A tie goes to the piece with the least mean square error. The model tries every other piece.
-- A waver of over 1,024 frames is drawn in the same way. A column with over 1,024 of them may fall a little short of its crest or trough.
+- A waver of over 1,024 frames also goes as high and as low in each column as its frames do. A column with over 1,024 of them may fall a little short of its crest or trough.
 - Frequencies become the right cents, and only those out of range are refused.
 - A piece's range is no wider than its ends, or its crest and trough.
 - A recitation takes at most 6 bytes a second at 25 cents (test/long_passage.stet).

@@ -272,8 +272,8 @@ spec fn View.is_trace_of(
     }
 }
 
-// A student sees no pitch that the outline doesn't have there, and misses no rise or fall. A piece
-// that `encode` writes has at most 1,024 frames.
+// A student sees no pitch that the outline doesn't have there, and no column is left empty. No rise
+// or fall is missed in up to 1,024 frames, which is the most that `encode` gives a piece.
 spec fn View.is_true_to(
   self,
   points: [Point],
@@ -286,8 +286,13 @@ spec fn View.is_true_to(
   (every point in points {
     any frame in first..last + 1 { @is_at(point, frame, outline) }
   })
+    and (every frame in first..last + 1 { @has_column_of(points, frame) })
     and (last - first >= 1024
       or every frame in first..last + 1 { @reaches(points, frame, outline) })
+}
+
+spec fn View.has_column_of(self, points: [Point], frame: Frame) -> Bool {
+  any point in points { point.x == @x(frame) }
 }
 
 // Whether the points in a frame's column go as high as its pitch, and as low.

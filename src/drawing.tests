@@ -121,7 +121,7 @@ fn spans(points: [Point]) -> Map<Int, (Int, Int)> {
   found
 }
 
-// Half of these may be longer than a candidate, which the claims leave out.
+// Half of these may be longer than a candidate, and the claims leave out how high and low those go.
 test "each column of a waver spans what its frames do" (rate: Rate, phase: Phase, seed: u32) {
   var rng = random.new(seed)
   frame_micros = [1, 30, 200, 1000, 2902, 10_000, 25_000][rng.below(7)]

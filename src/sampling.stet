@@ -37,6 +37,10 @@ pub fn frames_to_draw(
   claim never panics
   claim terminates
   claim runs_from(result, first, last)
+  claim if piece.shape is :waver(_) {
+    every frame in first..last + 1 { axis.shares_a_column(frame, result) }
+  }
+
   claim if piece.shape is :waver(waver) and last - first < most_visits {
     every frame in first..last + 1 {
       Wave.of(waver, piece.start, frame_micros).is_between(frame, result, axis)
@@ -78,6 +82,7 @@ fn Wave.by_column(self, start: Frame, end: Frame, axis: Axis) -> List<Frame> {
   claim terminates
   claim result.is_sorted() and every frame in result { start <= frame < end }
   claim result.size <= 2 * max(axis.x(end) - axis.x(start) + 1, 0)
+  claim every frame in start..end { axis.shares_a_column(frame, result) }
   claim if end - start <= most_visits {
     every frame in start..end { @is_between(frame, result, axis) }
   }
@@ -88,6 +93,7 @@ fn Wave.by_column(self, start: Frame, end: Frame, axis: Axis) -> List<Frame> {
       frames.is_sorted(),
       every frame in frames { start <= frame < min(from, end) }
     invariant frames.size <= 2 * (axis.x(from) - axis.x(start) + Int(from == end))
+    invariant every frame in start..from { axis.shares_a_column(frame, frames) }
 
     // The columns so far have their lowest and highest frames.
     invariant if end - start <= most_visits {
@@ -110,6 +116,10 @@ fn Wave.by_column(self, start: Frame, end: Frame, axis: Axis) -> List<Frame> {
   }
 
   frames
+}
+
+pub spec fn Axis.shares_a_column(self, frame: Frame, chosen: [Frame]) -> Bool {
+  any other in chosen { @x(other) == @x(frame) }
 }
 
 // Whether a frame's column has a chosen frame that's as low as it, and one that's as high.

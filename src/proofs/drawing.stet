@@ -22,6 +22,9 @@ proof fn waver_is_drawn_truly(
   claim view.is_true_to(points, first, last, outline)
 
   prove every i in 0..frames.size { first <= frames[i] <= last }
+  prove every frame in first..last + 1 { view.has_column_of(points, frame) } by {
+    column_is_drawn(view, points, frames, frame)
+  }
 
   if last - first < 1024 {
     prove every frame in first..last + 1 { view.reaches(points, frame, outline) } by {
@@ -35,6 +38,13 @@ proof fn waver_is_drawn_truly(
       }
     }
   }
+}
+
+proof fn column_is_drawn(view: View, points: [Point], frames: [Frame], frame: Frame) {
+  require view.axis().shares_a_column(frame, frames), points.size == frames.size
+  require every i in 0..frames.size { points[i].x == view.x(frames[i]) }
+
+  claim view.has_column_of(points, frame)
 }
 
 proof fn frame_is_reached(
