@@ -39,6 +39,7 @@ pub type Picture = drawing.Picture
 pub type Stroke = drawing.Stroke
 pub type Point = drawing.Point
 pub type Band = drawing.Band
+pub type Bridge = drawing.Bridge
 
 // Returns a guide that keeps every voiced frame within `tolerance` cents, in the fewest bits that
 // the candidate pieces allow. README.md lists those.

@@ -54,6 +54,7 @@ fn parse_track(text: Str) -> Track {
 
 table color(shape: Shape) -> Str {
   :breath   => "#e3edf2"
+  :gap      => "#64748b"
   :hold(_)  => "#14532d"
   :glide(_) => "#d97706"
   :waver(_) => "#2563eb"

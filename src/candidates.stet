@@ -76,7 +76,7 @@ pub spec fn Finder.is_target(self, target: Target) -> Bool {
 // written out, so that it doesn't follow a change to the search's constants.
 pub spec fn is_candidate(shape: Shape, length: Int, frame_micros: FrameMicros, step: Step) -> Bool {
   1 <= length <= 1024 and is_storable(shape, step) and match shape {
-    :breath => false
+    :breath | :gap => false
     :hold(_) => true
     :glide(_) => length >= 2
     :waver(waver) => is_regular(waver.rate, length, frame_micros)
@@ -118,7 +118,7 @@ pub spec fn Finder.drawn(self, piece: Candidate, elapsed: Frame) -> Pitch {
   require elapsed < piece.length
 
   match piece.shape {
-    :breath => 0
+    :breath | :gap => 0
     :hold(pitch) => pitch
     :glide(glide) => glide.pitch_at(elapsed, piece.length)
     :waver(waver) => waver.pitch_at(elapsed, @frame_micros)
@@ -138,7 +138,7 @@ pub trait Visitor {
     }
 }
 
-// Visits each candidate that begins at the first of `ahead`, which runs up to the next breath.
+// Visits each candidate that begins at the first of `ahead`, which runs up to the next silence.
 pub fn Finder.each<V: Visitor>(self, ahead: [Target], edit visitor: V) {
   require ahead.size > 0
   proved require @can_visit(ahead, visitor)

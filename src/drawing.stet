@@ -32,8 +32,17 @@ pub data Stroke { shape: Shape, points: List<Point> }
 // The columns in `left..right`.
 pub data Band { left: Int, right: Int }
 
+// A line across a gap, from the voiced frame before it to the one after. Either end may be off the
+// screen.
+pub data Bridge { from: Point, to: Point }
+
 // Each of `marks` is the x of a phrase mark.
-pub data Picture { strokes: List<Stroke>, breaths: List<Band>, marks: List<Int> }
+pub data Picture {
+  strokes: List<Stroke>,
+  breaths: List<Band>,
+  bridges: List<Bridge>,
+  marks: List<Int>,
+}
 
 // Returns a view of the whole passage, with a semitone to spare above and below.
 pub fn View.of(outline: Outline, width: Pixels, height: Pixels) -> View {
@@ -86,17 +95,19 @@ pub fn View.draw(self, outline: Outline) -> Picture {
   claim terminates
   claim @are_strokes_of(result.strokes, @pieces_in(outline.segments), outline)
   claim @are_bands_of(result.breaths, @breaths_in(outline.segments))
+  claim @are_bridges_of(result.bridges, @gaps_in(outline.segments), outline)
   claim @are_columns_of(result.marks, outline.marks.filter(mark => @start <= mark <= @end))
 
   // A few bytes can describe a waver of billions of frames, which mustn't fill a phone's memory.
   claim every stroke in result.strokes { stroke.points.size <= 2 * @width + 3 }
 
-  var strokes = List<Stroke>(), breaths = List<Band>()
+  var strokes = List<Stroke>(), breaths = List<Band>(), bridges = List<Bridge>()
   first = outline.find_segment(@start) else outline.segments.size
   proof segments_are_in_order(outline.segments, outline.frame_count)
   for i in first..outline.segments.size {
     invariant @are_strokes_of(strokes, @pieces_in(outline.segments[..i]), outline)
     invariant @are_bands_of(breaths, @breaths_in(outline.segments[..i]))
+    invariant @are_bridges_of(bridges, @gaps_in(outline.segments[..i]), outline)
 
     segment = outline.segments[i]
     start = max(segment.start, @start)
@@ -106,12 +117,14 @@ pub fn View.draw(self, outline: Outline) -> Picture {
     if segment.shape is :breath {
       // Even the shortest breath gets a column, or a student couldn't see it.
       breaths.push(Band { left: @x(start), right: max(@x(end), @x(start) + 1) })
+    } else if segment.shape is :gap {
+      bridges.push(@bridge(segment, outline))
     } else {
       strokes.push(@stroke(segment, start, end, outline))
     }
   }
 
-  Picture { strokes, breaths, marks: @mark_columns(outline.marks) }
+  Picture { strokes, breaths, bridges, marks: @mark_columns(outline.marks) }
 }
 
 // A student sees the same picture in every vocal range, at any size, scroll and zoom.
@@ -134,6 +147,7 @@ pub proof fn picture_is_the_same(
   claim after.strokes.size == before.strokes.size
     and (every i in 0..before.strokes.size { after.strokes[i].points == before.strokes[i].points })
     and after.breaths == before.breaths
+    and after.bridges == before.bridges
     and after.marks == before.marks
 
   move = Move { view, outline, moved_view, moved, cents }
@@ -150,9 +164,19 @@ pub proof fn picture_is_the_same(
 
 fn View.point(self, frame: Frame, pitch: Pitch) -> Point { Point { x: @x(frame), y: @y(pitch) } }
 
+fn View.bridge(self, gap: Segment, outline: Outline) -> Bridge {
+  proved require outline.segments.has(gap), gap.shape is :gap
+
+  claim @is_bridge_of(result, gap, outline)
+
+  before = outline.pitch_at(gap.start - 1) else panic("a gap comes after a piece")
+  after = outline.pitch_at(gap.end) else panic("a gap comes before a piece")
+  Bridge { from: @point(gap.start - 1, before), to: @point(gap.end, after) }
+}
+
 // `start..end` is the part of the piece that's in view.
 fn View.stroke(self, piece: Segment, start: Frame, end: Frame, outline: Outline) -> Stroke {
-  require piece.start <= start < end <= piece.end, piece.shape is not :breath
+  require piece.start <= start < end <= piece.end, not piece.shape.is_silent()
   proved require outline.segments.has(piece)
   proved require start == max(piece.start, @start), end == min(piece.end, @end)
 
@@ -173,7 +197,7 @@ fn View.trace_piece(
   end: Frame,
   outline: Outline,
 ) -> List<Point> {
-  require piece.start <= start < end <= piece.end, piece.shape is not :breath
+  require piece.start <= start < end <= piece.end, not piece.shape.is_silent()
   require @start <= start, end <= @end
   proved require outline.segments.has(piece)
 
@@ -205,11 +229,15 @@ fn View.mark_columns(self, marks: [Frame]) -> List<Int> {
 // ## What a picture has to show
 
 spec fn View.pieces_in(self, segments: [Segment]) -> [Segment] {
-  segments.filter(segment => @overlaps(segment) and segment.shape is not :breath)
+  segments.filter(segment => @overlaps(segment) and not segment.shape.is_silent())
 }
 
 spec fn View.breaths_in(self, segments: [Segment]) -> [Segment] {
   segments.filter(segment => @overlaps(segment) and segment.shape is :breath)
+}
+
+spec fn View.gaps_in(self, segments: [Segment]) -> [Segment] {
+  segments.filter(segment => @overlaps(segment) and segment.shape is :gap)
 }
 
 spec fn View.overlaps(self, segment: Segment) -> Bool {
@@ -221,6 +249,17 @@ spec fn View.are_bands_of(self, bands: [Band], breaths: [Segment]) -> Bool {
     band.left == @x(max(breaths[i].start, @start))
       and band.right == max(@x(min(breaths[i].end, @end)), band.left + 1)
   }
+}
+
+spec fn View.are_bridges_of(self, bridges: [Bridge], gaps: [Segment], outline: Outline) -> Bool {
+  bridges.size == gaps.size
+    and every i in 0..gaps.size { @is_bridge_of(bridges[i], gaps[i], outline) }
+}
+
+spec fn View.is_bridge_of(self, bridge: Bridge, gap: Segment, outline: Outline) -> Bool {
+  opaque
+
+  @is_at(bridge.from, gap.start - 1, outline) and @is_at(bridge.to, gap.end, outline)
 }
 
 spec fn View.are_columns_of(self, columns: [Int], marks: [Frame]) -> Bool {
@@ -235,7 +274,7 @@ spec fn View.are_strokes_of(self, strokes: [Stroke], pieces: [Segment], outline:
 }
 
 // A stroke traces the frames of its piece that are in view. It goes on to the next frame if that's
-// voiced and in view, and so never crosses a breath.
+// voiced and in view, and so never crosses a silence.
 spec fn View.is_stroke_of(self, stroke: Stroke, piece: Segment, outline: Outline) -> Bool {
   opaque
 

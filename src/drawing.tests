@@ -44,7 +44,7 @@ test "a view of part of a passage cuts the pieces at its edges" {
 }
 
 test "there's nothing to draw after the end, or in an empty outline" {
-  nothing = Picture { strokes: [], breaths: [], marks: [] }
+  nothing = Picture { strokes: [], breaths: [], bridges: [], marks: [] }
   expect View { ..whole, start: 27, end: 50 }.draw(tune()) == nothing
   empty = assemble(10_000, 10, 0, [], [])
   expect View.of(empty, 100, 100).draw(empty) == nothing
@@ -60,6 +60,35 @@ test "the picture is the same in every vocal range" (width: u8, height: u8, midd
   picture = View.of(moved, Int(width) + 1, Int(height) + 1).draw(moved)
   expect picture.strokes.map(pairs) == original.strokes.map(pairs)
   expect picture.breaths == original.breaths and picture.marks == original.marks
+}
+
+// The same, but the teacher doesn't breathe in the silence.
+fn tune_with_a_gap() -> Outline {
+  var segments = copy tune().segments
+  segments[2].shape = :gap
+  assemble(25_000, 10, 26, segments, tune().marks)
+}
+
+test "a gap has a bridge and no band, and the pieces' lines don't change" {
+  bridge = Bridge { from: Point { x: 80, y: 0 }, to: Point { x: 100, y: 50 } }
+  expect whole.draw(tune_with_a_gap())
+    == Picture { ..whole.draw(tune()), breaths: [], bridges: [bridge] }
+  expect whole.draw(tune()).bridges == []
+}
+
+test "a gap has a bridge just when it's in view, even if the bridge's ends aren't" {
+  inside = View { ..whole, start: 9, end: 10, width: 10 }.draw(tune_with_a_gap())
+  expect inside.bridges == [Bridge { from: Point { x: -10, y: 0 }, to: Point { x: 10, y: 50 } }]
+  expect inside.strokes == [] and inside.breaths == []
+  expect each(View { ..whole, end: 9 }, View { ..whole, start: 10 }).draw(tune_with_a_gap()).bridges
+    == []
+}
+
+test "a bridge is the same in every vocal range" {
+  moved = tune_with_a_gap().transposed(each(-5000, 7, 9300))
+  picture = View.of(moved, 260, 301).draw(moved)
+  expect picture.bridges == [Bridge { from: Point { x: 80, y: 100 }, to: Point { x: 100, y: 150 } }]
+  expect picture.breaths == []
 }
 
 test "the picture keeps its margin at the ends of the pitch range" {

@@ -46,7 +46,7 @@ pub fn nearest_level(pitch: Pitch, step: Step) -> Pitch {
   (pitch + step / 2) / step
 }
 
-// The number of bits in a segment's kind and length, which is all that a breath has.
+// The number of bits in a segment's kind and length, which is all that a silence has.
 pub fn frame_bits(length: Frame) -> Int {
   require length > 0
 
@@ -72,7 +72,7 @@ pub proof fn prices_are_right(segment: Segment, level: Pitch, step: Step) {
 
   claim segment_bits(segment, level, step)
     == frame_bits(segment.end - segment.start) + match segment.shape {
-      :breath => 0
+      :breath | :gap => 0
       :hold(pitch) => jump_bits(pitch / step - level)
       :glide(glide) =>
         jump_bits(glide.first / step - level) + rise_bits(glide.last / step - glide.first / step)
@@ -104,6 +104,7 @@ fn number_bits(number: Frame, order: Order) -> Int {
 pub spec fn is_storable(shape: Shape, step: Step) -> Bool {
   match shape {
     :breath => true
+    :gap => false
     :hold(pitch) => pitch % step == 0
     :glide(glide) =>
       glide.first % step == 0 and glide.last % step == 0 and glide.first != glide.last
@@ -192,16 +193,16 @@ fn put_segments(edit writer: Writer, segments: [Segment], frame_micros: FrameMic
   }
 }
 
-// Returns the level that the next piece jumps from, or none for a breath, which doesn't change it.
+// Returns the level that the next piece jumps from, or none for a silence, which doesn't change it.
 pub fn level_after(segment: Segment, frame_micros: FrameMicros, step: Step) -> Pitch? {
   nearest_level(try segment.pitch_at(segment.end - 1, frame_micros), step)
 }
 
 table kind_code(shape: Shape) -> Int {
-  :breath   => 0
-  :hold(_)  => 1
-  :glide(_) => 2
-  :waver(_) => 3
+  :breath or :gap => 0
+  :hold(_)        => 1
+  :glide(_)       => 2
+  :waver(_)       => 3
 }
 
 fn put_segment(edit writer: Writer, segment: Segment, level: Pitch, step: Step) {
@@ -231,7 +232,7 @@ fn put_shape(edit writer: Writer, shape: Shape, level: Pitch, step: Step) {
   }
 
   match shape {
-    :breath => {}
+    :breath | :gap => {}
     :hold(pitch) => put_number(edit writer, zigzag(pitch / step - level), jump_order)
     :glide(glide) => {
       put_number(edit writer, zigzag(glide.first / step - level), jump_order)

@@ -150,7 +150,7 @@ pub spec fn segment_bits(segment: Segment, level: Pitch, step: Step) -> Int {
 }
 
 spec fn has_shape(bytes: [u8], at: Int, shape: Shape, level: Pitch, step: Step) -> Bool {
-  entry = entry_level(shape, step) else return true
+  entry = entry_level(shape, step) else return is_storable(shape, step)
   jump = numbered(entry - level)
   rest_at = at + code_bits(jump, jump_order)
   is_storable(shape, step) and has_number(bytes, at, jump, jump_order) and match shape {
@@ -171,10 +171,10 @@ spec fn shape_bits(shape: Shape, level: Pitch, step: Step) -> Int {
   }
 }
 
-// The level that a piece jumps to, or none for a breath.
+// The level that a piece jumps to, or none for a silence.
 pub spec fn entry_level(shape: Shape, step: Step) -> Int? {
   match shape {
-    :breath => none
+    :breath | :gap => none
     :hold(pitch) => pitch / step
     :glide(glide) => glide.first / step
     :waver(waver) => waver.center / step

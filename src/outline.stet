@@ -18,6 +18,7 @@ pub type Outline {
   pub readonly marks: List<Frame>,
 }
   claim covers(@segments, @frame_count)
+  claim gaps_are_between_pieces(@segments)
   claim are_marks(@marks, @frame_count)
 
 // Whether each of the frames is in exactly one segment, and the segments are in order.
@@ -37,6 +38,17 @@ pub proof fn segments_are_in_order(segments: [Segment], frame_count: Int) {
   claim every segment in segments { segment.end <= frame_count }
 }
 
+// Whether no gap is at either end, or beside another silence.
+pub spec fn gaps_are_between_pieces(segments: [Segment]) -> Bool {
+  every i in 0..segments.size {
+    if segments[i].shape is :gap {
+      0 < i < segments.size - 1
+        and not segments[i - 1].shape.is_silent()
+        and not segments[i + 1].shape.is_silent()
+    }
+  }
+}
+
 // Whether the marks are in order, and none is past the end of the passage.
 pub spec fn are_marks(marks: [Frame], frame_count: Int) -> Bool {
   marks.is_sorted() and every mark in marks { mark <= frame_count }
@@ -50,6 +62,7 @@ pub fn assemble(
   take marks: List<Frame>,
 ) -> Outline {
   proved require covers(segments, frame_count), are_marks(marks, frame_count)
+  proved require gaps_are_between_pieces(segments)
 
   Outline { frame_micros, tolerance, frame_count, segments, marks }
 }
@@ -71,7 +84,7 @@ pub fn Outline.find_segment(self, frame: Int) -> Size? {
   low
 }
 
-// Returns the pitch that's drawn at a frame, or none in a breath or outside the passage.
+// Returns the pitch that's drawn at a frame, or none in a silence or outside the passage.
 pub fn Outline.pitch_at(self, frame: Int) -> Pitch? {
   claim if not (0 <= frame < @frame_count) { result is none }
   claim every segment in @segments {
@@ -83,7 +96,7 @@ pub fn Outline.pitch_at(self, frame: Int) -> Pitch? {
 
 // Returns the pitches that the melody stays between, or none if it has no voiced frame.
 pub fn Outline.range(self) -> Range? {
-  claim (result is none) == every segment in @segments { segment.shape is :breath }
+  claim (result is none) == every segment in @segments { segment.shape.is_silent() }
   claim if result is some(range) { is_range_of(range, @segments) }
   claim every frame in 0..@frame_count {
     if @pitch_at(frame) is some(pitch) { result is some(range) and range.has(pitch) }

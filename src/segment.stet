@@ -32,21 +32,24 @@ pub data Glide { first: Pitch, last: Pitch }
 pub data Waver { center: Pitch, depth: Pitch, rate: Rate, phase: Phase }
   where depth <= center <= max_pitch - depth
 
-pub type Shape = breath | hold(Pitch) | glide(Glide) | waver(Waver)
+// A gap is a silence in which the teacher doesn't breathe, such as a voiceless consonant.
+pub type Shape = breath | gap | hold(Pitch) | glide(Glide) | waver(Waver)
 
-// The frames in `start..end`. A segment that isn't a breath is called a piece.
+pub fn Shape.is_silent(self) -> Bool { self is :breath | :gap }
+
+// The frames in `start..end`. A segment that isn't silent is called a piece.
 pub data Segment { start: Frame, end: Frame, shape: Shape } where start < end
 
-// Returns none in a breath.
+// Returns none in a silence.
 pub fn Segment.pitch_at(self, frame: Frame, frame_micros: FrameMicros) -> Pitch? {
   require @start <= frame < @end
 
-  claim (result is none) == (@shape is :breath)
+  claim (result is none) == @shape.is_silent()
   claim if result is some(pitch) { @shape.range() is some(range) and range.has(pitch) }
 
   elapsed = frame - @start
   match @shape {
-    :breath => none
+    :breath | :gap => none
     :hold(pitch) => pitch
     :glide(glide) => glide.pitch_at(elapsed, @end - @start)
     :waver(waver) => waver.pitch_at(elapsed, frame_micros)
@@ -72,9 +75,11 @@ pub spec fn is_moved_range(moved: Range?, original: Range?, cents: Int) -> Bool 
   }
 }
 
-// Whether a shape's range is higher by `cents`, and a waver keeps its rate and its phase.
+// Whether a shape's range is higher by `cents`, a waver keeps its rate and its phase, and a silence
+// keeps its kind.
 pub spec fn is_moved_shape(moved: Shape, original: Shape, cents: Int) -> Bool {
   is_moved_range(moved.range(), original.range(), cents) and match original {
+    :breath | :gap => moved == original
     :waver(before) =>
       moved is :waver(after) and after.rate == before.rate and after.phase == before.phase
     else => moved is not :waver(_)
@@ -89,10 +94,10 @@ pub spec fn is_moved_pitch(moved: Pitch?, original: Pitch?, cents: Int) -> Bool 
   }
 }
 
-// Returns the pitches that a piece stays between, or none for a breath.
+// Returns the pitches that a piece stays between, or none for a silence.
 pub fn Shape.range(self) -> Range? {
   match self {
-    :breath => none
+    :breath | :gap => none
     :hold(pitch) => Range { low: pitch, high: pitch }
     :glide(glide) => Range { low: min(glide.first, glide.last), high: max(glide.first, glide.last) }
     :waver(waver) => Range { low: waver.center - waver.depth, high: waver.center + waver.depth }
@@ -115,7 +120,7 @@ pub fn Shape.transposed(self, cents: Int) -> Shape fails OutOfRange {
   }
 
   match self {
-    :breath => :breath
+    :breath | :gap => self
     :hold(pitch) => :hold(pitch + cents)
     :glide(glide) => :glide(Glide { first: glide.first + cents, last: glide.last + cents })
     :waver(waver) => :waver(Waver { ..waver, center: waver.center + cents })

@@ -3,8 +3,8 @@ fn drawn(shape: Shape, length: Frame, frame_micros: FrameMicros = 10_000) -> Lis
   List.filled_by(length, i => segment.pitch_at(7 + i, frame_micros))
 }
 
-test "a breath has no pitch, and a hold has one" {
-  expect drawn(:breath, 2) == [none, none]
+test "a silence has no pitch, and a hold has one" {
+  expect drawn(each(Shape.breath, Shape.gap), 2) == [none, none]
   expect drawn(:hold(5700), 2) == [5700, 5700]
 }
 

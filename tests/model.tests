@@ -30,7 +30,7 @@ data Wave { center: Int, depth: Int, rate: Int, phase: Int }
 
 fn piece_of(shape: Shape) -> Piece? {
   match shape {
-    :breath => none
+    :breath | :gap => none
     :hold(pitch) => :line(pitch, pitch)
     :glide(glide) => :line(glide.first, glide.last)
     :waver(waver) =>
