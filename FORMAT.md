@@ -5,18 +5,21 @@ A guide is a string of bits, highest first, padded with zeros to a whole byte. I
 
 | Field | Code |
 |-|-|
-| The version, which is 1 | 8 bits |
+| The version, which is 2 if the guide has a gap, and otherwise 1 | 8 bits |
 | Microseconds from one frame to the next, from 1 to 1,000,000 | `number(13)` |
 | The tolerance in cents, up to 1200 | `number(5)` |
 | The number of frames | `number(11)` |
 | The number of phrase marks | `number(2)` |
 | For each mark, its frames after the last mark, or after frame 0 | `number(8)` |
 | Segments, until they cover all the frames | See below |
+| In version 2, a flag for each silence, in order: 0 for a breath and 1 for a gap | 1 bit |
+
+In version 1, every silence is a breath. A gap must have a piece on each side.
 
 ## Segments
 | Field | In | Code |
 |-|-|-|
-| The kind: 0 for a breath, 1 a hold, 2 a glide and 3 a waver | All | 2 bits |
+| The kind: 0 for a silence, 1 a hold, 2 a glide and 3 a waver | All | 2 bits |
 | The number of frames, less 1 | All | `number(3)` |
 | The jump: the hold's level, the glide's first or the waver's center, less the current level | Pieces | Signed `number(0)` |
 | The rise: the last level less the first, which can't be 0 | Glides | Signed, less 1, as `number(3)` |

@@ -5,11 +5,18 @@ must only panic explicitly
 
 part layout
 
-import ./outline { Outline, Tolerance, assemble, covers, are_marks }
+import ./outline {
+  Outline, Tolerance, are_marks, assemble, covers, gaps_are_between_pieces, has_gaps, silence_count,
+  without_gaps,
+}
 import ./segment { Frame, FrameMicros, Glide, Pitch, Segment, Shape, Waver, max_frames, max_pitch }
 import ./stream { Reader, Width, Writer, ends_at, has_field, has_unary }
 
-const version = 1
+// A guide with gaps ends with a flag for each silence. It has a version of its own, or else it
+// would pass for a guide without gaps if it were cut short there.
+const plain_version = 1
+const gaps_version = 2
+
 const kind_width = 2
 const depth_width = 4
 const rate_width = 5
@@ -100,7 +107,7 @@ fn number_bits(number: Frame, order: Order) -> Int {
   2 * u64(number + (1 << order)).bit_width() - 1 - order
 }
 
-// Whether the format has a way to write this shape.
+// Whether the format has a way to write this shape. A gap is written as a breath, and then flagged.
 pub spec fn is_storable(shape: Shape, step: Step) -> Bool {
   match shape {
     :breath => true
@@ -115,7 +122,8 @@ pub spec fn is_storable(shape: Shape, step: Step) -> Bool {
 
 pub spec fn can_write(outline: Outline) -> Bool {
   outline.marks.size <= max_frames
-    and outline.segments.all(segment => is_storable(segment.shape, step_for(outline.tolerance)))
+    and without_gaps(outline.segments)
+      .all(segment => is_storable(segment.shape, step_for(outline.tolerance)))
 }
 
 pub fn write(outline: Outline) -> List<u8> {
@@ -125,10 +133,13 @@ pub fn write(outline: Outline) -> List<u8> {
   claim is_guide(result, outline)
   claim result.size == guide_bits(outline).ceil_div(8)
 
+  needs_flags = outline.segments.any(segment => segment.shape is :gap)
+  plain = outline.segments.map(segment => segment.without_gap())
   var writer = Writer()
-  put_header(edit writer, outline)
+  put_header(edit writer, if needs_flags { gaps_version } else { plain_version }, outline)
   put_marks(edit writer, outline.marks)
-  put_segments(edit writer, outline.segments, outline.frame_micros, step_for(outline.tolerance))
+  put_segments(edit writer, plain, outline.frame_micros, step_for(outline.tolerance))
+  if needs_flags { put_flags(edit writer, outline.segments) }
   writer.finish()
 }
 
@@ -139,8 +150,9 @@ pub proof fn reads_back(outline: Outline) {
   claim read(write(outline)) == outline
 }
 
-fn put_header(edit writer: Writer, outline: Outline) {
+fn put_header(edit writer: Writer, version: u8, outline: Outline) {
   require outline.marks.size <= max_frames, writer.position == 0
+  proved require version == version_of(outline)
 
   claim writer.position == header_bits(outline)
   claim every guide: List<u8> {
@@ -190,6 +202,21 @@ fn put_segments(edit writer: Writer, segments: [Segment], frame_micros: FrameMic
 
     put_segment(edit writer, segment, level, step)
     level = level_after(segment, frame_micros, step) else level
+  }
+}
+
+fn put_flags(edit writer: Writer, segments: [Segment]) {
+  spec at = old writer.position
+
+  claim writer.position == at + silence_count(segments)
+  claim every guide: List<u8> {
+    if writer.is_start_of(guide) {
+      (old writer).is_start_of(guide) and has_flags(guide, at, segments)
+    }
+  }
+
+  for segment in segments {
+    if segment.shape.is_silent() { writer.put(Int(segment.shape is :gap), 1) }
   }
 }
 
@@ -271,7 +298,8 @@ pub type Damaged = unknown_version(Int) | truncated | out_of_range(Size) | trail
 Damaged is Shown {
   fn text(self) -> Text {
     match self {
-      :unknown_version(found) => "this isn't a guide of version {version}: it begins with {found}"
+      :unknown_version(found) =>
+        "this isn't a guide of version {plain_version} or {gaps_version}: it begins with {found}"
       :truncated => "the guide is cut short"
       :out_of_range(size) => "the guide has an impossible value in its first {size} bytes"
       :trailing_data => "there's more data after the end of the guide"
@@ -289,8 +317,8 @@ pub fn read(guide: [u8]) -> Outline fails Damaged {
   }
 
   var reader = Reader(guide)
-  found = read_field(edit reader, 8)
-  if found != version { fail Damaged.unknown_version(found) }
+  version = read_field(edit reader, 8)
+  if version != plain_version and version != gaps_version { fail Damaged.unknown_version(version) }
 
   frame_micros =
     FrameMicros.of(read_number(edit reader, frame_micros_order)) else fail out_of_range(reader)
@@ -298,7 +326,8 @@ pub fn read(guide: [u8]) -> Outline fails Damaged {
   frame_count = read_number(edit reader, frame_count_order)
   mark_count = read_number(edit reader, mark_count_order)
   marks = read_marks(edit reader, mark_count, frame_count)
-  segments = read_segments(edit reader, frame_count, frame_micros, step_for(tolerance))
+  var segments = read_segments(edit reader, frame_count, frame_micros, step_for(tolerance))
+  if version == gaps_version { read_flags(edit reader, edit segments) }
   if not reader.is_at_end() { fail Damaged.trailing_data }
 
   assemble(frame_micros, tolerance, frame_count, segments, marks)
@@ -351,7 +380,7 @@ fn read_segments(
   frame_micros: FrameMicros,
   step: Step,
 ) -> List<Segment> fails Damaged {
-  claim if succeeds { covers(result, frame_count) }
+  claim if succeeds { covers(result, frame_count) and not has_gaps(result) }
   claim if succeeds {
     4 * result.size + reader.remaining() <= old reader.remaining()
   }
@@ -400,7 +429,10 @@ fn read_segment(
   spec at = old reader.position
 
   claim if succeeds {
-    result.start == start and result.end <= frame_count and reader.position >= at + 4
+    result.start == start
+      and result.end <= frame_count
+      and result.shape is not :gap
+      and reader.position >= at + 4
   }
 
   claim if succeeds {
@@ -456,6 +488,45 @@ fn read_shape(edit reader: Reader, kind: Int, level: Pitch, step: Step) -> Shape
   if depth > pitch or pitch + depth > max_pitch { fail out_of_range(reader) }
   rate = least_rate + read_field(edit reader, rate_width)
   :waver(Waver { center: pitch, depth, rate, phase: read_field(edit reader, phase_width) })
+}
+
+// Turns each breath that's flagged into a gap.
+fn read_flags(edit reader: Reader, edit segments: List<Segment>) fails Damaged {
+  proved require not has_gaps(segments)
+
+  spec at = old reader.position
+
+  claim if succeeds {
+    without_gaps(segments) == old segments
+      and has_gaps(segments)
+      and gaps_are_between_pieces(segments)
+  }
+
+  claim if succeeds {
+    has_flags(reader.bytes, at, segments) and reader.position == at + silence_count(segments)
+  }
+
+  claim every written: List<Segment> {
+    if without_gaps(written) == old segments
+        and has_gaps(written)
+        and gaps_are_between_pieces(written)
+        and has_flags(reader.bytes, at, written) {
+      succeeds and segments == written
+    }
+  }
+
+  for i in 0..segments.size {
+    if segments[i].shape is :breath and read_field(edit reader, 1) == 1 {
+      is_between_pieces = 0 < i < segments.size - 1
+        and not segments[i - 1].shape.is_silent()
+        and not segments[i + 1].shape.is_silent()
+      if not is_between_pieces { fail out_of_range(reader) }
+      segments[i].shape = :gap
+    }
+  }
+
+  // Flags with no gap among them would be a second, longer way to write the same outline.
+  if not segments.any(segment => segment.shape is :gap) { fail out_of_range(reader) }
 }
 
 fn read_number(edit reader: Reader, order: Order) -> Frame fails Damaged {

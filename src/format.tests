@@ -66,7 +66,8 @@ test "a guide that's cut short anywhere is refused" {
 }
 
 test "another version, or more data, is refused" {
-  expect read([2, 0, 0]) fails :unknown_version(2)
+  expect read([3, 0, 0]) fails :unknown_version(3)
+  expect read([0, 0, 0]) fails :unknown_version(0)
   expect read(packed(header + "00 0001101011")).segments.size == 1
   expect read(packed(header + "00 0001101011 1")) fails :trailing_data
   expect read(packed(header + "00 0001101011") + [0]) fails :trailing_data
@@ -90,4 +91,46 @@ test "an impossible value is refused" {
 test "a refusal says how many bytes it took to find an impossible value" {
   expect read(packed("00000001 10000000000000") + [0, 0]) fails :out_of_range(3)
   expect read(packed(header + "00 0001101100") + [0, 0]) fails :out_of_range(8)
+}
+
+// Version 2, with frames of 10 ms, a tolerance of 29 cents, five frames and no marks.
+const gaps_header = "00000010 0 100011100010000 111101 100000000101 100"
+
+// These last a frame each, and the note is at 5700 cents.
+const silence = "00 1000"
+const note = "01 1000 1"
+
+fn outline_of(shapes: [Shape]) -> Outline {
+  segments = List.filled_by(shapes.size, i => Segment { start: i, end: i + 1, shape: shapes[i] })
+  assemble(10_000, 29, shapes.size, segments, [])
+}
+
+test "a guide with a gap, worked by hand" {
+  guide = packed(gaps_header + silence + note + silence + note + silence + "010")
+  outline = outline_of([:breath, :hold(5700), :gap, :hold(5700), :breath])
+  expect write(outline) == guide and read(guide) == outline
+  expect read(guide + [0]) fails :trailing_data
+}
+
+test "a guide with gaps is refused if it's cut short anywhere, even just before its flags" {
+  var shapes: List<Shape> = [:hold(5700), :gap, :hold(5700)]
+  for _ in 0..each(0..20) { shapes.extend([:breath, :hold(5700)]) }
+  guide = write(outline_of(shapes))
+  expect read(guide) == outline_of(shapes)
+  for size in 0..guide.size { expect read(guide[..size]) fails :truncated }
+}
+
+test "a gap at either end or beside another silence is refused, as are flags with no gap" {
+  digits = each(
+    silence + note + silence + note + silence + each("100", "001", "110", "011", "000"),
+    note + silence + silence + note + note + each("10", "01", "11"),
+    note.repeat(5),
+  )
+
+  expect read(packed(gaps_header + digits)) fails :out_of_range(_)
+}
+
+test "breaths may touch, in either version" {
+  outline = outline_of([:breath, :breath, :hold(5700), each(Shape.breath, Shape.gap), :hold(5700)])
+  expect read(write(outline)) == outline
 }

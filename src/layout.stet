@@ -8,14 +8,13 @@ pub spec fn is_guide(bytes: [u8], outline: Outline) -> Bool {
   opaque
 
   marks_at = header_bits(outline)
+  segments_at = marks_at + marks_bits(outline.marks)
+  plain = without_gaps(outline.segments)
+  flags_at = segments_at + segments_bits(plain, grid_of(outline))
   has_header(bytes, outline)
     and has_marks(bytes, marks_at, outline.marks)
-    and has_segments(
-      bytes,
-      marks_at + marks_bits(outline.marks),
-      outline.segments,
-      grid_of(outline),
-    )
+    and has_segments(bytes, segments_at, plain, grid_of(outline))
+    and (not has_gaps(outline.segments) or has_flags(bytes, flags_at, outline.segments))
     and ends_at(bytes, guide_bits(outline))
 }
 
@@ -23,7 +22,8 @@ pub spec fn is_guide(bytes: [u8], outline: Outline) -> Bool {
 pub spec fn guide_bits(outline: Outline) -> Int {
   header_bits(outline)
     + marks_bits(outline.marks)
-    + segments_bits(outline.segments, grid_of(outline))
+    + segments_bits(without_gaps(outline.segments), grid_of(outline))
+    + flags_bits(outline.segments)
 }
 
 // ## Numbers
@@ -58,11 +58,15 @@ spec fn has_header(bytes: [u8], outline: Outline) -> Bool {
   tolerance_at = 8 + code_bits(outline.frame_micros, frame_micros_order)
   frame_count_at = tolerance_at + code_bits(outline.tolerance, tolerance_order)
   mark_count_at = frame_count_at + code_bits(outline.frame_count, frame_count_order)
-  has_field(bytes, 0, version, 8)
+  has_field(bytes, 0, version_of(outline), 8)
     and has_number(bytes, 8, outline.frame_micros, frame_micros_order)
     and has_number(bytes, tolerance_at, outline.tolerance, tolerance_order)
     and has_number(bytes, frame_count_at, outline.frame_count, frame_count_order)
     and has_number(bytes, mark_count_at, outline.marks.size, mark_count_order)
+}
+
+spec fn version_of(outline: Outline) -> Int {
+  if has_gaps(outline.segments) { 2 } else { 1 }
 }
 
 spec fn header_bits(outline: Outline) -> Int {
@@ -183,4 +187,18 @@ pub spec fn entry_level(shape: Shape, step: Step) -> Int? {
 
 spec fn rise_code(glide: Glide, step: Step) -> Int {
   numbered(glide.last / step - glide.first / step) - 1
+}
+
+// ## Flags
+
+spec fn has_flags(bytes: [u8], at: Int, segments: [Segment]) -> Bool {
+  every i in 0..segments.size {
+    if segments[i].shape.is_silent() {
+      has_field(bytes, at + silence_count(segments[..i]), Int(segments[i].shape is :gap), 1)
+    }
+  }
+}
+
+pub spec fn flags_bits(segments: [Segment]) -> Int {
+  if has_gaps(segments) { silence_count(segments) } else { 0 }
 }

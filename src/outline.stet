@@ -49,6 +49,19 @@ pub spec fn gaps_are_between_pieces(segments: [Segment]) -> Bool {
   }
 }
 
+// The same segments, with every silence a breath.
+pub spec fn without_gaps(segments: [Segment]) -> [Segment] {
+  segments.map(segment => segment.without_gap())
+}
+
+pub spec fn has_gaps(segments: [Segment]) -> Bool {
+  any segment in segments { segment.shape is :gap }
+}
+
+pub spec fn silence_count(segments: [Segment]) -> Int {
+  segments.count(segment => segment.shape.is_silent())
+}
+
 // Whether the marks are in order, and none is past the end of the passage.
 pub spec fn are_marks(marks: [Frame], frame_count: Int) -> Bool {
   marks.is_sorted() and every mark in marks { mark <= frame_count }

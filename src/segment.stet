@@ -40,6 +40,11 @@ pub fn Shape.is_silent(self) -> Bool { self is :breath | :gap }
 // The frames in `start..end`. A segment that isn't silent is called a piece.
 pub data Segment { start: Frame, end: Frame, shape: Shape } where start < end
 
+// Returns a breath in place of a gap, and any other segment as it is.
+pub fn Segment.without_gap(self) -> Segment {
+  if @shape is :gap { Segment { ..self, shape: :breath } } else { self }
+}
+
 // Returns none in a silence.
 pub fn Segment.pitch_at(self, frame: Frame, frame_micros: FrameMicros) -> Pitch? {
   require @start <= frame < @end
