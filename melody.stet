@@ -4,10 +4,11 @@
 
 pub module
 
+import ./src/breathing as breaths
 import ./src/division
 import ./src/drawing
 import ./src/format
-import ./src/outline
+import ./src/outline { without_gaps }
 import ./src/sampling
 import ./src/segment { max_frames }
 import ./src/track
@@ -15,6 +16,9 @@ import ./src/track
 // What a teacher records.
 pub type Track = track.Track
 pub type InvalidTrack = track.InvalidTrack
+pub type Breathing = breaths.Breathing
+pub type BreathMillis = breaths.BreathMillis
+pub type NameProblem = breaths.NameProblem
 pub type Pitch = segment.Pitch
 pub type Frame = segment.Frame
 pub type FrameMicros = segment.FrameMicros
@@ -42,19 +46,31 @@ pub type Band = drawing.Band
 pub type Bridge = drawing.Bridge
 
 // Returns a guide that keeps every voiced frame within `tolerance` cents, in the fewest bits that
-// the candidate pieces allow. README.md lists those.
-pub fn encode(measured: Track, tolerance: Tolerance) -> List<u8> fails InvalidTrack {
+// the candidate pieces allow. README.md lists those. Every silence is a breath, unless `breathing`
+// says otherwise.
+pub fn encode(
+  measured: Track,
+  tolerance: Tolerance,
+  breathing: Breathing = Breathing {},
+) -> List<u8> fails InvalidTrack {
   claim never panics
   claim terminates
   claim fails
     == (measured.pitches.size > 1 << 32
       or measured.marks.size > 1 << 32
-      or any mark in measured.marks { mark < 0 or mark > measured.pitches.size })
+      or (any mark in measured.marks { mark < 0 or mark > measured.pitches.size })
+      or not breathing.is_valid_for(measured.pitches))
+  claim if fails :misnamed(frame, problem) {
+    breathing.is_first_misnamed(frame, problem, measured.pitches)
+  }
+
   claim if succeeds { is_faithful(decode(result), measured, tolerance) }
+  claim if succeeds { keeps_breaths(decode(result).segments, measured, breathing) }
   claim if succeeds { is_made_of_candidates(decode(result), measured, tolerance) }
   claim if succeeds {
     every other: Outline {
-      if is_made_of_candidates(other, measured, tolerance) {
+      if is_made_of_candidates(other, measured, tolerance)
+          and keeps_breaths(other.segments, measured, breathing) {
         format.guide_bits(decode(result)) <= format.guide_bits(other)
       }
     }
@@ -63,14 +79,22 @@ pub fn encode(measured: Track, tolerance: Tolerance) -> List<u8> fails InvalidTr
   // No shorter file would do for a student, however it was made.
   claim if succeeds {
     every file: List<u8> {
-      if decode(file) returns other and is_made_of_candidates(other, measured, tolerance) {
+      if decode(file) returns other
+          and is_made_of_candidates(other, measured, tolerance)
+          and keeps_breaths(other.segments, measured, breathing) {
         result.size <= file.size
       }
     }
   }
 
   marks = sorted_marks(measured)
-  segments = division.divide(measured.pitches, measured.frame_micros, tolerance)
+  if breathing.first_misnamed(measured.pitches) is some((frame, problem)) {
+    fail InvalidTrack.misnamed(frame, problem)
+  }
+
+  // The search takes every silence for a breath, so the teacher's choices can't change a piece.
+  plain = division.divide(measured.pitches, measured.frame_micros, tolerance)
+  segments = breathing.applied_to(plain, measured.pitches.size, measured.frame_micros)
   divided =
     outline.assemble(measured.frame_micros, tolerance, measured.pitches.size, segments, marks)
   proof passes_the_check(divided, measured, tolerance)
@@ -140,7 +164,7 @@ spec fn is_faithful(received: Outline, measured: Track, tolerance: Int) -> Bool 
   received.frame_count == measured.pitches.size
     and received.frame_micros == measured.frame_micros
     and keeps_pitches(received, measured.pitches, tolerance)
-    and keeps_breaths(received, measured.pitches)
+    and keeps_silences(received, measured.pitches)
     and is_permutation(received.marks.map(mark => Int(mark)), measured.marks)
 }
 
@@ -149,7 +173,12 @@ spec fn is_made_of_candidates(other: Outline, measured: Track, tolerance: Tolera
   other.frame_micros == measured.frame_micros
     and other.tolerance == tolerance
     and other.marks.map(mark => Int(mark)) == measured.marks.sorted()
-    and division.is_division(other.segments, measured.pitches, measured.frame_micros, tolerance)
+    and division.is_division(
+      without_gaps(other.segments),
+      measured.pitches,
+      measured.frame_micros,
+      tolerance,
+    )
 }
 
 proof fn passes_the_check(divided: Outline, measured: Track, tolerance: Tolerance) {
@@ -157,7 +186,7 @@ proof fn passes_the_check(divided: Outline, measured: Track, tolerance: Toleranc
 
   claim every part in divided.segments {
     follows(part, measured, tolerance)
-      and format.is_storable(part.shape, format.step_for(tolerance))
+      and format.is_storable(part.without_gap().shape, format.step_for(tolerance))
   }
 }
 
@@ -172,11 +201,22 @@ spec fn keeps_pitches(received: Outline, pitches: [Pitch?], tolerance: Int) -> B
   }
 }
 
-// No piece has an unvoiced frame, and no breath has a voiced one.
-spec fn keeps_breaths(received: Outline, pitches: [Pitch?]) -> Bool {
+// No piece has an unvoiced frame, and no silence has a voiced one.
+spec fn keeps_silences(received: Outline, pitches: [Pitch?]) -> Bool {
   every part in received.segments {
     every frame in part.start..part.end {
-      frame < pitches.size and (part.shape is :breath) == (pitches[frame] is none)
+      frame < pitches.size and part.shape.is_silent() == (pitches[frame] is none)
+    }
+  }
+}
+
+// Each breath and each gap is a whole silence of the track, and of the kind that the teacher chose.
+spec fn keeps_breaths(segments: [Segment], measured: Track, breathing: Breathing) -> Bool {
+  every part in segments {
+    if part.shape.is_silent() {
+      breaths.is_silence(measured.pitches, part.start, part.end)
+        and (part.shape is :breath)
+          == breathing.is_breath(part, measured.pitches.size, measured.frame_micros)
     }
   }
 }

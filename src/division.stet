@@ -3,6 +3,8 @@
 // A piece's bits depend on the level that the one before it ended at. So the search goes backward
 // through the frames, and finds the fewest bits for the rest of the track from each frame and each
 // such level. It then goes forward, and picks pieces that keep to those totals.
+//
+// Every silence is a breath here. Gaps are told from breaths afterward.
 
 part proofs/division
 

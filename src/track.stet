@@ -2,6 +2,7 @@
 
 must not panic
 
+import ./breathing { NameProblem }
 import ./segment { FrameMicros, Pitch }
 
 // `pitches` has one item for each frame, which is none where there's no voice. A mark is the frame
@@ -45,9 +46,13 @@ pub fn pitch_of(hertz: F64) -> Pitch? {
   Pitch.of(try (6900.0 + 1200.0 * (hertz / 440.0).log2()).round().to_int())
 }
 
-// `pitch_out_of_range` has the frame, and `mark_outside` has the mark. `too_long` is for more than
-// 2^32 frames or marks.
-pub type InvalidTrack = pitch_out_of_range(Size) | mark_outside(Int) | too_long
+// `pitch_out_of_range` and `misnamed` have the frame, and `mark_outside` has the mark. `too_long`
+// is for more than 2^32 frames or marks.
+pub type InvalidTrack =
+  | pitch_out_of_range(Size)
+  | mark_outside(Int)
+  | too_long
+  | misnamed(Int, NameProblem)
 
 InvalidTrack is Shown {
   fn text(self) -> Text {
@@ -55,6 +60,13 @@ InvalidTrack is Shown {
       :pitch_out_of_range(frame) => "the pitch at frame {frame} isn't between 8.2 Hz and 33 kHz"
       :mark_outside(mark) => "the phrase mark at frame {mark} is outside the track"
       :too_long => "the track has more than 2^32 frames or marks"
+      :misnamed(frame, :voiced) => "frame {frame} is named as a breath or a gap, but it's voiced"
+      :misnamed(frame, :outside) =>
+        "frame {frame} is named as a breath or a gap, but it's outside the track"
+      :misnamed(frame, :both_ways) =>
+        "frame {frame} is in a silence that's named as both a breath and a gap"
+      :misnamed(frame, :gap_at_end) =>
+        "frame {frame} is named as a gap, but a silence at either end of the track is a breath"
     }
   }
 }

@@ -1,0 +1,117 @@
+import codec
+import melody { Breathing, NameProblem, Outline, Pitch, Segment, Shape, Track }
+import ./track_a
+
+// The first and the last frame of each segment that has this shape.
+fn spans(outline: Outline, shape: Shape) -> List<(Int, Int)> {
+  outline.segments.filter(part => part.shape == shape).map(part => (Int(part.start), part.end - 1))
+}
+
+fn pieces(outline: Outline) -> List<Segment> {
+  outline.segments.filter(part => not part.shape.is_silent())
+}
+
+test "a silence is a breath if it lasts long enough, or is at an end" {
+  outline = track_a.outline(250)
+  expect spans(outline, :breath) == [(0, 4), (95, 119)]
+  expect spans(outline, :gap) == [(45, 54), (160, 183)]
+  expect outline.pitch_at(50) is none
+
+  longer = track_a.outline(each(251, 60_000))
+  expect spans(longer, :breath) == [(0, 4)] and longer.marks == [5, 120]
+}
+
+test "a guide without gaps has the bytes that it had before there were gaps" {
+  guide = each(melody.encode(track_a.track(), 0), track_a.guide(Breathing { shortest_ms: 100 }))
+  expect codec.hex(guide) == "01471082323416e6625f114bc03221025e00fa47d5c03200"
+  outline = melody.decode(guide)
+  expect spans(outline, :breath).size == 4 and spans(outline, :gap) == []
+}
+
+test "a guide with gaps is little larger, and is refused if it's cut short" {
+  guide = track_a.guide(Breathing { shortest_ms: 250 })
+  expect guide.size <= 27
+  expect melody.decode(guide[..each(0..guide.size)]) fails :truncated
+}
+
+test "a name overrules a silence's length, and changes no piece" {
+  outline =
+    melody.decode(track_a.guide(Breathing { shortest_ms: 250, breaths: [54, 45, 54], gaps: [119] }))
+  expect spans(outline, :breath) == [(0, 4), (45, 54)]
+  expect spans(outline, :gap) == [(95, 119), (160, 183)]
+  expect pieces(outline).size == 4 and pieces(outline) == pieces(track_a.outline(0))
+}
+
+fn refusal(track: Track, breathing: Breathing) -> melody.InvalidTrack? {
+  _ = melody.encode(track, 0, breathing) catch problem { return problem }
+  none
+}
+
+fn is_refused(breaths: [Int], gaps: [Int], frame: Int, problem: NameProblem) -> Bool {
+  refusal(track_a.track(), Breathing { breaths, gaps }) == :misnamed(frame, problem)
+}
+
+test "the lowest frame that can't be named is refused, with the reason" {
+  expect is_refused(breaths: [44], gaps: [], 44, :voiced)
+  expect is_refused(breaths: [], gaps: [200], 200, :outside)
+  expect is_refused(breaths: [54], gaps: [45], 45, :both_ways)
+  expect is_refused(breaths: [], gaps: [2], 2, :gap_at_end)
+  expect is_refused(breaths: [200], gaps: [130], 130, :voiced)
+  expect is_refused(
+    breaths: [44, Int.max_value()],
+    gaps: [Int.min_value()],
+    Int.min_value(),
+    :outside,
+  )
+}
+
+test "an end silence that's named both ways is refused as that" {
+  expect is_refused(breaths: [1], gaps: [2], 1, :both_ways)
+  expect is_refused(breaths: [2], gaps: [1], 1, :both_ways)
+}
+
+test "a mark outside the track is refused before a name" {
+  expect refusal(Track { ..track_a.track(), marks: [201] }, Breathing { gaps: [2] })
+    == :mark_outside(201)
+}
+
+test "a refusal says which frame, and why" {
+  messages = NameProblem.all.map(problem => "{melody.InvalidTrack.misnamed(7, problem)}")
+  expect messages == [
+    "frame 7 is named as a breath or a gap, but it's voiced",
+    "frame 7 is named as a breath or a gap, but it's outside the track",
+    "frame 7 is in a silence that's named as both a breath and a gap",
+    "frame 7 is named as a gap, but a silence at either end of the track is a breath",
+  ]
+}
+
+test "a silence's length isn't rounded" {
+  pitches: List<Pitch?> = [5700] + List<Pitch?>.filled(21, none) + [5900]
+  (shortest_ms, shape) = each((243, Shape.breath), (244, Shape.gap))
+  guide = melody.encode(Track { frame_micros: 11_610, pitches }, 0, Breathing { shortest_ms })
+  expect spans(melody.decode(guide), shape) == [(1, 21)]
+}
+
+test "a silent track is one breath, and an empty one has none" {
+  (frames, breaths) = each((3, 1), (0, 0))
+  track = Track { frame_micros: 10_000, pitches: List<Pitch?>.filled(frames, none) }
+  outline = melody.decode(melody.encode(track, 0, Breathing { shortest_ms: 250 }))
+  expect outline.segments.size == breaths and spans(outline, :breath).size == breaths
+}
+
+test "a thousand breaths and a thousand gaps take a bit each" {
+  var pitches = List<Pitch?>()
+  for _ in 0..1000 {
+    pitches.grow_by(20, 5700)
+    pitches.grow_by(5, none)
+    pitches.grow_by(20, 5900)
+    pitches.grow_by(30, none)
+  }
+
+  track = Track { frame_micros: 10_000, pitches }
+  expect melody.encode(track, 0).size == 8255
+  guide = melody.encode(track, 0, Breathing { shortest_ms: 250 })
+  outline = melody.decode(guide)
+  expect guide.size <= 8508
+  expect spans(outline, :breath).size == 1000 and spans(outline, :gap).size == 1000
+}
