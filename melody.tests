@@ -59,6 +59,7 @@ test "a guide with any one bit flipped is refused, or can be drawn" {
   guide = encode(
     Track { frame_micros: 50_000, pitches: slide + phrase().pitches + wobble, marks: [0, 26] },
     29,
+    each(Breathing {}, Breathing { gaps: [20] }),
   )
   expect decode(guide).segments.any(part => part.shape is :waver(_))
 
@@ -67,7 +68,8 @@ test "a guide with any one bit flipped is refused, or can be drawn" {
   damaged[bit / 8] ^= u8(1) << (bit % 8)
   received = decode(damaged) catch _ { return }
   picture = View.of(received, 100, 100).draw(received)
-  expect picture.strokes.size + picture.breaths.size == received.segments.size
+  expect picture.strokes.size + picture.breaths.size + picture.bridges.size
+    == received.segments.size
 }
 
 test "every pitch is given to the frequencies within half a cent of it" {

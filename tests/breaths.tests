@@ -1,5 +1,7 @@
 import codec
 import melody { Breathing, NameProblem, Outline, Pitch, Segment, Shape, Track }
+import random { Rng }
+import ./model { Model }
 import ./track_a
 
 // The first and the last frame of each segment that has this shape.
@@ -114,4 +116,56 @@ test "a thousand breaths and a thousand gaps take a bit each" {
   outline = melody.decode(guide)
   expect guide.size <= 8508
   expect spans(outline, :breath).size == 1000 and spans(outline, :gap).size == 1000
+}
+
+// Makes up short notes and silences, with names that are mostly on silent frames.
+fn made_up(edit rng: Rng) -> Model {
+  var pitches = List<Pitch?>(), silent = List<Int>()
+  for _ in 0..rng.below(9) {
+    if rng.chance(0.8) { pitches.grow_by(rng.between(1, 3), rng.between(5600, 5900)) }
+    for _ in 0..rng.below(5) {
+      silent.push(pitches.size)
+      pitches.push(none)
+    }
+  }
+
+  var breathing = Breathing { shortest_ms: rng.below(6) }
+  for _ in 0..rng.below(6) {
+    anywhere = rng.between(-2, pitches.size + 1)
+    frame = if rng.chance(0.9) { rng.choice(silent) else anywhere } else { anywhere }
+    if rng.chance(0.5) { breathing.breaths.push(frame) } else { breathing.gaps.push(frame) }
+  }
+
+  frame_micros = [999, 1000, 1001][rng.below(3)]
+  track = Track { frame_micros, pitches, marks: [rng.below(pitches.size + 1)] }
+  Model { track, tolerance: 25, breathing }
+}
+
+test "breaths, gaps, sizes and refusals are as the model says" {
+  var refused = 0, with_gaps = 0
+  for seed in 0..2000 {
+    var rng = random.new(seed)
+    plain = made_up(edit rng)
+    if plain.misnamed().min_by(found => found.0) is some((frame, problem)) {
+      expect refusal(plain.track, plain.breathing) == :misnamed(frame, problem)
+      refused += 1
+      continue
+    }
+
+    guide = melody.encode(plain.track, 25, plain.breathing)
+    outline = melody.decode(guide)
+    for part in outline.segments {
+      kind: Shape? = if part.shape.is_silent() { part.shape } else { none }
+      for frame in part.start..part.end { expect plain.kind_at(frame) == kind }
+    }
+
+    expect guide.size == (plain.header_bits() + plain.fewest_bits() + plain.flag_bits()).ceil_div(8)
+
+    unchosen = melody.encode(plain.track, 25)
+    expect pieces(outline) == pieces(melody.decode(unchosen))
+    expect outline.marks == melody.decode(unchosen).marks
+    if plain.flag_bits() == 0 { expect guide == unchosen } else { with_gaps += 1 }
+  }
+
+  expect refused >= 400 and with_gaps >= 400
 }

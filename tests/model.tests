@@ -2,9 +2,9 @@
 // It tries each candidate frame by frame, and goes forward where the real search goes backward.
 
 import math { tau }
-import melody { Segment, Shape, Track }
+import melody { Breathing, NameProblem, Segment, Shape, Track }
 
-pub data Model { track: Track, tolerance: Int }
+pub data Model { track: Track, tolerance: Int, breathing: Breathing = Breathing {} }
 
 fn number_bits(value: Int, order: Int) -> Int {
   digits = (value + (1 << order)).to_radix(2).size
@@ -141,10 +141,10 @@ pub fn Model.fewest_bits(self) -> Int {
   reached[0][rounded(5700, @step())] = 0
   for start in 0..pitches.size {
     arrivals = copy reached[start]
-    is_breath = pitches[start] is none
-    run = pitches[start..].find_where(pitch => (pitch is none) != is_breath)
+    is_silent = pitches[start] is none
+    run = pitches[start..].find_where(pitch => (pitch is none) != is_silent)
       else pitches.size - start
-    if is_breath {
+    if is_silent {
       for level, bits in arrivals {
         lower(edit reached[start + run], level, bits + 2 + number_bits(run - 1, 3))
       }
@@ -260,4 +260,50 @@ pub fn Model.header_bits(self) -> Int {
   }
 
   bits
+}
+
+// The bits that come after the segments.
+pub fn Model.flag_bits(self) -> Int {
+  var silences = 0, has_gap = false
+  for frame in 0..@track.pitches.size {
+    if @silence_at(frame).first() == frame { silences += 1 }
+    if @kind_at(frame) == :gap { has_gap = true }
+  }
+
+  if has_gap { silences } else { 0 }
+}
+
+// The frames that no voiced frame parts from this one.
+fn Model.silence_at(self, frame: Int) -> List<Int> {
+  List.filled_by(@track.pitches.size, other => Int(other)).filter(other => {
+    @track.pitches[min(frame, other)..max(frame, other) + 1].all(pitch => pitch is none)
+  })
+}
+
+fn Model.is_at_an_end(self, silence: [Int]) -> Bool {
+  silence.has(0) or silence.has(@track.pitches.size - 1)
+}
+
+// Whether a frame is in a breath or a gap, or none if it's voiced.
+pub fn Model.kind_at(self, frame: Int) -> Shape? {
+  silence = @silence_at(frame)
+  if silence.is_empty() { return none }
+  if @is_at_an_end(silence) { return :breath }
+  if silence.any(other => @breathing.gaps.has(other)) { return :gap }
+  if silence.any(other => @breathing.breaths.has(other)) { return :breath }
+  if silence.size * @track.frame_micros / 1000 < @breathing.shortest_ms { :gap } else { :breath }
+}
+
+// Every named frame that's refused, with the reason.
+pub fn Model.misnamed(self) -> List<(Int, NameProblem)> {
+  (@breathing.breaths + @breathing.gaps).filter_map(frame => (frame, try @problem_with(frame)))
+}
+
+fn Model.problem_with(self, frame: Int) -> NameProblem? {
+  if frame < 0 or frame >= @track.pitches.size { return :outside }
+  silence = @silence_at(frame)
+  if silence.is_empty() { return :voiced }
+  if not silence.any(other => @breathing.gaps.has(other)) { return none }
+  if silence.any(other => @breathing.breaths.has(other)) { return :both_ways }
+  if @is_at_an_end(silence) { :gap_at_end } else { none }
 }
