@@ -26,6 +26,7 @@ pub type Tolerance = outline.Tolerance
 
 // What a student receives.
 pub type Outline = outline.Outline
+pub type Stretch = outline.Stretch
 pub type Damaged = format.Damaged
 pub type Segment = segment.Segment
 pub type Shape = segment.Shape

@@ -2,6 +2,8 @@
 
 must not panic
 
+part stretches
+
 import ./segment {
   Frame, FrameMicros, OutOfRange, Pitch, Range, Segment, is_moved_pitch, is_moved_range,
   is_moved_shape, max_frames,
@@ -115,8 +117,15 @@ pub fn Outline.range(self) -> Range? {
     if @pitch_at(frame) is some(pitch) { result is some(range) and range.has(pitch) }
   }
 
+  range_of(@segments)
+}
+
+fn range_of(segments: [Segment]) -> Range? {
+  claim (result is none) == every segment in segments { segment.shape.is_silent() }
+  claim if result is some(range) { is_range_of(range, segments) }
+
   var found: Range? = none
-  for segment in @segments {
+  for segment in segments {
     range = segment.shape.range() else continue
     so_far = found else range
     found = Range { low: min(so_far.low, range.low), high: max(so_far.high, range.high) }

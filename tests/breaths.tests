@@ -116,6 +116,7 @@ test "a thousand breaths and a thousand gaps take a bit each" {
   outline = melody.decode(guide)
   expect guide.size <= 8508
   expect spans(outline, :breath).size == 1000 and spans(outline, :gap).size == 1000
+  expect outline.stretches().size == 1000
 }
 
 // Makes up short notes and silences, with names that are mostly on silent frames.
@@ -141,7 +142,7 @@ fn made_up(edit rng: Rng) -> Model {
   Model { track, tolerance: 25, breathing }
 }
 
-test "breaths, gaps, sizes and refusals are as the model says" {
+test "breaths, gaps, stretches, sizes and refusals are as the model says" {
   var refused = 0, with_gaps = 0
   for seed in 0..2000 {
     var rng = random.new(seed)
@@ -157,6 +158,13 @@ test "breaths, gaps, sizes and refusals are as the model says" {
     for part in outline.segments {
       kind: Shape? = if part.shape.is_silent() { part.shape } else { none }
       for frame in part.start..part.end { expect plain.kind_at(frame) == kind }
+    }
+
+    stretches = outline.stretches()
+    expect stretches.map(stretch => (Int(stretch.start), Int(stretch.end))) == plain.stretches()
+    for frame in -1..=outline.frame_count {
+      expect outline.stretch_at(frame)
+        == stretches.first_where(stretch => stretch.start <= frame < stretch.end)
     }
 
     expect guide.size == (plain.header_bits() + plain.fewest_bits() + plain.flag_bits()).ceil_div(8)

@@ -294,6 +294,19 @@ pub fn Model.kind_at(self, frame: Int) -> Shape? {
   if silence.size * @track.frame_micros / 1000 < @breathing.shortest_ms { :gap } else { :breath }
 }
 
+// The start and the end of each run of frames that aren't in a breath.
+pub fn Model.stretches(self) -> List<(Int, Int)> {
+  var found = List<(Int, Int)>(), start = 0
+  for frame in 0..=@track.pitches.size {
+    if frame == @track.pitches.size or @kind_at(frame) == :breath {
+      if start < frame { found.push((start, frame)) }
+      start = frame + 1
+    }
+  }
+
+  found
+}
+
 // Every named frame that's refused, with the reason.
 pub fn Model.misnamed(self) -> List<(Int, NameProblem)> {
   (@breathing.breaths + @breathing.gaps).filter_map(frame => (frame, try @problem_with(frame)))
