@@ -5,7 +5,7 @@ must not panic
 
 part proofs/drawing
 
-import ./outline { Outline, are_moved, is_moved, is_transposition, segments_are_in_order }
+import ./outline { Outline, Stretch, are_moved, is_moved, is_transposition, segments_are_in_order }
 import ./sampling { Axis, Pixels }
 import ./segment {
   Frame, FrameMicros, Pitch, Range, Segment, Shape, is_moved_range, is_moved_shape, max_pitch,
@@ -44,6 +44,8 @@ pub data Picture {
   marks: List<Int>,
 }
 
+const usual_margin = 100
+
 // Returns a view of the whole passage, with a semitone to spare above and below.
 pub fn View.of(outline: Outline, width: Pixels, height: Pixels) -> View {
   claim result.start == 0 and result.end == max(outline.frame_count, 1)
@@ -55,7 +57,40 @@ pub fn View.of(outline: Outline, width: Pixels, height: Pixels) -> View {
   }
 
   range = outline.range() else Range { low: 0, high: max_pitch }
-  View { start: 0, end: max(outline.frame_count, 1), range, margin: 100, width, height }
+  View { start: 0, end: max(outline.frame_count, 1), range, margin: usual_margin, width, height }
+}
+
+// Returns a view of just one stretch, with a semitone to spare above and below its own range.
+pub fn View.of_stretch(stretch: Stretch, width: Pixels, height: Pixels) -> View {
+  claim result.start == stretch.start and result.end == stretch.end
+  claim result.range == stretch.range and result.margin == 100
+  claim result.width == width and result.height == height
+
+  View {
+    start: stretch.start,
+    end: stretch.end,
+    range: stretch.range,
+    margin: usual_margin,
+    width,
+    height,
+  }
+}
+
+// A student who practices a stretch sees all of its melody, and is never told to breathe in it.
+pub proof fn stretch_fits_its_view(
+  outline: Outline,
+  stretch: Stretch,
+  width: Pixels,
+  height: Pixels,
+) {
+  require outline.is_stretch(stretch)
+
+  spec view = View.of_stretch(stretch, width, height)
+
+  claim view.draw(outline).breaths.is_empty()
+  claim every frame in stretch.start..stretch.end {
+    if outline.pitch_at(frame) is some(pitch) { 0 <= view.y(pitch) < height }
+  }
 }
 
 // Returns the column at which a frame begins.
@@ -141,25 +176,42 @@ pub proof fn picture_is_the_same(
   spec moved = outline.transposed(cents)
   spec view = View { ..View.of(outline, width, height), start, end }
   spec moved_view = View { ..View.of(moved, width, height), start, end }
-  spec before = view.draw(outline)
-  spec after = moved_view.draw(moved)
 
-  claim after.strokes.size == before.strokes.size
+  claim is_same_picture(moved_view.draw(moved), view.draw(outline))
+
+  moved_picture_is_the_same(Move { view, outline, moved_view, moved, cents })
+}
+
+// So does a student who fits one stretch on the screen.
+pub proof fn stretch_is_the_same(
+  outline: Outline,
+  cents: Int,
+  frame: Int,
+  width: Pixels,
+  height: Pixels,
+) {
+  require outline.transposed(cents) succeeds
+
+  spec moved = outline.transposed(cents)
+
+  claim (moved.stretch_at(frame) is none) == (outline.stretch_at(frame) is none)
+  claim if outline.stretch_at(frame) is some(before) and moved.stretch_at(frame) is some(after) {
+    after.start == before.start
+      and after.end == before.end
+      and is_moved_range(after.range, before.range, cents)
+      and is_same_picture(
+        View.of_stretch(after, width, height).draw(moved),
+        View.of_stretch(before, width, height).draw(outline),
+      )
+  }
+}
+
+spec fn is_same_picture(after: Picture, before: Picture) -> Bool {
+  after.strokes.size == before.strokes.size
     and (every i in 0..before.strokes.size { after.strokes[i].points == before.strokes[i].points })
     and after.breaths == before.breaths
     and after.bridges == before.bridges
     and after.marks == before.marks
-
-  move = Move { view, outline, moved_view, moved, cents }
-  shown_are_moved(move, moved.segments, outline.segments, outline.frame_micros)
-  prove after.breaths == before.breaths
-  prove every i in 0..before.strokes.size {
-    after.strokes[i].points == before.strokes[i].points
-  } by {
-    moved_piece = moved_view.pieces_in(moved.segments)[i]
-    piece = view.pieces_in(outline.segments)[i]
-    strokes_are_the_same(move, after.strokes[i], before.strokes[i], moved_piece, piece)
-  }
 }
 
 fn View.point(self, frame: Frame, pitch: Pitch) -> Point { Point { x: @x(frame), y: @y(pitch) } }

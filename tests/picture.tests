@@ -1,5 +1,6 @@
 import math { tau }
-import melody { Pitch, Pixels, Point, Track, View }
+import melody { Band, Picture, Pitch, Pixels, Point, Range, Track, View }
+import ./track_a
 
 const tolerance = 25
 
@@ -41,4 +42,43 @@ test "a vibrato's crest isn't drawn where its trough was sung" {
         and (view.y(pitch) - point.y).abs() <= tolerance
     }
   }
+}
+
+fn lines(picture: Picture) -> List<List<(Int, Int)>> {
+  picture.strokes.map(stroke => stroke.points.map(point => (point.x, point.y)))
+}
+
+fn bridges(picture: Picture) -> List<List<(Int, Int)>> {
+  picture.bridges.map(bridge => [bridge.from, bridge.to].map(point => (point.x, point.y)))
+}
+
+test "a passage has bands for its breaths, and bridges for the gaps in view" {
+  outline = track_a.outline(250)
+  view = View.of(outline, width: 200, height: 901)
+  whole = view.draw(outline)
+  expect whole.strokes.size == 4
+  expect whole.breaths == [Band { left: 0, right: 5 }, Band { left: 95, right: 120 }]
+  expect bridges(whole) == [[(44, 800), (55, 600)], [(159, 100), (184, 300)]]
+
+  zoomed = View { ..view, start: 48, end: 52 }.draw(outline)
+  expect zoomed.strokes == [] and zoomed.breaths == []
+  expect bridges(zoomed) == [[(-200, 800), (350, 600)]]
+  expect View { ..view, start: 5, end: 45 }.draw(outline).bridges == []
+}
+
+test "a stretch fills the screen, in any vocal range" {
+  (cents, low, high) = each((0, 6200, 6400), (-700, 5500, 5700))
+  outline = track_a.outline(250).transposed(cents)
+  stretch = outline.stretches()[1]
+  expect stretch.range == Range { low, high }
+
+  picture = View.of_stretch(stretch, width: 80, height: 401).draw(outline)
+  expect lines(picture) == [[(0, 100), (39, 100)], [(64, 300), (79, 300)]]
+  expect bridges(picture) == [[(39, 100), (64, 300)]]
+  expect picture.marks == [0] and picture.breaths == []
+}
+
+test "a mark at the end of a stretch is in its last column" {
+  outline = melody.decode(melody.encode(Track { ..track_a.track(), marks: [45, 46] }, 0))
+  expect View.of_stretch(outline.stretches()[0], 80, 401).draw(outline).marks == [79]
 }

@@ -83,6 +83,28 @@ spec fn Move.is_valid(self) -> Bool {
     and is_transposition(@moved, @outline, @cents)
 }
 
+// An outline with no voiced frame has no range to move.
+proof fn moved_picture_is_the_same(move: Move) {
+  require move.moved_view == View { ..move.view, range: move.moved_view.range }
+  require is_transposition(move.moved, move.outline, move.cents)
+  require move.is_valid() or move.outline.range() is none
+
+  spec before = move.view.draw(move.outline)
+  spec after = move.moved_view.draw(move.moved)
+
+  claim is_same_picture(after, before)
+
+  shown_are_moved(move, move.moved.segments, move.outline.segments, move.outline.frame_micros)
+  prove after.breaths == before.breaths
+  prove every i in 0..before.strokes.size {
+    after.strokes[i].points == before.strokes[i].points
+  } by {
+    moved_piece = move.moved_view.pieces_in(move.moved.segments)[i]
+    piece = move.view.pieces_in(move.outline.segments)[i]
+    strokes_are_the_same(move, after.strokes[i], before.strokes[i], moved_piece, piece)
+  }
+}
+
 proof fn places_are_the_same(move: Move) {
   require move.is_valid()
 
