@@ -2,14 +2,15 @@
 // see.
 //
 // With no argument it makes one up. Otherwise it reads a file that has a frequency in hertz for
-// each 10 ms, with 0 where there's no voice, and a | before the first frame of each phrase.
+// each 10 ms, with 0 or nan where there's no voice, and a | before the first frame of each phrase.
 
 import io
 import markup
-import melody { Outline, Shape, Track, View }
+import melody { Breathing, Outline, Shape, Track, View }
 import ./recitation
 
 const tolerance = 25
+const breathing = Breathing { shortest_ms: 250 }
 
 // A student whose voice is centered on 330 Hz.
 const student_middle = 6400
@@ -30,7 +31,7 @@ fn main() -> u8 {
     }
   }
 
-  guide = melody.encode(track, tolerance)
+  guide = melody.encode(track, tolerance, breathing)
   Log.line("{F64(track.pitches.size) / 100.0} seconds in {guide.size} bytes")
 
   // The guide is all that has to reach the student's phone.
@@ -44,6 +45,8 @@ fn parse_track(text: Str) -> Track {
   for word in text.words() {
     if word == "|" {
       marks.push(hertz.size)
+    } else if word.equals_no_case_ascii("nan") {
+      hertz.push(0.0)
     } else {
       hertz.push(word.to_float() else fail NotANumber { word })
     }
@@ -72,6 +75,11 @@ fn svg(outline: Outline) -> Html {
 
   for x in picture.marks {
     parts.push("<rect x='{x}' width='2' height='{view.height}' fill='#9f1239'/>")
+  }
+
+  for bridge in picture.bridges {
+    points = "{bridge.from.x},{bridge.from.y} {bridge.to.x},{bridge.to.y}"
+    parts.push("<polyline points='{points}' stroke='{color(:gap)}' stroke-dasharray='1 6'/>")
   }
 
   for stroke in picture.strokes {

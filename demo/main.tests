@@ -4,9 +4,22 @@ test "a file has frequencies and marks" {
   expect parse_track("220 high") fails NotANumber { word: "high" }
 }
 
-test "a made-up recitation takes a few bytes a second, and its picture has every kind of segment" {
+test "nan is a frame with no voice, in capitals or not" {
+  expect parse_track("220 nan NaN NAN nAn").pitches == [5700, none, none, none, none]
+  expect parse_track("nano") fails NotANumber { word: "nano" }
+}
+
+test "a silence of under 250 ms is a dotted bridge, and a longer one is a band" {
+  (frames, is_breath) = each((24, false), (25, true))
+  track = parse_track("220 " + "nan ".repeat(frames) + "247")
+  picture = svg(melody.decode(melody.encode(track, tolerance, breathing))).xml()
+  expect picture.contains(color(:breath)) == is_breath
+  expect picture.contains("stroke-dasharray") != is_breath
+}
+
+test "a made-up recitation takes a few bytes a second, and its picture has breaths and every kind of piece" {
   track = recitation.make_up(seconds: 10, seed: 1)
-  guide = melody.encode(track, tolerance)
+  guide = melody.encode(track, tolerance, breathing)
   expect guide.size * 100 < 7 * track.pitches.size
 
   picture = svg(melody.decode(guide)).xml()
