@@ -4,6 +4,8 @@
 
 pub module
 
+part src/proofs/breaths
+
 import ./src/breathing as breaths
 import ./src/division
 import ./src/drawing
@@ -77,6 +79,12 @@ pub fn encode(
     }
   }
 
+  // The pieces don't depend on `breathing`.
+  claim if succeeds {
+    without_gaps(decode(result).segments)
+      == division.divide(measured.pitches, measured.frame_micros, tolerance)
+  }
+
   // No shorter file would do for a student, however it was made.
   claim if succeeds {
     every file: List<u8> {
@@ -96,9 +104,20 @@ pub fn encode(
   // The search takes every silence for a breath, so the teacher's choices can't change a piece.
   plain = division.divide(measured.pitches, measured.frame_micros, tolerance)
   segments = breathing.applied_to(plain, measured.pitches.size, measured.frame_micros)
+  proof division_has_no_gaps(plain, measured, tolerance)
+  proof choices_are_kept(segments, measured, tolerance, breathing)
   divided =
     outline.assemble(measured.frame_micros, tolerance, measured.pitches.size, segments, marks)
   proof passes_the_check(divided, measured, tolerance)
+  prove every other: Outline {
+    if is_made_of_candidates(other, measured, tolerance)
+        and keeps_breaths(other.segments, measured, breathing) {
+      format.guide_bits(divided) <= format.guide_bits(other)
+    }
+  } by {
+    guide_is_no_longer(divided, other, measured, tolerance, breathing)
+  }
+
   guide = format.write(divided)
   prove decode(guide) == divided
 
@@ -106,6 +125,41 @@ pub fn encode(
   if not is_guide_to(guide, measured, tolerance) { panic("the guide doesn't match its track") }
 
   guide
+}
+
+// Choosing breaths changes no pitch, piece or mark, and costs at most a bit for each silence.
+pub proof fn choices_change_nothing_else(
+  measured: Track,
+  tolerance: Tolerance,
+  one: Breathing,
+  another: Breathing,
+) {
+  require encode(measured, tolerance, one) succeeds, encode(measured, tolerance, another) succeeds
+
+  spec guide = encode(measured, tolerance, one)
+  spec other_guide = encode(measured, tolerance, another)
+  spec received = decode(guide)
+  spec other = decode(other_guide)
+
+  claim without_gaps(received.segments) == without_gaps(other.segments),
+    received.marks == other.marks
+  claim every frame in 0..measured.pitches.size {
+    received.pitch_at(frame) == other.pitch_at(frame)
+  }
+
+  claim guide.size <= other_guide.size + outline.silence_count(received.segments).ceil_div(8)
+}
+
+// A student is never told to breathe where the teacher sang or named a gap, and never misses a
+// breath that the teacher named.
+pub proof fn names_are_obeyed(measured: Track, tolerance: Tolerance, breathing: Breathing) {
+  require encode(measured, tolerance, breathing) succeeds
+
+  spec received = decode(encode(measured, tolerance, breathing))
+
+  claim every frame in breathing.breaths { received.is_breath_at(frame) }
+  claim every frame in breathing.gaps { not received.is_breath_at(frame) }
+  claim every frame, pitch in measured.pitches { pitch is none or not received.is_breath_at(frame) }
 }
 
 // Reads a guide that `encode` wrote. Its time and memory are in proportion to the guide's size.
@@ -125,7 +179,12 @@ pub fn decode(guide: [u8]) -> Outline fails Damaged {
 pub fn pitch_of(hertz: F64) -> Pitch? { track.pitch_of(hertz) }
 
 fn sorted_marks(measured: Track) -> List<Frame> fails InvalidTrack {
+  claim fails
+    == (max(measured.pitches.size, measured.marks.size) > max_frames
+      or any mark in measured.marks { mark < 0 or mark > measured.pitches.size })
+  claim never fails :misnamed(_, _)
   claim if succeeds { result.map(mark => Int(mark)) == measured.marks.sorted() }
+  claim if succeeds { outline.are_marks(result, measured.pitches.size) }
 
   if max(measured.pitches.size, measured.marks.size) > max_frames { fail InvalidTrack.too_long }
 

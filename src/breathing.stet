@@ -22,12 +22,20 @@ pub fn Breathing.first_misnamed(self, pitches: [Pitch?]) -> (Int, NameProblem)? 
 
   (breaths, gaps) = (@breaths.sorted(), @gaps.sorted())
   var start: Size = 0, end: Size = 0
-  for frame in (breaths + gaps).sorted() {
+  named = (breaths + gaps).sorted()
+  prove every frame: Int { named.has(frame) == (@breaths + @gaps).has(frame) }
+  for i, frame in named {
+    invariant every earlier in named[..i] { @problem_at(earlier, pitches) is none }
+    invariant end == 0 or (i > 0 and start <= named[i - 1] and is_silence(pitches, start, end))
+
+    prove every other in @breaths + @gaps { other >= frame or named[..i].has(other) }
+    prove every other in @breaths + @gaps { other >= frame or @problem_at(other, pitches) is none }
     if frame < 0 or frame >= pitches.size { return (frame, :outside) }
     if pitches[frame] is not none { return (frame, :voiced) }
 
     // Each silence is measured once, however many of its frames are named.
     if frame >= end { (start, end) = silence_around(pitches, frame) }
+    prove silence_around(pitches, frame) == (start, end)
     if has_between(gaps, start, end) {
       if has_between(breaths, start, end) { return (frame, :both_ways) }
       if start == 0 or end == pitches.size { return (frame, :gap_at_end) }

@@ -5,7 +5,10 @@ must not panic
 
 part proofs/drawing
 
-import ./outline { Outline, Stretch, are_moved, is_moved, is_transposition, segments_are_in_order }
+import ./outline {
+  Outline, Stretch, are_moved, range_has_its_pitch, is_moved, is_transposition,
+  segments_are_in_order, stretch_is_moved,
+}
 import ./sampling { Axis, Pixels }
 import ./segment {
   Frame, FrameMicros, Pitch, Range, Segment, Shape, is_moved_range, is_moved_shape, max_pitch,
@@ -90,6 +93,20 @@ pub proof fn stretch_fits_its_view(
   claim view.draw(outline).breaths.is_empty()
   claim every frame in stretch.start..stretch.end {
     if outline.pitch_at(frame) is some(pitch) { 0 <= view.y(pitch) < height }
+  }
+
+  prove every segment in outline.segments {
+    not (view.overlaps(segment) and segment.shape is :breath)
+  } by {
+    prove if view.overlaps(segment) and segment.shape is :breath {
+      outline.is_breath_at(max(segment.start, stretch.start))
+    }
+  }
+
+  prove every frame in stretch.start..stretch.end {
+    if outline.pitch_at(frame) is some(pitch) { stretch.range.has(pitch) }
+  } by {
+    range_has_its_pitch(outline, stretch, frame)
   }
 }
 
@@ -203,6 +220,13 @@ pub proof fn stretch_is_the_same(
         View.of_stretch(after, width, height).draw(moved),
         View.of_stretch(before, width, height).draw(outline),
       )
+  }
+
+  stretch_is_moved(moved, outline, cents, frame)
+  if outline.stretch_at(frame) is some(before) and moved.stretch_at(frame) is some(after) {
+    view = View.of_stretch(before, width, height)
+    moved_view = View.of_stretch(after, width, height)
+    moved_picture_is_the_same(Move { view, outline, moved_view, moved, cents })
   }
 }
 

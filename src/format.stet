@@ -6,8 +6,8 @@ must only panic explicitly
 part layout
 
 import ./outline {
-  Outline, Tolerance, are_marks, assemble, covers, gaps_are_between_pieces, has_gaps, silence_count,
-  without_gaps,
+  Outline, Tolerance, are_marks, assemble, covers, gaps_are_between_pieces, has_gaps,
+  segments_are_in_order, silence_count, without_gaps,
 }
 import ./segment { Frame, FrameMicros, Glide, Pitch, Segment, Shape, Waver, max_frames, max_pitch }
 import ./stream { Reader, Width, Writer, ends_at, has_field, has_unary }
@@ -327,7 +327,17 @@ pub fn read(guide: [u8]) -> Outline fails Damaged {
   mark_count = read_number(edit reader, mark_count_order)
   marks = read_marks(edit reader, mark_count, frame_count)
   var segments = read_segments(edit reader, frame_count, frame_micros, step_for(tolerance))
+  prove every written: Outline {
+    if is_guide(guide, written) {
+      segments == without_gaps(written.segments) and version == version_of(written)
+    }
+  }
+
   if version == gaps_version { read_flags(edit reader, edit segments) }
+  prove every written: Outline {
+    if is_guide(guide, written) { segments == written.segments }
+  }
+
   if not reader.is_at_end() { fail Damaged.trailing_data }
 
   assemble(frame_micros, tolerance, frame_count, segments, marks)
@@ -408,6 +418,18 @@ fn read_segments(
       if covers(written, frame_count) and has_segments(reader.bytes, at, written, grid) {
         segments.is_prefix_of(written)
       }
+    }
+
+    prove every written: List<Segment> {
+      if covers(written, frame_count) and has_segments(reader.bytes, at, written, grid) {
+        segments.size < written.size
+          and written[segments.size].start == start
+          and written[segments.size].end <= frame_count
+          and has_segment(reader.bytes, reader.position, written[segments.size], level, step)
+      }
+    } by {
+      segments_are_in_order(written, frame_count)
+      prove written[..segments.size] == segments
     }
 
     segment = read_segment(edit reader, start, frame_count, level, step)
@@ -516,6 +538,16 @@ fn read_flags(edit reader: Reader, edit segments: List<Segment>) fails Damaged {
   }
 
   for i in 0..segments.size {
+    invariant without_gaps(segments) == old segments, gaps_are_between_pieces(segments)
+    invariant every j in i..segments.size { segments[j].shape is not :gap }
+    invariant has_flags(reader.bytes, at, segments[..i]),
+      reader.position == at + silence_count(segments[..i])
+    invariant every written: List<Segment> {
+      if without_gaps(written) == old segments and has_flags(reader.bytes, at, written) {
+        segments[..i] == written[..i]
+      }
+    }
+
     if segments[i].shape is :breath and read_field(edit reader, 1) == 1 {
       is_between_pieces = 0 < i < segments.size - 1
         and not segments[i - 1].shape.is_silent()

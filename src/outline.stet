@@ -2,7 +2,7 @@
 
 must not panic
 
-part stretches
+part stretches, proofs/stretches
 
 import ./segment {
   Frame, FrameMicros, OutOfRange, Pitch, Range, Segment, is_moved_pitch, is_moved_range,

@@ -18,7 +18,14 @@ pub fn Outline.stretches(self) -> List<Stretch> {
   claim are_apart(result)
 
   var found = List<Stretch>()
+  proof segments_are_in_order(@segments, @frame_count)
   for i, segment in @segments {
+    invariant every stretch in found { @is_stretch(stretch) }
+    invariant are_apart(found)
+    invariant every frame in 0..max(found.last()?.end else 0, @segments[..i].last()?.end else 0) {
+      @is_breath_at(frame) or any stretch in found { stretch.has(frame) }
+    }
+
     if segment.shape is not :breath and segment.start >= (found.last()?.end else 0) {
       found.push(@stretch_around(i))
     }
@@ -47,8 +54,11 @@ fn Outline.stretch_around(self, i: Size) -> Stretch {
   while first > 0 and @segments[first - 1].shape is not :breath { first -= 1 }
   while end < @segments.size and @segments[end].shape is not :breath { end += 1 }
 
+  proof segments_are_in_order(@segments, @frame_count)
   range = range_of(@segments[first..end]) else panic("a stretch begins with a piece")
-  Stretch { start: @segments[first].start, end: @segments[end - 1].end, range }
+  stretch = Stretch { start: @segments[first].start, end: @segments[end - 1].end, range }
+  proof run_is_a_stretch(self, first, end, stretch)
+  stretch
 }
 
 // What's found at a frame is the stretch that's listed there.

@@ -96,6 +96,12 @@ proof fn moved_picture_is_the_same(move: Move) {
 
   shown_are_moved(move, move.moved.segments, move.outline.segments, move.outline.frame_micros)
   prove after.breaths == before.breaths
+  prove every i in 0..before.bridges.size { after.bridges[i] == before.bridges[i] } by {
+    moved_gap = move.moved_view.gaps_in(move.moved.segments)[i]
+    gap = move.view.gaps_in(move.outline.segments)[i]
+    bridges_are_the_same(move, after.bridges[i], before.bridges[i], moved_gap, gap)
+  }
+
   prove every i in 0..before.strokes.size {
     after.strokes[i].points == before.strokes[i].points
   } by {
@@ -129,6 +135,8 @@ proof fn shown_are_moved(move: Move, after: [Segment], before: [Segment], micros
     move.cents,
     micros,
   )
+
+  claim are_moved(move.moved_view.gaps_in(after), move.view.gaps_in(before), move.cents, micros)
 
   last = before.size - 1
   if last >= 0 { shown_are_moved(move, after[..last], before[..last], micros) }
@@ -183,4 +191,23 @@ proof fn strokes_are_the_same(
   moved_trace = after.points[..after.points.size - joints]
   own_trace = before.points[..before.points.size - joints]
   traces_are_the_same(move, moved_piece, piece, moved_trace, own_trace, start, end - 1)
+}
+
+proof fn bridges_are_the_same(
+  move: Move,
+  after: Bridge,
+  before: Bridge,
+  moved_gap: Segment,
+  gap: Segment,
+) {
+  require move.is_valid() or move.outline.range() is none
+  require moved_gap.start == gap.start, moved_gap.end == gap.end
+  require move.moved_view.is_bridge_of(after, moved_gap, move.moved)
+  require move.view.is_bridge_of(before, gap, move.outline)
+
+  claim after == before
+
+  prove move.view.is_at(before.to, gap.end, move.outline)
+
+  places_are_the_same(move)
 }

@@ -1,0 +1,164 @@
+// Why the teacher's choices hold, and why they leave the guide as short as it can be.
+
+part of melody
+
+// What `is_division` says about voice and silence.
+spec fn fits_the_silences(segments: [Segment], pitches: [Pitch?]) -> Bool {
+  outline.covers(segments, pitches.size)
+    and every part in segments { fits_its_frames(part, pitches) }
+}
+
+spec fn fits_its_frames(part: Segment, pitches: [Pitch?]) -> Bool {
+  part.end <= pitches.size
+    and (every frame in part.start..part.end { (pitches[frame] is none) == part.shape.is_silent() })
+    and (not part.shape.is_silent() or part.end == pitches.size or pitches[part.end] is not none)
+}
+
+proof fn division_fits_the_silences(segments: [Segment], measured: Track, tolerance: Tolerance) {
+  spec plain = without_gaps(segments)
+
+  require division.is_division(plain, measured.pitches, measured.frame_micros, tolerance)
+
+  claim fits_the_silences(segments, measured.pitches)
+
+  prove every i in 0..segments.size { fits_its_frames(segments[i], measured.pitches) } by {
+    prove division.is_part(plain[i], measured.pitches, measured.frame_micros, tolerance)
+    prove fits_its_frames(plain[i], measured.pitches)
+  }
+}
+
+proof fn silences_are_whole(segments: [Segment], pitches: [Pitch?]) {
+  require fits_the_silences(segments, pitches)
+
+  claim every part in segments {
+    if part.shape.is_silent() { breaths.is_silence(pitches, part.start, part.end) }
+  }
+
+  claim every i in 1..segments.size {
+    not (segments[i - 1].shape.is_silent() and segments[i].shape.is_silent())
+  }
+}
+
+proof fn choices_are_kept(
+  segments: [Segment],
+  measured: Track,
+  tolerance: Tolerance,
+  breathing: Breathing,
+) {
+  require division.is_division(
+    without_gaps(segments),
+    measured.pitches,
+    measured.frame_micros,
+    tolerance,
+  )
+  require every part in segments {
+    if part.shape.is_silent() {
+      (part.shape is :breath)
+        == breathing.is_breath(part, measured.pitches.size, measured.frame_micros)
+    }
+  }
+
+  claim outline.covers(segments, measured.pitches.size), outline.gaps_are_between_pieces(segments)
+  claim keeps_breaths(segments, measured, breathing)
+
+  division_fits_the_silences(segments, measured, tolerance)
+  silences_are_whole(segments, measured.pitches)
+}
+
+proof fn division_has_no_gaps(segments: [Segment], measured: Track, tolerance: Tolerance) {
+  require division.is_division(segments, measured.pitches, measured.frame_micros, tolerance)
+
+  claim without_gaps(segments) == segments
+
+  prove every part in segments { part.shape is not :gap }
+}
+
+// ## Every division has the same flags
+
+// The number of silences that are over by the frame `end`.
+spec fn silences_until(pitches: [Pitch?], end: Int) -> Int {
+  if not (0 < end <= pitches.size) { return 0 }
+  is_over = pitches[end - 1] is none and (end == pitches.size or pitches[end] is not none)
+  silences_until(pitches, end - 1) + Int(is_over)
+}
+
+proof fn part_has_one_silence_or_none(part: Segment, pitches: [Pitch?], end: Int) {
+  require fits_its_frames(part, pitches), part.start <= end <= part.end
+  decreases end - part.start
+
+  claim silences_until(pitches, end)
+    == silences_until(pitches, part.start) + Int(end == part.end and part.shape.is_silent())
+
+  if end > part.start { part_has_one_silence_or_none(part, pitches, end - 1) }
+}
+
+proof fn silences_are_counted(segments: [Segment], pitches: [Pitch?], end: Int) {
+  require outline.covers(segments, end), every part in segments { fits_its_frames(part, pitches) }
+  decreases segments.size
+
+  claim outline.silence_count(segments) == silences_until(pitches, end)
+
+  if segments.last() is some(last) {
+    silences_are_counted(segments[..segments.size - 1], pitches, last.start)
+    part_has_one_silence_or_none(last, pitches, end)
+  }
+}
+
+proof fn gap_is_shared(gap: Segment, other: Outline, measured: Track, breathing: Breathing) {
+  require breaths.is_silence(measured.pitches, gap.start, gap.end)
+  require not breathing.is_breath(gap, measured.pitches.size, measured.frame_micros)
+  require fits_the_silences(other.segments, measured.pitches),
+    keeps_breaths(other.segments, measured, breathing)
+
+  claim outline.has_gaps(other.segments)
+
+  if other.find_segment(gap.start) is some(i) {
+    part = other.segments[i]
+    prove part.shape.is_silent()
+    prove part.start == gap.start and part.end == gap.end
+    prove part.shape is :gap
+  }
+}
+
+proof fn flags_are_no_longer(
+  chosen: Outline,
+  other: Outline,
+  measured: Track,
+  tolerance: Tolerance,
+  breathing: Breathing,
+) {
+  require is_made_of_candidates(chosen, measured, tolerance),
+    keeps_breaths(chosen.segments, measured, breathing)
+  require is_made_of_candidates(other, measured, tolerance),
+    keeps_breaths(other.segments, measured, breathing)
+
+  claim format.flags_bits(chosen.segments) <= format.flags_bits(other.segments)
+
+  division_fits_the_silences(chosen.segments, measured, tolerance)
+  division_fits_the_silences(other.segments, measured, tolerance)
+  silences_are_counted(chosen.segments, measured.pitches, measured.pitches.size)
+  silences_are_counted(other.segments, measured.pitches, measured.pitches.size)
+  if chosen.segments.first_where(part => part.shape is :gap) is some(gap) {
+    gap_is_shared(gap, other, measured, breathing)
+  }
+}
+
+proof fn guide_is_no_longer(
+  chosen: Outline,
+  other: Outline,
+  measured: Track,
+  tolerance: Tolerance,
+  breathing: Breathing,
+) {
+  require is_made_of_candidates(chosen, measured, tolerance),
+    keeps_breaths(chosen.segments, measured, breathing)
+  require is_made_of_candidates(other, measured, tolerance),
+    keeps_breaths(other.segments, measured, breathing)
+  require format.segments_bits(without_gaps(chosen.segments), format.grid_of(chosen))
+    <= format.segments_bits(without_gaps(other.segments), format.grid_of(chosen))
+
+  claim format.guide_bits(chosen) <= format.guide_bits(other)
+
+  flags_are_no_longer(chosen, other, measured, tolerance, breathing)
+  prove chosen.marks == other.marks, chosen.frame_count == other.frame_count
+}

@@ -1,0 +1,94 @@
+// Why the segments between two breaths are a stretch, in any vocal range.
+
+part of outline
+
+proof fn run_is_a_stretch(outline: Outline, first: Size, end: Size, stretch: Stretch) {
+  spec segments = outline.segments
+
+  require first < end <= segments.size
+  require every i in first..end { segments[i].shape is not :breath }
+  require first == 0 or segments[first - 1].shape is :breath
+  require end == segments.size or segments[end].shape is :breath
+  require stretch.start == segments[first].start, stretch.end == segments[end - 1].end
+  require is_range_of(stretch.range, segments[first..end])
+
+  claim outline.is_stretch(stretch)
+
+  segments_are_in_order(segments, outline.frame_count)
+  prove every i in 0..segments.size { stretch.holds(segments[i]) == (first <= i < end) }
+  prove every frame in stretch.start..stretch.end { not outline.is_breath_at(frame) }
+  prove is_range_of(stretch.range, segments.filter(segment => stretch.holds(segment)))
+}
+
+// The breaths stay where they were, and so a stretch does.
+pub proof fn stretch_is_moved(moved: Outline, original: Outline, cents: Int, frame: Int) {
+  require is_transposition(moved, original, cents)
+
+  claim (moved.stretch_at(frame) is none) == (original.stretch_at(frame) is none)
+  claim if original.stretch_at(frame) is some(before) and moved.stretch_at(frame) is some(after) {
+    after.start == before.start
+      and after.end == before.end
+      and is_moved_range(after.range, before.range, cents)
+  }
+
+  breaths_stay(moved, original, cents)
+  if original.stretch_at(frame) is some(before) and moved.stretch_at(frame) is some(after) {
+    prove after.start == before.start and after.end == before.end
+    range_is_moved(moved.segments, original.segments, after, before, cents)
+  }
+}
+
+proof fn breaths_stay(moved: Outline, original: Outline, cents: Int) {
+  require are_moved(moved.segments, original.segments, cents, original.frame_micros)
+
+  claim every frame: Int { moved.is_breath_at(frame) == original.is_breath_at(frame) }
+}
+
+proof fn range_is_moved(
+  moved: [Segment],
+  original: [Segment],
+  after: Stretch,
+  before: Stretch,
+  cents: Int,
+) {
+  require moved.size == original.size,
+    every i in 0..moved.size {
+      after.holds(moved[i]) == before.holds(original[i])
+        and is_moved_range(moved[i].shape.range(), original[i].shape.range(), cents)
+    }
+
+  require is_range_of(after.range, moved.filter(segment => after.holds(segment)))
+  require is_range_of(before.range, original.filter(segment => before.holds(segment)))
+
+  claim is_moved_range(after.range, before.range, cents)
+}
+
+pub proof fn range_has_its_pitch(outline: Outline, stretch: Stretch, frame: Int) {
+  require outline.is_stretch(stretch), stretch.has(frame)
+
+  claim if outline.pitch_at(frame) is some(pitch) { stretch.range.has(pitch) }
+
+  segments_are_in_order(outline.segments, outline.frame_count)
+  if outline.find_segment(frame) is some(i) {
+    prove if stretch.start > 0 and outline.segments[i].start < stretch.start {
+      outline.segments[i].shape is :breath
+    } by {
+      breath_has_its_frame(outline, i, stretch.start - 1)
+    }
+
+    prove if outline.segments[i].end > stretch.end { outline.segments[i].shape is :breath } by {
+      breath_has_its_frame(outline, i, stretch.end)
+    }
+
+    prove stretch.holds(outline.segments[i])
+    prove outline.segments.filter(segment => stretch.holds(segment)).has(outline.segments[i])
+  }
+}
+
+pub proof fn breath_has_its_frame(outline: Outline, i: Size, frame: Int) {
+  require i < outline.segments.size, outline.segments[i].start <= frame < outline.segments[i].end
+
+  claim outline.is_breath_at(frame) == (outline.segments[i].shape is :breath)
+
+  segments_are_in_order(outline.segments, outline.frame_count)
+}
