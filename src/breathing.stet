@@ -28,7 +28,6 @@ pub fn Breathing.first_misnamed(self, pitches: [Pitch?]) -> (Int, NameProblem)? 
     invariant every earlier in named[..i] { @problem_at(earlier, pitches) is none }
     invariant end == 0 or (i > 0 and start <= named[i - 1] and is_silence(pitches, start, end))
 
-    prove every other in @breaths + @gaps { other >= frame or named[..i].has(other) }
     prove every other in @breaths + @gaps { other >= frame or @problem_at(other, pitches) is none }
     if frame < 0 or frame >= pitches.size { return (frame, :outside) }
     if pitches[frame] is not none { return (frame, :voiced) }

@@ -429,7 +429,6 @@ fn read_segments(
       }
     } by {
       segments_are_in_order(written, frame_count)
-      prove written[..segments.size] == segments
     }
 
     segment = read_segment(edit reader, start, frame_count, level, step)

@@ -93,9 +93,9 @@ fn Wave.by_column(self, start: Frame, end: Frame, axis: Axis) -> List<Frame> {
       frames.is_sorted(),
       every frame in frames { start <= frame < min(from, end) }
     invariant frames.size <= 2 * (axis.x(from) - axis.x(start) + Int(from == end))
-    invariant every frame in start..from { axis.shares_a_column(frame, frames) }
 
-    // The columns so far have their lowest and highest frames.
+    // The columns so far have a frame each, and up to a limit, their lowest and highest.
+    invariant every frame in start..from { axis.shares_a_column(frame, frames) }
     invariant if end - start <= most_visits {
       every frame in start..from { @is_between(frame, frames, axis) }
     }

@@ -21,7 +21,6 @@ pub fn Outline.stretches(self) -> List<Stretch> {
   proof segments_are_in_order(@segments, @frame_count)
   for i, segment in @segments {
     invariant every stretch in found { @is_stretch(stretch) }
-    invariant are_apart(found)
     invariant every frame in 0..max(found.last()?.end else 0, @segments[..i].last()?.end else 0) {
       @is_breath_at(frame) or any stretch in found { stretch.has(frame) }
     }

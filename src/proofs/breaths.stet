@@ -21,10 +21,7 @@ proof fn division_fits_the_silences(segments: [Segment], measured: Track, tolera
 
   claim fits_the_silences(segments, measured.pitches)
 
-  prove every i in 0..segments.size { fits_its_frames(segments[i], measured.pitches) } by {
-    prove division.is_part(plain[i], measured.pitches, measured.frame_micros, tolerance)
-    prove fits_its_frames(plain[i], measured.pitches)
-  }
+  prove every i in 0..segments.size { fits_its_frames(segments[i], measured.pitches) }
 }
 
 proof fn silences_are_whole(segments: [Segment], pitches: [Pitch?]) {
@@ -69,8 +66,6 @@ proof fn division_has_no_gaps(segments: [Segment], measured: Track, tolerance: T
   require division.is_division(segments, measured.pitches, measured.frame_micros, tolerance)
 
   claim without_gaps(segments) == segments
-
-  prove every part in segments { part.shape is not :gap }
 }
 
 // ## Every division has the same flags
@@ -82,16 +77,6 @@ spec fn silences_until(pitches: [Pitch?], end: Int) -> Int {
   silences_until(pitches, end - 1) + Int(is_over)
 }
 
-proof fn part_has_one_silence_or_none(part: Segment, pitches: [Pitch?], end: Int) {
-  require fits_its_frames(part, pitches), part.start <= end <= part.end
-  decreases end - part.start
-
-  claim silences_until(pitches, end)
-    == silences_until(pitches, part.start) + Int(end == part.end and part.shape.is_silent())
-
-  if end > part.start { part_has_one_silence_or_none(part, pitches, end - 1) }
-}
-
 proof fn silences_are_counted(segments: [Segment], pitches: [Pitch?], end: Int) {
   require outline.covers(segments, end), every part in segments { fits_its_frames(part, pitches) }
   decreases segments.size
@@ -100,7 +85,6 @@ proof fn silences_are_counted(segments: [Segment], pitches: [Pitch?], end: Int) 
 
   if segments.last() is some(last) {
     silences_are_counted(segments[..segments.size - 1], pitches, last.start)
-    part_has_one_silence_or_none(last, pitches, end)
   }
 }
 

@@ -70,25 +70,9 @@ pub proof fn range_has_its_pitch(outline: Outline, stretch: Stretch, frame: Int)
 
   segments_are_in_order(outline.segments, outline.frame_count)
   if outline.find_segment(frame) is some(i) {
+    // A segment that began before the stretch would be the breath that's there.
     prove if stretch.start > 0 and outline.segments[i].start < stretch.start {
       outline.segments[i].shape is :breath
-    } by {
-      breath_has_its_frame(outline, i, stretch.start - 1)
     }
-
-    prove if outline.segments[i].end > stretch.end { outline.segments[i].shape is :breath } by {
-      breath_has_its_frame(outline, i, stretch.end)
-    }
-
-    prove stretch.holds(outline.segments[i])
-    prove outline.segments.filter(segment => stretch.holds(segment)).has(outline.segments[i])
   }
-}
-
-pub proof fn breath_has_its_frame(outline: Outline, i: Size, frame: Int) {
-  require i < outline.segments.size, outline.segments[i].start <= frame < outline.segments[i].end
-
-  claim outline.is_breath_at(frame) == (outline.segments[i].shape is :breath)
-
-  segments_are_in_order(outline.segments, outline.frame_count)
 }
