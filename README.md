@@ -1,16 +1,16 @@
 # melody
-Stores a voice's pitch contour as holds, glides and wavers, small enough to send to students as a practice guide. It keeps the teacher's breaths and phrase marks, draws the melody in any vocal range, and judges nothing.
+Stores a voice's pitch contour as holds, glides and wavers, small enough to send to students as a practice guide. It keeps the teacher's breaths and phrase marks, draws the melody in any vocal range, whole or one breath at a time, and judges nothing.
 
 Add it with `stet add DIR school/melody`, where DIR is this folder.
 
 ```stet
-import school/melody { Track, View }
+import school/melody { Breathing, Track, View }
 
 fn main() {
   // The teacher's side: a frequency for every 10 ms, with 0 where there's no voice.
   hertz = List.filled(80, 146.8) + List.filled(40, 0.0) + List.filled(120, 160.1)
   track = Track.from_hertz(frame_micros: 10_000, hertz, marks: [0, 120])
-  guide = melody.encode(track, tolerance: 25)
+  guide = melody.encode(track, tolerance: 25, breathing: Breathing { shortest_ms: 250 })
   Console.print("{guide.size} bytes")
 
   // The student's side: the same melody around 330 Hz, as lines for a screen.
@@ -18,6 +18,12 @@ fn main() {
   outline = melody.decode(guide).centered_on(voice)
   picture = View.of(outline, width: 720, height: 360).draw(outline)
   Console.print("{picture.strokes.size} strokes, and phrases at x = {picture.marks}")
+
+  // One breath at a time.
+  for stretch in outline.stretches() {
+    lines = View.of_stretch(stretch, width: 720, height: 360).draw(outline)
+    Console.print("from frame {stretch.start}, with {lines.bridges.size} gaps")
+  }
 }
 ```
 
@@ -26,20 +32,33 @@ Pitches are whole cents, which are hundredths of a semitone, and 6900 is 440 Hz.
 | Call | What it does |
 |-|-|
 | `Track.from_hertz(frame_micros, hertz, marks)` | Rounds frequencies to cents. Zero, a negative number or NaN is a frame with no voice, and any other frequency outside 8.2 Hz to 33 kHz is refused. You can also build a `Track` from pitches. |
-| `encode(track, tolerance)` | Returns the guide's bytes ([FORMAT.md](FORMAT.md)). Marks can be in any order, from frame 0 to the track's end. |
+| `encode(track, tolerance, breathing)` | Returns the guide's bytes ([FORMAT.md](FORMAT.md)). Marks can be in any order, from frame 0 to the track's end. Without `breathing`, every silence is a breath. |
 | `decode(guide)` | Returns an `Outline`, with its `segments` and sorted `marks`. It refuses bytes that are cut short or impossible, but there's no checksum, so a damaged guide may decode to another melody. |
-| `outline.pitch_at(frame)` | Returns the pitch at a frame, or none in a breath. |
+| `outline.pitch_at(frame)` | Returns the pitch at a frame, or none in a breath or a gap. |
+| `outline.stretches()` | Lists the stretches from one breath to the next, each with its frames `start..end` and its own `range`. |
+| `outline.stretch_at(frame)` | Returns the stretch that has a frame, or none in a breath or outside the passage. |
 | `outline.transposed(cents)`, `outline.centered_on(pitch)` | Move the melody to another vocal range. |
 | `View.of(outline, width, height)` | Fits the whole passage on a screen, with a `margin` of 100 cents above and below its `range`. Change its `start` and `end` to scroll or zoom. |
-| `view.draw(outline)` | Returns a line for each piece, a band for each breath and a column for each mark. `view.x(frame)` and `view.y(pitch)` place a cursor. Draw the lines with round caps, since a lone voiced frame is a line of no length. |
+| `View.of_stretch(stretch, width, height)` | Fits just one stretch and its own range, with the same margin. |
+| `view.draw(outline)` | Returns a line for each piece, a band for each breath, a bridge across each gap and a column for each mark. `view.x(frame)` and `view.y(pitch)` place a cursor. Draw the lines with round caps, since a lone voiced frame is a line of no length. A bridge's ends may be off the screen. |
+
+## Breaths and gaps
+A *silence* is a whole run of unvoiced frames. It's either a *breath* or a *gap*, such as a voiceless consonant, and the teacher's `Breathing` says which:
+- `shortest_ms` is the shortest breath, from 0 to 60,000. A silence that's shorter is a gap.
+- `breaths` and `gaps` overrule that. They name a silence by any of its frames, in any order.
+- A silence at either end of the track is always a breath.
+
+`encode` fails with `:misnamed(frame, problem)` for the lowest named frame that's voiced, outside the track, in a silence named both ways, or in an end silence named as a gap.
+
+A guide with gaps is version 2 of the format, which apps built before there were gaps refuse. Any other guide has the bytes that it always had.
 
 ## The demo
     stet build demo/main.stet -o tmp/demo
     tmp/demo > tmp/guide.svg
 
-That draws a made-up recitation. To draw your own, pass a file that has a frequency for every 10 ms, with a `|` before each phrase:
+That draws a made-up recitation. To draw your own, pass a file that has a frequency for every 10 ms, with 0 or `nan` where there's no voice and a `|` before each phrase. A silence of under 250 ms between two notes is a gap, and gets a dotted bridge:
 
-    echo "| 220 221 219 0 0 | 247 247" > tmp/track.txt
+    echo "| 220 221 219 0 nan | 247 247" > tmp/track.txt
     tmp/demo tmp/track.txt > tmp/guide.svg
 
 ## The candidate pieces
@@ -48,7 +67,7 @@ Pitches and depths are rounded to steps of about two thirds of the tolerance. A 
 - A **glide** in a straight line from one pitch to another, over at least two frames.
 - A **waver** of at least two cycles, each of at least four frames. It's a sine wave from 2 to 9.75 Hz in quarters of a hertz, 2 to 17 steps deep, that begins at any eighth of a cycle.
 
-A piece's pitch is stored as a jump from the piece before, so the search finds the fewest bits for the whole track at once, even across breaths.
+A piece's pitch is stored as a jump from the piece before, so the search finds the fewest bits for the whole track at once, even across silences.
 
 ## Size and speed
 bench/main.stet measured these on one core of a server, for an hour at 100 frames a second. The recitation is synthetic, and no real recording has been tried.
@@ -67,26 +86,30 @@ Limit the size of a guide from a stranger before you decode it. An hour's recita
 
 ## How far to trust it
 **Proved.** `stet prove --list-claims` lists the claims.
-- `encode` returns a guide for every track, and never panics or hangs. It refuses only a mark outside the track, or more than 2^32 frames or marks.
-- That guide decodes to an outline with every voiced frame within the tolerance, every breath and mark at its exact frame, and no piece across a breath.
-- Its pieces are candidates, and no other division into candidates and whole breaths takes fewer bits. No shorter file decodes to such a division with the same marks, frame time and tolerance.
-- What's written reads back, and `decode` accepts exactly the bytes that src/layout.stet describes. No bytes can make it panic or hang, and it returns at most two segments or marks for each byte. An outline's segments cover its frames in order, with no gap or overlap.
+- `encode` returns a guide for every track, and never panics or hangs. It refuses only a mark outside the track, more than 2^32 frames or marks, or a misnamed frame. It never accepts one of those, and a misnamed frame that it gives is the lowest, with its reason.
+- That guide decodes to an outline with every voiced frame within the tolerance, every silence and mark at its exact frame, and no piece across a silence.
+- Each silence is one breath or one gap, as the teacher's `Breathing` says. Other choices would give the same pitches, pieces and marks, and save at most a bit for each silence, rounded up to a byte.
+- Its pieces are candidates, and no other division into candidates with the same breaths and gaps takes fewer bits. No shorter file decodes to such a division with the same marks, frame time and tolerance.
+- What's written reads back, and `decode` accepts exactly the bytes that src/layout.stet describes. No bytes can make it panic or hang, and it returns at most two segments or marks for each byte. An outline's segments cover its frames in order, each frame once, and every gap has a piece on each side.
+- Every frame outside a breath is in exactly one of `stretches`, which are in order. A stretch isn't empty, holds no breath, and has a breath or an end of the passage on each side. Its range is the narrowest that takes in its pieces' ranges. `stretch_at` returns the listed stretch that has the frame, if there is one.
 - If `Track.from_hertz` succeeds, it keeps each frame and mark, and a frame is voiced exactly if its frequency is above zero.
-- `range` takes in every pitch of an outline. `transposed` and `centered_on` fail exactly if that range would leave 0 to 14,400 cents. Otherwise they move every voiced frame by the same number of cents, and leave breaths and marks where they were. `centered_on` puts the range's middle within half a cent of the pitch that it's given.
-- `draw` never panics or hangs. It returns one stroke, band or column for each piece, breath or mark in view, in order, and nothing else.
-  - A stroke's points are the outline's pitches at their frames, as `view.x` and `view.y` place them. They include the piece's first and last frames in view, and never cross a breath.
+- `range` takes in every pitch of an outline. `transposed` and `centered_on` fail exactly if that range would leave 0 to 14,400 cents. Otherwise they move every voiced frame by the same number of cents, and leave breaths, gaps and marks where they were. `centered_on` puts the range's middle within half a cent of the pitch that it's given.
+- `draw` never panics or hangs. It returns one stroke, band, bridge or column for each piece, breath, gap or mark in view, in order, and nothing else.
+  - A stroke's points are the outline's pitches at their frames, as `view.x` and `view.y` place them. They include the piece's first and last frames in view, and never cross a silence.
+  - A bridge's points are the frames just before and after its gap, placed in the same way.
   - A waver of any length has a point in every column that has one of its frames in view.
   - In each column, a waver's points go as high and as low as its frames there do. That's for wavers of up to 1,024 frames, which are all that `encode` writes.
   - A stroke has at most two points for each column that it spans, and three more.
-- `view.x` and `view.y` are in proportion to frames and cents, rounded down, and a higher pitch is never below a lower one. `View.of` has every frame on the screen.
-- A transposed outline has the same points, bands and marks in its own `View.of`, at any size, scroll and zoom.
+- `view.x` and `view.y` are in proportion to frames and cents, rounded down, and a higher pitch is never below a lower one. `View.of` has every frame on the screen. `View.of_stretch` has just the stretch's frames, all on the screen, and no band.
+- A transposed outline has the same points, bands, bridges and marks in its own `View.of`, at any size, scroll and zoom. The stretch at each frame keeps its frames, its range moves with it, and it has the same picture in its own `View.of_stretch`.
 
 **Where the proofs stop.** They don't limit time, or cover running out of memory. They take a frame's pitch to be what `pitch_at` returns, and a guide's layout to be src/layout.stet, which shares its field widths, kind codes and levels with the code. A picture is proved as far as its points, and the lines between them are the canvas's.
 
-**Also checked on every call.** `encode` decodes its own guide and compares it with the track. That check is proved to pass.
+**Also checked on every call.** `encode` decodes its own guide and compares its pitches, silences and marks with the track. That check is proved to pass.
 
 **Only tested.**
 - The bytes, and the curves of glides and wavers, are as FORMAT.md says. They're compared with a guide worked by hand, and with a plain model that was written from that page (tests/model.tests).
+- A guide without gaps has the bytes that it had before there were gaps, and a guide that's cut short is refused.
 - A tie goes to the piece with the least mean square error. The model tries every other piece.
 - A waver of over 1,024 frames also goes as high and as low in each column as its frames do. A column with over 1,024 of them may fall a little short of its crest or trough.
 - Frequencies become the right cents, and only those out of range are refused.
