@@ -1,23 +1,25 @@
 # Notes
 
 ## Open questions
-- **Which reason is given for an end silence that's named both ways?** Two of the four reasons fit. It's refused as named both ways, which the ticket lists first.
-- **Does a stretch show a mark on the first frame of the breath after it?** It does, in its last column, as any view shows a mark at its very end. Leaving it out would also hide a mark at the end of the passage.
+- **May a part have more frames than were asked for, if a time falls inside a glide or a waver?** It does, unless what's left of that piece can be stored with exactly its pitches. Today's format has only whole steps and eighths of a cycle, and with the track gone, rounding by even a cent could break rule 1. The part never grows past that piece, and the app is told its frames.
+- **And if a time falls inside a gap?** The part takes in the whole gap and the voiced frame beyond it, whose piece is cut as above. Today's app refuses a gap at either end, and calling it a breath would break rule 7.
 
 ## Rules that must always hold
 1. The guide never shows a voiced frame further from the teacher's pitch than the tolerance.
-2. Every silence, whether a breath or a gap, begins and ends at the frame where the teacher's did, and no piece runs across one.
+2. Every silence, whether a breath or a gap, begins and ends at the frame where the teacher's did, and no piece runs across one. Only a part's own start or end may cut a breath short.
 3. Every phrase mark is at the frame where the teacher put it.
-4. No other choice of candidate pieces would make the guide shorter.
+4. No other choice of candidate pieces would make the guide shorter. This isn't asked of a part.
 5. No file, however damaged, crashes or hangs a student's phone. Limiting a guide's size is the app's job.
 6. The melody has the same shape in every vocal range, and so do its gaps, its bridges and each stretch.
 7. A student is shown a breath exactly where the teacher's choices put one, to the frame, and nowhere else.
 8. Every frame outside a breath is in exactly one stretch, and no stretch holds a breath.
 9. Choosing breaths never changes a pitch, a piece or a mark.
+10. A part opens in the app that students have today, like any other guide.
+11. Asking for the whole passage gives back the guide's own bytes.
 
 ## Other rules
 - A silence at either end of the track is a breath. Any other is what the teacher named it, or else a breath if it lasts at least the shortest breath, and a gap if not.
-- A named frame is refused if it's voiced, outside the track, in a silence named both ways, or in an end silence named as a gap. The lowest such frame is given, but a mark outside the track is reported first.
+- A named frame is refused if it's voiced, outside the track, in a silence named both ways, or in an end silence named as a gap. The lowest such frame is given, but a mark outside the track is reported first. An end silence that's named both ways is refused as that.
 - A guide without gaps has the bytes that it had before there were gaps. One with gaps is larger by at most a bit for each silence, plus three bytes.
 - A guide is refused if it has a gap at either end or beside another silence, or says that it has gaps and has none.
 - Only a breath gets a band. Each gap with a frame in view gets a bridge between the voiced frames on its two sides, even if they're off the screen.
@@ -28,5 +30,10 @@
 - A silence is stored whole, as one segment, however long it is.
 - A melody's or a stretch's range counts a waver's full depth, even if no frame falls on its crest or its trough.
 - A guide may have a piece that isn't a candidate, such as one of over 1,024 frames. It's read and drawn like any other.
-- A breath is drawn at least one pixel wide, and a mark at the very end of a view is drawn in its last column.
+- A breath is drawn at least one pixel wide, and a mark at the very end of a view or a stretch is drawn in its last column.
 - Neighboring pieces are drawn as one unbroken line, unless there's a silence between them.
+- A part has the frames that overlap its time, with exactly the guide's pitches, breaths and gaps. It keeps the marks on all of its frames, even those that it grew by, and any at its very end.
+- A glide or a waver that's cut keeps the fewest frames that one piece can draw exactly, and the earliest if there's a tie. That piece is a hold, a glide, or the same waver at any phase.
+- At a tolerance of 0 or 1, every pitch can be stored. So what's left of a piece becomes several pieces if it has to, and doesn't grow.
+- If a glide or a waver would have to keep over 1,024 frames, a glide is kept whole and a waver from its start. `encode` writes none so long, and comparing billions of frames would break rule 5.
+- A cut is refused for the first of these that applies: a damaged guide, a negative start, a start that isn't before the end as it was given, and a start at or beyond the passage's end.
