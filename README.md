@@ -56,7 +56,7 @@ A guide with gaps is version 2 of the format, which apps built before there were
     stet build demo/main.stet -o tmp/demo
     tmp/demo > tmp/guide.svg
 
-That draws a made-up recitation. To draw your own, pass a file that has a frequency for every 10 ms, with 0 or `nan` where there's no voice and a `|` before each phrase. A silence of under 250 ms between two notes is a gap, and gets a dotted bridge:
+That draws a made-up recitation. To draw your own, pass a file that has a frequency for every 10 ms, with 0, `nan` or `-nan` where there's no voice and a `|` before each phrase. A silence of under 250 ms between two notes is a gap, and gets a dotted bridge:
 
     echo "| 220 221 219 0 nan | 247 247" > tmp/track.txt
     tmp/demo tmp/track.txt > tmp/guide.svg

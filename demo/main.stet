@@ -2,7 +2,8 @@
 // see.
 //
 // With no argument it makes one up. Otherwise it reads a file that has a frequency in hertz for
-// each 10 ms, with 0 or nan where there's no voice, and a | before the first frame of each phrase.
+// each 10 ms, with 0, nan or -nan where there's no voice, and a | before the first frame of each
+// phrase.
 
 import io
 import markup
@@ -45,7 +46,7 @@ fn parse_track(text: Str) -> Track {
   for word in text.words() {
     if word == "|" {
       marks.push(hertz.size)
-    } else if word.equals_no_case_ascii("nan") {
+    } else if word.trim_prefix("-").equals_no_case_ascii("nan") {
       hertz.push(0.0)
     } else {
       hertz.push(word.to_float() else fail NotANumber { word })

@@ -9,6 +9,11 @@ test "nan is a frame with no voice, in capitals or not" {
   expect parse_track("nano") fails NotANumber { word: "nano" }
 }
 
+test "-nan is a frame with no voice, in capitals or not" {
+  expect parse_track("220 -nan -NaN -NAN").pitches == [5700, none, none, none]
+  expect parse_track("--nan") fails NotANumber { word: "--nan" }
+}
+
 test "a silence of under 250 ms is a dotted bridge, and a longer one is a band" {
   (frames, is_breath) = each((24, false), (25, true))
   track = parse_track("220 " + "nan ".repeat(frames) + "247")
