@@ -1,0 +1,34 @@
+// Finds the frames that overlap a time in the recording.
+
+must not panic
+
+import ./outline { Outline }
+import ./segment { Frame }
+
+// The frames in `start..end`.
+pub data Span { start: Frame, end: Frame } where start < end
+
+// `start_outside` is for a start that's at or beyond the passage's end.
+pub type InvalidTimes = negative_start | start_not_before_end | start_outside
+
+InvalidTimes is Shown {
+  fn text(self) -> Text {
+    match self {
+      :negative_start => "the start is negative"
+      :start_not_before_end => "the start isn't before the end"
+      :start_outside => "the start is at or beyond the passage's end"
+    }
+  }
+}
+
+pub fn frames_between(outline: Outline, start_ms: Int, end_ms: Int) -> Span fails InvalidTimes {
+  // A time may be any Int, so it's compared with this before it's turned into microseconds.
+  passage_ms = (outline.frame_count * outline.frame_micros).ceil_div(1000)
+  if start_ms < 0 { fail InvalidTimes.negative_start }
+  if start_ms >= end_ms { fail InvalidTimes.start_not_before_end }
+  if start_ms >= passage_ms { fail InvalidTimes.start_outside }
+
+  start = start_ms * 1000 / outline.frame_micros
+  if end_ms >= passage_ms { return Span { start, end: outline.frame_count } }
+  Span { start, end: (end_ms * 1000).ceil_div(outline.frame_micros) }
+}
