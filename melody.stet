@@ -1,18 +1,20 @@
 // Stores a voice's pitch contour as holds, glides and wavers, small enough to send to students as a
 // practice guide. `encode` turns a measured track into bytes, and `decode` turns those into an
-// outline.
+// outline. `cut` makes a guide to just some of a passage.
 
 pub module
 
 part src/proofs/breaths
 
 import ./src/breathing as breaths
+import ./src/cutting
 import ./src/division
 import ./src/drawing
 import ./src/format
 import ./src/outline { without_gaps }
 import ./src/sampling
 import ./src/segment { max_frames }
+import ./src/timing
 import ./src/track
 
 // What a teacher records.
@@ -25,6 +27,10 @@ pub type Pitch = segment.Pitch
 pub type Frame = segment.Frame
 pub type FrameMicros = segment.FrameMicros
 pub type Tolerance = outline.Tolerance
+
+// What a teacher cuts out. `guide` has the frames in `start..end` of the whole guide.
+pub data Part { guide: List<u8>, start: Frame, end: Frame } where start < end
+pub type InvalidTimes = timing.InvalidTimes
 
 // What a student receives.
 pub type Outline = outline.Outline
@@ -173,6 +179,18 @@ pub fn decode(guide: [u8]) -> Outline fails Damaged {
   }
 
   format.read(guide)
+}
+
+// Returns a guide to the frames that overlap a time in the recording, with exactly their pitches. A
+// time inside a gap, a glide or a waver may add frames, so cut the recording by the part's own.
+pub fn cut(guide: [u8], start_ms: Int, end_ms: Int) -> Part fails Damaged | InvalidTimes {
+  whole = decode(guide)
+  excerpt = cutting.excerpt_of(whole, timing.frames_between(whole, start_ms, end_ms))
+  Part {
+    guide: format.write(excerpt.outline),
+    start: excerpt.frames.start,
+    end: excerpt.frames.end,
+  }
 }
 
 // Returns the pitch that's nearest to a frequency, or none if that's outside Pitch's range.

@@ -45,6 +45,13 @@ pub fn Segment.without_gap(self) -> Segment {
   if @shape is :gap { Segment { ..self, shape: :breath } } else { self }
 }
 
+// Returns the same segment, later by this many frames, or earlier if that's negative.
+pub fn Segment.shifted(self, frames: Int) -> Segment {
+  require -@start <= frames <= max_frames - @end
+
+  Segment { ..self, start: @start + frames, end: @end + frames }
+}
+
 // Returns none in a silence.
 pub fn Segment.pitch_at(self, frame: Frame, frame_micros: FrameMicros) -> Pitch? {
   require @start <= frame < @end

@@ -1,0 +1,120 @@
+import codec
+import melody { Breathing, Glide, Part, Pitch, Range, Shape, Stretch, Track, Waver }
+import ./track_a
+
+fn from_hex(digits: Str) -> List<u8> { codec.from_hex(digits) else panic("these are hex digits") }
+
+fn guide_a() -> List<u8> { from_hex("02471082323416e6625f114bc03221025e00fa47d5c0320a") }
+
+fn guide_b() -> List<u8> { from_hex("024710e64b3c02a1b44e612c602cbcdc6ba300509782e4") }
+
+// The first and the last of the whole guide's frames that a part has.
+fn frames(part: Part) -> (Int, Int) { (part.start, part.end - 1) }
+
+// Each segment's shape, with its first and its last frame.
+fn shapes(part: Part) -> List<(Shape, Int, Int)> {
+  melody.decode(part.guide).segments
+    .map(segment => (segment.shape, Int(segment.start), segment.end - 1))
+}
+
+test "a part is a guide of its own, counted from 0" {
+  part = melody.cut(guide_a(), 1200, each(2000, 9999))
+  expect frames(part) == (120, 199)
+  expect shapes(part) == [(:hold(6400), 0, 39), (:gap, 40, 63), (:hold(6200), 64, 79)]
+  expect melody.decode(part.guide).marks == [0]
+  expect codec.hex(part.guide) == "02471082142c012f002bc8fab80642"
+}
+
+test "a part has the frames that overlap its time, even inside a hold" {
+  part = melody.cut(guide_a(), 205, 701)
+  expect frames(part) == (20, 70)
+  expect shapes(part) == [(:hold(5700), 0, 24), (:gap, 25, 34), (:hold(5900), 35, 50)]
+  expect melody.decode(part.guide).marks == []
+}
+
+test "a part keeps a mark at its very end, and is of version 1 if it has no gap" {
+  part = melody.cut(guide_a(), 800, 1200)
+  expect frames(part) == (80, 119)
+  expect shapes(part) == [(:hold(5900), 0, 14), (:breath, 15, 39)]
+  expect melody.decode(part.guide).marks == [40]
+  expect codec.hex(part.guide) == "014710820a2ca15803221000"
+}
+
+test "a part may be just some of a breath" {
+  part = melody.cut(guide_a(), 1000, 1100)
+  outline = melody.decode(part.guide)
+  expect shapes(part) == [(:breath, 0, 9)] and outline.marks == [] and outline.stretches() == []
+}
+
+test "the whole passage is the guide's own bytes" {
+  expect melody.cut(guide_a(), 0, each(1991, 2000, Int.max_value()))
+    == Part { guide: guide_a(), start: 0, end: 200 }
+  expect melody.cut(guide_b(), 0, 3000) == Part { guide: guide_b(), start: 0, end: 300 }
+}
+
+test "a start that's negative, not before the end or outside the passage is refused" {
+  expect melody.cut(guide_a(), -1, 500) fails :negative_start
+  expect melody.cut(guide_a(), each(300, 700), 300) fails :start_not_before_end
+  expect melody.cut(guide_a(), 2000, 2500) fails :start_outside
+
+  empty = melody.encode(Track { frame_micros: 10_000, pitches: [] }, 0)
+  expect melody.cut(empty, 0, 10) fails :start_outside
+}
+
+test "a damaged guide is refused, whatever the times" {
+  expect melody.cut(guide_a()[..23], each(-1, 0), 2000) fails :truncated
+}
+
+test "a frame needn't last a whole number of milliseconds" {
+  guide = melody.encode(Track { frame_micros: 11_610, pitches: List<Pitch?>.filled(100, 5700) }, 0)
+  part = melody.cut(guide, 100, 500)
+  expect frames(part) == (8, 43) and shapes(part) == [(:hold(5700), 0, 35)]
+  expect melody.decode(part.guide).frame_micros == 11_610
+  expect frames(melody.cut(guide, 1160, 2000)) == (99, 99)
+  expect melody.cut(guide, 1161, 2000) fails :start_outside
+}
+
+test "a part keeps the tolerance, and whole glides and wavers" {
+  part = melody.cut(guide_b(), 700, 2400)
+  expect frames(part) == (70, 239)
+  expect shapes(part) == [
+    (:breath, 0, 9),
+    (:glide(Glide { first: 5780, last: 6120 }), 10, 50),
+    (:gap, 51, 56),
+    (:waver(Waver { center: 6120, depth: 102, rate: 20, phase: 0 }), 57, 156),
+    (:breath, 157, 169),
+  ]
+
+  outline = melody.decode(part.guide)
+  expect outline.tolerance == 25 and outline.marks == [10]
+  expect outline.stretches()
+    == [Stretch { start: 10, end: 157, range: Range { low: 5780, high: 6222 } }]
+}
+
+test "a time inside a gap takes in the gap and one voiced frame, and shows no breath" {
+  part = melody.cut(guide_a(), each(450, 500, 540), each(541, 550))
+  expect frames(part) == (44, 55)
+  expect shapes(part) == [(:hold(5700), 0, 0), (:gap, 1, 10), (:hold(5900), 11, 11)]
+}
+
+test "a time that only touches a gap leaves it out" {
+  expect frames(melody.cut(guide_a(), 550, 1600)) == (55, 159)
+}
+
+test "a part keeps repeated marks, and those on the frames that it grew by" {
+  track = Track { ..track_a.track(), marks: [43, 44, 50, 50, 56, 57] }
+  part = melody.cut(melody.encode(track, 0, Breathing { shortest_ms: 250 }), 500, 510)
+  expect melody.decode(part.guide).marks == [0, 6, 6, 12]
+}
+
+test "a glide that would have to be rounded is kept whole" {
+  part = melody.cut(guide_b(), 810, 1200)
+  expect frames(part) == (80, 120)
+  expect shapes(part) == [(:glide(Glide { first: 5780, last: 6120 }), 0, 40)]
+}
+
+test "a waver keeps its start if its phase would have to be rounded, but can end anywhere" {
+  part = melody.cut(guide_b(), 1280, 1500)
+  expect frames(part) == (127, 149)
+  expect shapes(part) == [(:waver(Waver { center: 6120, depth: 102, rate: 20, phase: 0 }), 0, 22)]
+}
