@@ -1,5 +1,6 @@
 // Cuts some frames out of an outline, as an outline of their own.
 
+import ./format { step_for }
 import ./outline { Outline, assemble }
 import ./segment { Frame, Segment }
 import ./timing { Span }
@@ -39,7 +40,11 @@ fn segments_in(whole: Outline, frames: Span) -> List<Segment> {
   var kept = List<Segment>()
   for segment in whole.segments {
     (start, end) = (max(segment.start, frames.start), min(segment.end, frames.end))
-    if start < end { kept.push(trimmed(segment, Span { start, end })) }
+    if start < end {
+      kept.push(
+        trimmed(segment, Span { start, end }, whole.frame_micros, step_for(whole.tolerance))
+      )
+    }
   }
 
   kept

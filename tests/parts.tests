@@ -118,3 +118,36 @@ test "a waver keeps its start if its phase would have to be rounded, but can end
   expect frames(part) == (127, 149)
   expect shapes(part) == [(:waver(Waver { center: 6120, depth: 102, rate: 20, phase: 0 }), 0, 22)]
 }
+
+test "a glide is cut at the nearest frames that are on whole steps" {
+  part = melody.cut(guide_b(), each(900, 910), each(1000, 1010))
+  expect frames(part) == (90, 100)
+  expect shapes(part) == [(:glide(Glide { first: 5865, last: 5950 }), 0, 10)]
+}
+
+test "a waver begins at the nearest frame that has a phase of its own" {
+  part = melody.cut(guide_b(), each(1520, 1530, 1560), 2000)
+  expect frames(part) == (152, 199)
+  expect shapes(part) == [(:waver(Waver { center: 6120, depth: 102, rate: 20, phase: 2 }), 0, 47)]
+}
+
+test "one frame of a glide is a hold" {
+  part = melody.cut(guide_b(), 1230, 1240)
+  expect frames(part) == (120, 127) and shapes(part)[..2] == [(:hold(6120), 0, 0), (:gap, 1, 6)]
+}
+
+test "a part is within the tolerance of a teacher who was at the very edge of it" {
+  drawn = melody.decode(guide_b())
+  pitches = List<Pitch?>.filled_by(300, frame => (try drawn.pitch_at(frame)) + [25, -25][frame % 2])
+  guide = melody.encode(Track { frame_micros: 10_000, pitches }, 25, Breathing { shortest_ms: 250 })
+  expect melody.decode(guide).segments.has(drawn.segments[2])
+
+  for start in 0..300 {
+    part = melody.cut(guide, 10 * start, 10 * start + 175)
+    outline = melody.decode(part.guide)
+    for frame, pitch in pitches[part.start..part.end] {
+      sung = pitch else continue
+      expect outline.pitch_at(frame) is some(shown) and (shown - sung).abs() <= 25
+    }
+  }
+}
