@@ -41,7 +41,7 @@ fn segments_in(whole: Outline, frames: Span) -> List<Segment> {
   for segment in whole.segments {
     (start, end) = (max(segment.start, frames.start), min(segment.end, frames.end))
     if start < end {
-      kept.push(
+      kept.append(
         trimmed(segment, Span { start, end }, whole.frame_micros, step_for(whole.tolerance))
       )
     }

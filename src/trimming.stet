@@ -4,12 +4,40 @@
 // track is gone. So a piece keeps more frames than were asked for, sooner than move by a cent.
 
 import ./candidates { max_piece_frames }
+import ./division
 import ./format { Step }
 import ./segment { FrameMicros, Glide, Segment, Shape, Waver }
 import ./timing { Span }
 
-// Returns the shortest segment that has the wanted frames, and that the format can store.
-pub fn trimmed(segment: Segment, wanted: Span, frame_micros: FrameMicros, step: Step) -> Segment {
+// Returns segments that the format can store, and that have at least the wanted frames.
+pub fn trimmed(
+  segment: Segment,
+  wanted: Span,
+  frame_micros: FrameMicros,
+  step: Step,
+) -> List<Segment> {
+  require segment.start <= wanted.start, wanted.end <= segment.end
+
+  single = shortened(segment, wanted, frame_micros, step)
+  has_extra = single.start < wanted.start or single.end > wanted.end
+  if has_extra and step == 1 and wanted.end - wanted.start <= max_piece_frames {
+    divided(segment, wanted, frame_micros)
+  } else {
+    [single]
+  }
+}
+
+// Returns pieces that draw just these frames, in steps of one cent.
+fn divided(piece: Segment, frames: Span, frame_micros: FrameMicros) -> List<Segment> {
+  require piece.start <= frames.start, frames.end <= piece.end
+
+  pitches =
+    List.filled_by(frames.end - frames.start, t => piece.pitch_at(frames.start + t, frame_micros))
+  division.divide(pitches, frame_micros, tolerance: 0).map(segment => segment.shifted(frames.start))
+}
+
+// Returns the shortest single segment that has the wanted frames, and that the format can store.
+fn shortened(segment: Segment, wanted: Span, frame_micros: FrameMicros, step: Step) -> Segment {
   require segment.start <= wanted.start, wanted.end <= segment.end
 
   longest = clipped(segment, wanted)

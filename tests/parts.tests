@@ -151,3 +151,17 @@ test "a part is within the tolerance of a teacher who was at the very edge of it
     }
   }
 }
+
+test "at a tolerance of 0 or 1, a glide can be cut at any frame" {
+  pitches = List<Pitch?>.filled_by(41, frame => 5700 + (277 * frame + 20) / 40)
+  guide = melody.encode(Track { frame_micros: 10_000, pitches }, each(0, 1))
+  whole = melody.decode(guide)
+  expect whole.segments.size == 1
+
+  for start in 0..20 {
+    part = melody.cut(guide, 10 * start, 10 * start + 220)
+    outline = melody.decode(part.guide)
+    expect frames(part) == (start, start + 21)
+    expect every frame in 0..22 { outline.pitch_at(frame) == whole.pitch_at(start + frame) }
+  }
+}
