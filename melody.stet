@@ -184,13 +184,52 @@ pub fn decode(guide: [u8]) -> Outline fails Damaged {
 // Returns a guide to the frames that overlap a time in the recording, with exactly their pitches. A
 // time inside a gap, a glide or a waver may add frames, so cut the recording by the part's own.
 pub fn cut(guide: [u8], start_ms: Int, end_ms: Int) -> Part fails Damaged | InvalidTimes {
+  claim never panics
+  claim terminates
+  claim succeeds
+    == (decode(guide) returns passage
+      and 0 <= start_ms < end_ms
+      and start_ms * 1000 < passage.frame_count * passage.frame_micros)
+  claim if succeeds {
+    decode(result.guide) returns shown
+      and cutting.shows(shown, decode(guide), result.start, result.end)
+  }
+
+  claim if succeeds { has_frames_for(result, decode(guide), start_ms, end_ms) }
+
   whole = decode(guide)
+  proof format.guide_can_be_written(guide, whole)
   excerpt = cutting.excerpt_of(whole, timing.frames_between(whole, start_ms, end_ms))
   Part {
     guide: format.write(excerpt.outline),
     start: excerpt.frames.start,
     end: excerpt.frames.end,
   }
+}
+
+// However a guide is cut, a student is never shown a wrong pitch, or told to breathe where the
+// teacher sang or named a gap.
+pub proof fn part_is_true_to_the_teacher(
+  measured: Track,
+  tolerance: Tolerance,
+  breathing: Breathing,
+  start_ms: Int,
+  end_ms: Int,
+) {
+  require encode(measured, tolerance, breathing) succeeds
+  require cut(encode(measured, tolerance, breathing), start_ms, end_ms) succeeds
+
+  spec part = cut(encode(measured, tolerance, breathing), start_ms, end_ms)
+  spec received = decode(part.guide)
+
+  claim keeps_pitches(received, measured.pitches[part.start..part.end], tolerance)
+  claim every frame in part.start..part.end {
+    if received.is_breath_at(frame - part.start) {
+      measured.pitches[frame] is none and not breathing.gaps.has(frame)
+    }
+  }
+
+  names_are_obeyed(measured, tolerance, breathing)
 }
 
 // Returns the pitch that's nearest to a frequency, or none if that's outside Pitch's range.
@@ -297,4 +336,14 @@ spec fn keeps_breaths(segments: [Segment], measured: Track, breathing: Breathing
           == breathing.is_breath(part, measured.pitches.size, measured.frame_micros)
     }
   }
+}
+
+// Whether a part has every frame that overlaps a time, and others only where an edge has to move.
+spec fn has_frames_for(part: Part, whole: Outline, start_ms: Int, end_ms: Int) -> Bool {
+  start = start_ms * 1000 / whole.frame_micros
+  end = min((end_ms * 1000).ceil_div(whole.frame_micros), whole.frame_count)
+  part.start <= start
+    and end <= part.end
+    and cutting.is_start_for(whole, start, part.start)
+    and cutting.is_end_for(whole, end, part.end)
 }

@@ -150,6 +150,13 @@ pub proof fn reads_back(outline: Outline) {
   claim read(write(outline)) == outline
 }
 
+// What's read can be written again.
+pub proof fn guide_can_be_written(guide: [u8], outline: Outline) {
+  require is_guide(guide, outline)
+
+  claim can_write(outline)
+}
+
 fn put_header(edit writer: Writer, version: u8, outline: Outline) {
   require outline.marks.size <= max_frames, writer.position == 0
   proved require version == version_of(outline)

@@ -22,6 +22,23 @@ InvalidTimes is Shown {
 }
 
 pub fn frames_between(outline: Outline, start_ms: Int, end_ms: Int) -> Span fails InvalidTimes {
+  spec passage_micros = outline.frame_count * outline.frame_micros
+
+  claim if start_ms < 0 {
+    fails :negative_start
+  } else if start_ms >= end_ms {
+    fails :start_not_before_end
+  } else if start_ms * 1000 >= passage_micros {
+    fails :start_outside
+  } else {
+    succeeds
+  }
+
+  claim if succeeds {
+    result.start == start_ms * 1000 / outline.frame_micros
+      and result.end == min((end_ms * 1000).ceil_div(outline.frame_micros), outline.frame_count)
+  }
+
   // A time may be any Int, so it's compared with this before it's turned into microseconds.
   passage_ms = (outline.frame_count * outline.frame_micros).ceil_div(1000)
   if start_ms < 0 { fail InvalidTimes.negative_start }

@@ -5,7 +5,7 @@
 
 import ./candidates { max_piece_frames }
 import ./division
-import ./format { Step }
+import ./format { Step, is_storable }
 import ./segment { FrameMicros, Glide, Segment, Shape, Waver }
 import ./timing { Span }
 
@@ -17,6 +17,13 @@ pub fn trimmed(
   step: Step,
 ) -> List<Segment> {
   require segment.start <= wanted.start, wanted.end <= segment.end
+  proved require is_storable(segment.without_gap().shape, step)
+
+  claim is_run(result)
+  claim every kept in result { is_cut_from(kept, segment, frame_micros, step) }
+  claim is_start_in(segment, wanted.start, result[0].start, step)
+  claim is_end_in(segment, wanted.end, result[result.size - 1].end, step)
+  claim result.size == 1 or not segment.shape.is_silent()
 
   single = shortened(segment, wanted, frame_micros, step)
   has_extra = single.start < wanted.start or single.end > wanted.end
@@ -30,6 +37,10 @@ pub fn trimmed(
 // Returns pieces that draw just these frames, in steps of one cent.
 fn divided(piece: Segment, frames: Span, frame_micros: FrameMicros) -> List<Segment> {
   require piece.start <= frames.start, frames.end <= piece.end
+  proved require not piece.shape.is_silent()
+
+  claim is_run(result), result[0].start == frames.start, result[result.size - 1].end == frames.end
+  claim every kept in result { is_cut_from(kept, piece, frame_micros, 1) }
 
   pitches =
     List.filled_by(frames.end - frames.start, t => piece.pitch_at(frames.start + t, frame_micros))
@@ -39,6 +50,12 @@ fn divided(piece: Segment, frames: Span, frame_micros: FrameMicros) -> List<Segm
 // Returns the shortest single segment that has the wanted frames, and that the format can store.
 fn shortened(segment: Segment, wanted: Span, frame_micros: FrameMicros, step: Step) -> Segment {
   require segment.start <= wanted.start, wanted.end <= segment.end
+  proved require is_storable(segment.without_gap().shape, step)
+
+  claim is_cut_from(result, segment, frame_micros, step)
+  claim result.start <= wanted.start, result.end >= wanted.end
+  claim result.start == wanted.start or segment.shape is :glide(_) | :waver(_)
+  claim result.end == wanted.end or segment.shape is :glide(_)
 
   longest = clipped(segment, wanted)
 
@@ -64,6 +81,15 @@ fn clipped(segment: Segment, wanted: Span) -> Segment {
 
 // Returns a piece that draws just these frames of another, if the format has one.
 fn redrawn(piece: Segment, frames: Span, frame_micros: FrameMicros, step: Step) -> Segment? {
+  require piece.start <= frames.start, frames.end <= piece.end
+  proved require is_storable(piece.without_gap().shape, step)
+
+  claim if result is some(kept) {
+    kept.start == frames.start
+      and kept.end == frames.end
+      and is_cut_from(kept, piece, frame_micros, step)
+  }
+
   (start, end) = (frames.start, frames.end)
   if piece.shape is :waver(waver) {
     for phase in 0..8 {
@@ -87,3 +113,43 @@ fn agrees_with(inner: Segment, outer: Segment, frame_micros: FrameMicros) -> Boo
     inner.pitch_at(frame, frame_micros) == outer.pitch_at(frame, frame_micros)
   }
 }
+
+// ## What a trimmed segment has to be
+
+// Whether there's at least one segment, and each begins where the one before it ends.
+pub spec fn is_run(segments: [Segment]) -> Bool {
+  segments.size > 0 and every i in 1..segments.size { segments[i - 1].end == segments[i].start }
+}
+
+// Whether `kept` can be stored, and shows some of the original's frames just as they were.
+pub spec fn is_cut_from(
+  kept: Segment,
+  original: Segment,
+  frame_micros: FrameMicros,
+  step: Step,
+) -> Bool {
+  original.start <= kept.start
+    and kept.end <= original.end
+    and is_storable(kept.without_gap().shape, step)
+    and (kept.shape is :breath) == (original.shape is :breath)
+    and (kept.shape is :gap) == (original.shape is :gap)
+    and every frame in kept.start..kept.end {
+      kept.pitch_at(frame, frame_micros) == original.pitch_at(frame, frame_micros)
+    }
+}
+
+// Whether `start` is the wanted one, or an earlier frame of the same glide or waver.
+pub spec fn is_start_in(segment: Segment, wanted: Int, start: Int, step: Step) -> Bool {
+  start == wanted
+    or (segment.shape is :glide(_) | :waver(_)
+      and may_grow(segment, step)
+      and segment.start <= start < wanted)
+}
+
+// Whether `end` is the wanted one, or a later one in the same glide.
+pub spec fn is_end_in(segment: Segment, wanted: Int, end: Int, step: Step) -> Bool {
+  end == wanted
+    or (segment.shape is :glide(_) and may_grow(segment, step) and wanted < end <= segment.end)
+}
+
+spec fn may_grow(piece: Segment, step: Step) -> Bool { step > 1 or piece.end - piece.start > 1024 }
