@@ -197,14 +197,22 @@ pub fn cut(guide: [u8], start_ms: Int, end_ms: Int) -> Part fails Damaged | Inva
 
   claim if succeeds { has_frames_for(result, decode(guide), start_ms, end_ms) }
 
+  // Asking for the whole passage gives back the guide's own bytes.
+  claim if succeeds
+      and start_ms == 0
+      and end_ms * 1000 >= decode(guide).frame_count * decode(guide).frame_micros {
+    result.guide == guide
+  }
+
   whole = decode(guide)
   proof format.guide_can_be_written(guide, whole)
   excerpt = cutting.excerpt_of(whole, timing.frames_between(whole, start_ms, end_ms))
-  Part {
-    guide: format.write(excerpt.outline),
-    start: excerpt.frames.start,
-    end: excerpt.frames.end,
+  bytes = format.write(excerpt.outline)
+  prove if excerpt.outline == whole { bytes == guide } by {
+    format.guide_is_unique(bytes, guide, whole)
   }
+
+  Part { guide: bytes, start: excerpt.frames.start, end: excerpt.frames.end }
 }
 
 // However a guide is cut, a student is never shown a wrong pitch, or told to breathe where the

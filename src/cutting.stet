@@ -21,6 +21,7 @@ pub fn excerpt_of(whole: Outline, wanted: Span) -> Excerpt {
   claim result.frames.start <= wanted.start, result.frames.end >= wanted.end
   claim is_start_for(whole, wanted.start, result.frames.start)
   claim is_end_for(whole, wanted.end, result.frames.end)
+  claim if wanted.start == 0 and wanted.end == whole.frame_count { result.outline == whole }
 
   frames = past_gaps(whole, wanted)
   kept = segments_in(whole, frames)
@@ -79,6 +80,7 @@ fn segments_in(whole: Outline, frames: Span) -> List<Segment> {
   claim every kept in result { is_from(kept, whole) }
   claim is_trimmed_start(whole, frames.start, result[0].start)
   claim is_trimmed_end(whole, frames.end, result[result.size - 1].end)
+  claim if frames.start == 0 and frames.end == whole.frame_count { result == whole.segments }
 
   step = step_for(whole.tolerance)
   (first, last) = (position_of(whole, frames.start), position_of(whole, frames.end - 1))
@@ -86,6 +88,10 @@ fn segments_in(whole: Outline, frames: Span) -> List<Segment> {
   proof segments_are_in_order(whole.segments, whole.frame_count)
   for i in first..last + 1 {
     invariant gaps_touch_no_silence(kept), every earlier in kept { is_from(earlier, whole) }
+    invariant if frames.start == 0 and frames.end == whole.frame_count {
+      kept == whole.segments[..i]
+    }
+
     invariant if i == first {
       kept.is_empty()
     } else {

@@ -3,8 +3,9 @@
 
 must only panic explicitly
 
-part layout
+part layout, proofs/format
 
+import cursor/bits { bit_at, number_at }
 import ./outline {
   Outline, Tolerance, are_marks, assemble, covers, gaps_are_between_pieces, has_gaps,
   segments_are_in_order, silence_count, without_gaps,

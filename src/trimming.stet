@@ -24,6 +24,7 @@ pub fn trimmed(
   claim is_start_in(segment, wanted.start, result[0].start, step)
   claim is_end_in(segment, wanted.end, result[result.size - 1].end, step)
   claim result.size == 1 or not segment.shape.is_silent()
+  claim if wanted.start == segment.start and wanted.end == segment.end { result == [segment] }
 
   single = shortened(segment, wanted, frame_micros, step)
   has_extra = single.start < wanted.start or single.end > wanted.end
@@ -56,6 +57,7 @@ fn shortened(segment: Segment, wanted: Span, frame_micros: FrameMicros, step: St
   claim result.start <= wanted.start, result.end >= wanted.end
   claim result.start == wanted.start or segment.shape is :glide(_) | :waver(_)
   claim result.end == wanted.end or segment.shape is :glide(_)
+  claim if wanted.start == segment.start and wanted.end == segment.end { result == segment }
 
   longest = clipped(segment, wanted)
 
