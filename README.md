@@ -1,5 +1,5 @@
 # melody
-Stores a voice's pitch contour as holds, glides and wavers, small enough to send to students as a practice guide. It keeps the teacher's breaths and phrase marks, draws the melody in any vocal range, whole or one breath at a time, and judges nothing.
+Stores a voice's pitch contour as holds, glides and wavers, small enough to send to students as a practice guide. It keeps the teacher's breaths and phrase marks, draws the melody in any vocal range, whole or one breath at a time, and judges nothing. A teacher can also cut out a few lines as a guide of their own.
 
 Add it with `stet add DIR school/melody`, where DIR is this folder.
 
@@ -12,6 +12,10 @@ fn main() {
   track = Track.from_hertz(frame_micros: 10_000, hertz, marks: [0, 120])
   guide = melody.encode(track, tolerance: 25, breathing: Breathing { shortest_ms: 250 })
   Console.print("{guide.size} bytes")
+
+  // Just this week's lines, as a guide of their own.
+  part = melody.cut(guide, start_ms: 1000, end_ms: 2400)
+  Console.print("{part.guide.size} bytes; cut the recording at frames {part.start} and {part.end}")
 
   // The student's side: the same melody around 330 Hz, as lines for a screen.
   voice = melody.pitch_of(330.0) else panic("330 Hz is a pitch")
@@ -34,6 +38,7 @@ Pitches are whole cents, which are hundredths of a semitone, and 6900 is 440 Hz.
 | `Track.from_hertz(frame_micros, hertz, marks)` | Rounds frequencies to cents. Zero, a negative number or NaN is a frame with no voice, and any other frequency outside 8.2 Hz to 33 kHz is refused. You can also build a `Track` from pitches. |
 | `encode(track, tolerance, breathing)` | Returns the guide's bytes ([FORMAT.md](FORMAT.md)). Marks can be in any order, from frame 0 to the track's end. Without `breathing`, every silence is a breath. |
 | `decode(guide)` | Returns an `Outline`, with its `segments` and sorted `marks`. It refuses bytes that are cut short or impossible, but there's no checksum, so a damaged guide may decode to another melody. |
+| `cut(guide, start_ms, end_ms)` | Returns a `Part`, with its own `guide` and the frames `start..end` of the whole guide that it has. |
 | `outline.pitch_at(frame)` | Returns the pitch at a frame, or none in a breath or a gap. |
 | `outline.stretches()` | Lists the stretches from one breath to the next, each with its frames `start..end` and its own `range`. |
 | `outline.stretch_at(frame)` | Returns the stretch that has a frame, or none in a breath or outside the passage. |
@@ -51,6 +56,20 @@ A *silence* is a whole run of unvoiced frames. It's either a *breath* or a *gap*
 `encode` fails with `:misnamed(frame, problem)` for the lowest named frame that's voiced, outside the track, in a silence named both ways, or in an end silence named as a gap.
 
 A guide with gaps is version 2 of the format, which apps built before there were gaps refuse. Any other guide has the bytes that it always had.
+
+## Parts
+A part has the frames that overlap its time, counted from 0, with the marks on them and any at its very end. An end beyond the passage means the passage's end. `cut` fails as `decode` does for a damaged guide, or with `:negative_start`, `:start_not_before_end` or `:start_outside`.
+
+**Cut the recording by the part's `start` and `end`, and not by the times that you gave.** A part never changes a pitch or adds a breath, so it may have more frames than were asked for:
+
+| A time inside | What happens to that edge |
+|-|-|
+| A breath or a hold | It stays. |
+| A glide | It moves out, if it has to, until what's left can be stored as one piece with exactly the same pitches. At worst, that's the whole glide. |
+| A waver | A start moves out in the same way. An end stays. |
+| A gap | It moves out to take in the voiced frame beyond the gap, and then as it would for that frame's piece. |
+
+At a tolerance of 0 or 1, only a gap moves an edge of a guide that `encode` wrote. At 25, parts cut at random from the made-up recitation grew by 6 frames on average, and by 95 at most. A part isn't searched afresh for the fewest bits.
 
 ## The demo
     stet build demo/main.stet -o tmp/demo
@@ -80,9 +99,9 @@ bench/main.stet measured these on one core of a server, for an hour at 100 frame
 | Random pitches | 25 | 191 | 1.4 s |
 | One unbroken note, the slowest case that was found | 25 | 0.2 | 18 s |
 
-The hour's recitation decodes in under a millisecond, and ten seconds of it are turned into lines in about 0.1 ms.
+The hour's recitation decodes in under a millisecond, and ten seconds of it are turned into lines in about 0.1 ms. Cutting half a minute out of it takes 0.3 ms.
 
-Limit the size of a guide from a stranger before you decode it. An hour's recitation is 19 KB, and a crafted megabyte can take 300 MB or 0.8 s to decode and draw.
+Limit the size of a guide from a stranger before you decode it. An hour's recitation is 19 KB, and a crafted megabyte can take 300 MB or 0.8 s to decode and draw, or to cut.
 
 ## How far to trust it
 **Proved.** `stet prove --list-claims` lists the claims.
@@ -102,6 +121,10 @@ Limit the size of a guide from a stranger before you decode it. An hour's recita
   - A stroke has at most two points for each column that it spans, and three more.
 - `view.x` and `view.y` are in proportion to frames and cents, rounded down, and a higher pitch is never below a lower one. `View.of` has every frame on the screen. `View.of_stretch` has just the stretch's frames, all on the screen, and no band.
 - A transposed outline has the same points, bands, bridges and marks in its own `View.of`, at any size, scroll and zoom. The stretch at each frame keeps its frames, its range moves with it, and it has the same picture in its own `View.of_stretch`.
+- `cut` never panics or hangs. It refuses exactly a damaged guide, and a start that's negative, isn't before the end, or is at or beyond the passage's end.
+  - `decode` opens every part. It has the guide's frame time and tolerance, and at each frame the guide's own pitch, breath or gap. So it's within the tolerance of the teacher's track. It has just the marks on its frames and at its very end.
+  - A part has every frame that overlaps its time. An edge moves out only from a gap, a glide or, for a start, a waver, and never past that piece or the one beyond that gap. At a tolerance of 0 or 1, no piece of up to 1,024 frames moves one.
+  - Asking for the whole of a passage that isn't empty gives back the guide's own bytes.
 
 **Where the proofs stop.** They don't limit time, or cover running out of memory. They take a frame's pitch to be what `pitch_at` returns, and a guide's layout to be src/layout.stet, which shares its field widths, kind codes and levels with the code. A picture is proved as far as its points, and the lines between them are the canvas's.
 
@@ -112,6 +135,7 @@ Limit the size of a guide from a stranger before you decode it. An hour's recita
 - A guide without gaps has the bytes that it had before there were gaps, and a guide that's cut short is refused.
 - A tie goes to the piece with the least mean square error. The model tries every other piece.
 - A waver of over 1,024 frames also goes as high and as low in each column as its frames do. A column with over 1,024 of them may fall a little short of its crest or trough.
+- A part grows by no more frames than the table of parts says, and a piece that isn't cut keeps its shape. A plain search finds the same frames for 2,000 made-up parts (tests/part_model.tests).
 - Frequencies become the right cents, and only those out of range are refused.
 - A piece's range is no wider than its ends, or its crest and trough.
 - A recitation takes at most 6 bytes a second at 25 cents (test/long_passage.stet).
