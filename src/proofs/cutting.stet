@@ -30,7 +30,6 @@ proof fn ends_are_not_gaps(kept: [Segment], whole: Outline, frames: Span) {
   claim kept[0].shape is not :gap, kept[kept.size - 1].shape is not :gap
 
   segments_are_in_order(whole.segments, whole.frame_count)
-  prove is_from(kept[0], whole) and is_from(kept[kept.size - 1], whole)
 }
 
 proof fn run_is_in_order(kept: [Segment]) {

@@ -1,4 +1,5 @@
-// Why an outline has only one guide: each field in turn fixes its own bits.
+// Why an outline has only one guide: each field in turn fixes its own bits. There's a step for
+// every field, though the prover can do without some, so that this reads beside layout.stet.
 
 part of format
 
@@ -15,7 +16,6 @@ pub proof fn guide_is_unique(one: [u8], other: [u8], outline: Outline) {
   marks_agree(one, other, marks_at, outline.marks)
   segments_agree(one, other, segments_at, plain, grid_of(outline))
   if has_gaps(outline.segments) { flags_agree(one, other, flags_at, outline.segments) }
-  prove agree(one, other, guide_bits(outline))
   bytes_agree(one, other, guide_bits(outline))
 }
 
@@ -152,18 +152,9 @@ proof fn bytes_agree(one: [u8], other: [u8], end: Int) {
 
   claim one == other
 
-  prove every at in 0..8 * one.size { bit_at(one, at) == bit_at(other, at) }
   prove every i in 0..one.size { one[i] == other[i] } by {
     prove every place in 0..8 { Int(one[i] >> place) % 2 == Int(other[i] >> place) % 2 } by {
       prove bit_at(one, 8 * i + 7 - place) == bit_at(other, 8 * i + 7 - place)
     }
-
-    bits_make_a_byte(one[i], other[i])
   }
-}
-
-proof fn bits_make_a_byte(one: u8, other: u8) {
-  require every place in 0..8 { Int(one >> place) % 2 == Int(other >> place) % 2 }
-
-  claim one == other
 }
