@@ -105,28 +105,47 @@ Limit the size of a guide from a stranger before you decode it. An hour's recita
 
 ## How far to trust it
 **Proved.** `stet prove --list-claims` lists the claims.
-- `encode` returns a guide for every track, and never panics or hangs. It refuses only a mark outside the track, more than 2^32 frames or marks, or a misnamed frame. It never accepts one of those, and a misnamed frame that it gives is the lowest, with its reason.
-- That guide decodes to an outline with every voiced frame within the tolerance, every silence and mark at its exact frame, and no piece across a silence.
-- Each silence is one breath or one gap, as the teacher's `Breathing` says. Other choices would give the same pitches, pieces and marks, and save at most a bit for each silence, rounded up to a byte.
-- Its pieces are candidates, and no other division into candidates with the same breaths and gaps takes fewer bits. No shorter file decodes to such a division with the same marks, frame time and tolerance.
-- What's written reads back, and `decode` accepts exactly the bytes that src/layout.stet describes. No bytes can make it panic or hang, and it returns at most two segments or marks for each byte. An outline's segments cover its frames in order, each frame once, and every gap has a piece on each side.
-- Every frame outside a breath is in exactly one of `stretches`, which are in order. A stretch isn't empty, holds no breath, and has a breath or an end of the passage on each side. Its range is the narrowest that takes in its pieces' ranges. `stretch_at` returns the listed stretch that has the frame, if there is one.
-- If `Track.from_hertz` succeeds, it keeps each frame and mark, and a frame is voiced exactly if its frequency is above zero.
-- `range` takes in every pitch of an outline. `transposed` and `centered_on` fail exactly if that range would leave 0 to 14,400 cents. Otherwise they move every voiced frame by the same number of cents, and leave breaths, gaps and marks where they were. `centered_on` puts the range's middle within half a cent of the pitch that it's given.
-- `draw` never panics or hangs. It returns one stroke, band, bridge or column for each piece, breath, gap or mark in view, in order, and nothing else.
-  - A stroke's points are the outline's pitches at their frames, as `view.x` and `view.y` place them. They include the piece's first and last frames in view, and never cross a silence.
-  - A bridge's points are the frames just before and after its gap, placed in the same way.
-  - A waver of any length has a point in every column that has one of its frames in view.
-  - In each column, a waver's points go as high and as low as its frames there do. That's for wavers of up to 1,024 frames, which are all that `encode` writes.
-  - A stroke has at most two points for each column that it spans, and three more.
-- `view.x` and `view.y` are in proportion to frames and cents, rounded down, and a higher pitch is never below a lower one. `View.of` has every frame on the screen. `View.of_stretch` has just the stretch's frames, all on the screen, and no band.
-- A transposed outline has the same points, bands, bridges and marks in its own `View.of`, at any size, scroll and zoom. The stretch at each frame keeps its frames, its range moves with it, and it has the same picture in its own `View.of_stretch`.
-- `cut` never panics or hangs. It refuses exactly a damaged guide, and a start that's negative, isn't before the end, or is at or beyond the passage's end.
-  - `decode` opens every part. It has the guide's frame time and tolerance, and at each frame the guide's own pitch, breath or gap. So it's within the tolerance of the teacher's track. It has just the marks on its frames and at its very end.
-  - A part has every frame that overlaps its time. An edge moves out only from a gap, a glide or, for a start, a waver, and never past that piece or the one beyond that gap. At a tolerance of 0 or 1, no piece of up to 1,024 frames moves one.
-  - Asking for the whole of a passage that isn't empty gives back the guide's own bytes.
 
-**Where the proofs stop.** They don't limit time, or cover running out of memory. They take a frame's pitch to be what `pitch_at` returns, and a guide's layout to be src/layout.stet, which shares its field widths, kind codes and levels with the code. A picture is proved as far as its points, and the lines between them are the canvas's.
+Making a guide:
+- `encode` refuses a mark outside the track, a misnamed frame, and more than 2^32 frames or marks. It returns a guide for every other track. When it reports a misnamed frame, that's the lowest one, with its reason.
+- The guide has every voiced frame within the tolerance, every silence and mark at its exact frame, and no piece across a silence.
+- Each silence is one breath or one gap, as the teacher chose. Other choices would change no pitch, piece or mark, and would save at most a bit for each silence, rounded up to a byte.
+- Its pieces are candidates, and no other choice of candidates gives a shorter guide.
+- If `Track.from_hertz` succeeds, it keeps each frame and mark, and a frame is voiced exactly if its frequency is above zero.
+
+Reading one:
+- What's written reads back. `decode` accepts exactly the bytes that src/layout.stet describes, and returns at most two segments or marks for each byte.
+- An outline's segments are in order, and each frame is in just one. Every gap has a piece on each side.
+- Every frame outside a breath is in exactly one stretch. `stretches` lists them in order, and `stretch_at` finds the same ones.
+- A stretch isn't empty, holds no breath, and has a breath or an end of the passage on each side. Its range is the narrowest that takes in its pieces' ranges.
+
+Changing the vocal range:
+- `range` takes in every pitch of an outline. `transposed` and `centered_on` fail exactly if that range would leave 0 to 14,400 cents.
+- They move every voiced frame by the same number of cents, and leave breaths, gaps, marks and stretches at their frames. `centered_on` puts the range's middle within half a cent of the pitch that it's given.
+- The picture stays the same if the view is made afresh from the moved outline, by `View.of` at any scroll or zoom, or by `View.of_stretch`.
+
+Drawing:
+- `draw` returns a line for each piece in view, a band for each breath, a bridge for each gap and a column for each mark. They're in order and at their own frames, and there's nothing else.
+- A line's points are the outline's pitches. They include the piece's first and last frames in view, and never cross a silence. There are at most two for each column that the line spans, and three more.
+- A bridge joins the frames just before and after its gap.
+- A waver has a point in every column that has one of its frames. If it has at most 1,024 frames, as all that `encode` writes do, its points go as high and as low in each column as its frames do.
+- `view.x` and `view.y` are in proportion to frames and cents, rounded down, and a higher pitch is never below a lower one.
+- `View.of` fits every frame on the screen. `View.of_stretch` fits just the stretch's frames, and shows no breath.
+
+Cutting a part:
+- `cut` refuses a guide that `decode` does, and a start that's negative, isn't before the end, or is at or beyond the passage's end. It refuses nothing else.
+- `decode` opens every part. It has the guide's frame time and tolerance, and at each frame the guide's own pitch, breath or gap, so it's as true to the teacher as the guide is. It has just the marks on its frames and at its very end.
+- A part has every frame that overlaps its time, and may have more. An edge moves out only from a gap, a glide or, for a start, a waver. At worst it takes in the whole gap and one whole piece, which from `encode` can be about 10 s at 100 frames a second.
+- At a tolerance of 0 or 1, only a gap or a piece of over 1,024 frames can move an edge.
+- Asking for the whole passage gives back the guide's own bytes, unless the passage is empty.
+
+`encode`, `decode`, `draw` and `cut` never panic, and always finish, however damaged a guide is.
+
+**Where the proofs stop.**
+- They don't limit how long a call takes, or cover running out of memory.
+- A number outside its type's range panics in your own code, so check what a user gives you. A tolerance is from 0 to 1200 cents, a shortest breath from 0 to 60,000 ms, a frame from 1 to 1,000,000 microseconds, and a screen from 1 to 2^20 pixels each way. A view needs `0 <= start < end`.
+- They take a frame's pitch to be what `pitch_at` returns, and a guide's layout to be src/layout.stet, which shares its field widths, kind codes and pitch steps with the code. That those match FORMAT.md is only tested.
+- A picture is proved as far as its points. The lines between them are the canvas's job.
 
 **Also checked on every call.** `encode` decodes its own guide and compares its pitches, silences and marks with the track. That check is proved to pass.
 
@@ -134,7 +153,7 @@ Limit the size of a guide from a stranger before you decode it. An hour's recita
 - The bytes, and the curves of glides and wavers, are as FORMAT.md says. They're compared with a guide worked by hand, and with a plain model that was written from that page (tests/model.tests).
 - A guide without gaps has the bytes that it had before there were gaps, and a guide that's cut short is refused.
 - A tie goes to the piece with the least mean square error. The model tries every other piece.
-- A waver of over 1,024 frames also goes as high and as low in each column as its frames do. A column with over 1,024 of them may fall a little short of its crest or trough.
+- A waver of over 1,024 frames also goes as high and as low in each column as its frames do. But a column with over 1,024 of them may miss its crest or trough, and in a crafted guide may look flat.
 - A part grows by no more frames than the table of parts says, and a piece that isn't cut keeps its shape. A plain search finds the same frames for 2,000 made-up parts (tests/part_model.tests).
 - Frequencies become the right cents, and only those out of range are refused.
 - A piece's range is no wider than its ends, or its crest and trough.
