@@ -1,3 +1,5 @@
+import server/scenarios { CommandResult, run_command }
+
 test "a file has frequencies and marks" {
   track = parse_track("0\n| 220\n440.0\n0 |\n")
   expect track.pitches == [none, 5700, 6900, none] and track.marks == [1, 4]
@@ -29,4 +31,20 @@ test "a made-up recitation takes a few bytes a second, and its picture has breat
 
   picture = svg(melody.decode(guide)).xml()
   expect ["#e3edf2", "#14532d", "#d97706", "#2563eb"].all(paint => picture.contains(paint))
+}
+
+// Runs the demo on a file that has this text.
+fn run_demo(text: Str) -> CommandResult {
+  var ended = CommandResult {}
+  scenarios.run(main, autostart: false, files: [("track", text)], () => {
+    ended = run_command("track")
+  })
+
+  ended
+}
+
+test "a stray frame doesn't hide a breath" with scenarios {
+  breath = "0\n".repeat(20) + "220\n" + "0\n".repeat(20)
+  picture = run_demo("220\n".repeat(100) + breath + "247\n".repeat(100)).stdout
+  expect picture.count(color(:breath)) == 1 and not picture.contains("stroke-dasharray")
 }
