@@ -1,3 +1,4 @@
+import random
 import server/scenarios { CommandResult, run_command }
 
 test "a file has frequencies and marks" {
@@ -47,4 +48,26 @@ test "a stray frame doesn't hide a breath" with scenarios {
   breath = "0\n".repeat(20) + "220\n" + "0\n".repeat(20)
   picture = run_demo("220\n".repeat(100) + breath + "247\n".repeat(100)).stdout
   expect picture.count(color(:breath)) == 1 and not picture.contains("stroke-dasharray")
+}
+
+test "a picture is of what was sung, whatever blips were heard in its silences" (seed: u32)
+    with scenarios {
+  var rng = random.new(seed), sung = List<F64>(), heard = List<F64>()
+  for _ in 0..rng.between(1, 5) {
+    note = List.filled(rng.between(3, 12), F64(rng.between(200, 300)))
+    silence = List.filled(rng.between(1, 60), 0.0)
+
+    // A blip has one or two frames, at any pitch.
+    var misheard = copy silence
+    for at in 1..silence.size - 2 by 3 {
+      for frame in at..at + rng.below(3) { misheard[frame] = F64(rng.between(60, 900)) }
+    }
+
+    sung.append(note + silence)
+    heard.append(note + misheard)
+  }
+
+  guide = melody.encode(Track.from_hertz(10_000, sung), tolerance, breathing)
+  picture = svg(melody.decode(guide).centered_on(student_middle)).xml()
+  expect run_demo(heard.map(hertz => "{hertz}").join("\n")).stdout == "{picture}\n"
 }
