@@ -16,6 +16,7 @@
 9. Choosing breaths never changes a pitch, a piece or a mark.
 10. A part opens in the app that students have today, like any other guide.
 11. Asking for the whole passage gives back the guide's own bytes.
+12. Clearing removes just the voiced runs that last less than the shortest note and have an unvoiced frame on each side. It changes no other frame and no mark.
 
 ## Other rules
 - A silence at either end of the track is a breath. Any other is what the teacher named it, or else a breath if it lasts at least the shortest breath, and a gap if not.

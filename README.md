@@ -9,7 +9,10 @@ import school/melody { Breathing, Track, View }
 fn main() {
   // The teacher's side: a frequency for every 10 ms, with 0 where there's no voice.
   hertz = List.filled(80, 146.8) + List.filled(40, 0.0) + List.filled(120, 160.1)
-  track = Track.from_hertz(frame_micros: 10_000, hertz, marks: [0, 120])
+  heard = Track.from_hertz(frame_micros: 10_000, hertz, marks: [0, 120])
+
+  // One misheard frame can hide a breath, so clear away any voice that's too short to be a note.
+  track = heard.cleared(shortest_note_ms: 30)
   guide = melody.encode(track, tolerance: 25, breathing: Breathing { shortest_ms: 250 })
   Console.print("{guide.size} bytes")
 
@@ -36,6 +39,7 @@ Pitches are whole cents, which are hundredths of a semitone, and 6900 is 440 Hz.
 | Call | What it does |
 |-|-|
 | `Track.from_hertz(frame_micros, hertz, marks)` | Rounds frequencies to cents. Zero, a negative number or NaN is a frame with no voice, and any other frequency outside 8.2 Hz to 33 kHz is refused. You can also build a `Track` from pitches. |
+| `track.cleared(shortest_note_ms)` | Returns the track without its stray voiced frames. See [Clearing a track](#clearing-a-track). |
 | `encode(track, tolerance, breathing)` | Returns the guide's bytes ([FORMAT.md](FORMAT.md)). Marks can be in any order, from frame 0 to the track's end. Without `breathing`, every silence is a breath. |
 | `decode(guide)` | Returns an `Outline`, with its `segments` and sorted `marks`. It refuses bytes that are cut short or impossible, but there's no checksum, so a damaged guide may decode to another melody. |
 | `cut(guide, start_ms, end_ms)` | Returns a `Part`, with its own `guide` and the frames `start..end` of the whole guide that it has. |
@@ -57,6 +61,11 @@ A *silence* is a whole run of unvoiced frames. It's either a *breath* or a *gap*
 
 A guide with gaps is version 2 of the format, which apps built before there were gaps refuse. Any other guide has the bytes that it always had.
 
+## Clearing a track
+If a tracker mishears one frame in a breath, it leaves two shorter silences, and both may be gaps. `encode` never clears a track, so call `track.cleared` first, with a shortest note of 0 to 60,000 ms. A run of voiced frames becomes unvoiced if it lasts less than that, and has an unvoiced frame on each side. So a run at either end of the track stays.
+
+**A true note that's so short goes too.** Marks keep their frames, and `Breathing` names the silences of the cleared track.
+
 ## Parts
 A part has the frames that overlap its time, counted from 0, with the marks on them and any at its very end. An end beyond the passage means the passage's end. `cut` fails as `decode` does for a damaged guide, or with `:negative_start`, `:start_not_before_end` or `:start_outside`.
 
@@ -75,7 +84,7 @@ At a tolerance of 0 or 1, only a gap moves an edge of a guide that `encode` wrot
     stet build demo/main.stet -o tmp/demo
     tmp/demo > tmp/guide.svg
 
-That draws a made-up recitation. To draw your own, pass a file that has a frequency for every 10 ms, with 0, `nan` or `-nan` where there's no voice and a `|` before each phrase. A silence of under 250 ms between two notes is a gap, and gets a dotted bridge:
+That draws a made-up recitation. To draw your own, pass a file that has a frequency for every 10 ms, with 0, `nan` or `-nan` where there's no voice and a `|` before each phrase. The track is cleared with a shortest note of 30 ms. A silence of under 250 ms between two notes is a gap, and gets a dotted bridge:
 
     echo "| 220 221 219 0 nan | 247 247" > tmp/track.txt
     tmp/demo tmp/track.txt > tmp/guide.svg

@@ -20,6 +20,7 @@ import ./src/track
 // What a teacher records.
 pub type Track = track.Track
 pub type InvalidTrack = track.InvalidTrack
+pub type NoteMillis = track.NoteMillis
 pub type Breathing = breaths.Breathing
 pub type BreathMillis = breaths.BreathMillis
 pub type NameProblem = breaths.NameProblem

@@ -11,6 +11,7 @@ import melody { Breathing, Outline, Shape, Track, View }
 import ./recitation
 
 const tolerance = 25
+const shortest_note_ms = 30
 const breathing = Breathing { shortest_ms: 250 }
 
 // A student whose voice is centered on 330 Hz.
@@ -32,7 +33,7 @@ fn main() -> u8 {
     }
   }
 
-  guide = melody.encode(track, tolerance, breathing)
+  guide = melody.encode(track.cleared(shortest_note_ms), tolerance, breathing)
   Log.line("{F64(track.pitches.size) / 100.0} seconds in {guide.size} bytes")
 
   // The guide is all that has to reach the student's phone.

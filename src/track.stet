@@ -41,6 +41,85 @@ pub fn Track.from_hertz(frame_micros: FrameMicros, hertz: [F64], marks: [Int] = 
   Track { frame_micros, pitches, marks }
 }
 
+pub type NoteMillis = Int where 0 <= it <= 60_000
+
+// Returns the same track without its stray runs, which are voiced for less than `shortest_note_ms`
+// and have an unvoiced frame on each side. A true note that's so short goes too.
+pub fn Track.cleared(self, shortest_note_ms: NoteMillis) -> Track {
+  claim terminates
+  claim result.frame_micros == @frame_micros, result.marks == @marks
+  claim result.pitches.size == @pitches.size
+  claim every frame, pitch in @pitches {
+    result.pitches[frame] == if @is_stray_at(frame, shortest_note_ms) { none } else { pitch }
+  }
+
+  shortest_frames = (shortest_note_ms * 1000).ceil_div(@frame_micros)
+  var pitches = copy @pitches
+
+  // Where the latest run began. It's 0 for one that has no unvoiced frame before it.
+  var start = 0
+  for end, pitch in @pitches {
+    invariant 0 <= start <= end, start == 0 or @pitches[start - 1] is none
+    invariant every frame in start..end { @pitches[frame] is not none }
+    invariant pitches.size == @pitches.size and every frame, heard in @pitches {
+      pitches[frame]
+        == if frame < start and @is_stray_at(frame, shortest_note_ms) { none } else { heard }
+    }
+
+    if pitch is not none { continue }
+    is_stray = start > 0 and end - start < shortest_frames
+    prove if start < end { is_stray == @is_stray_run(start, end, shortest_note_ms) }
+    prove every frame in start..end { @is_stray_at(frame, shortest_note_ms) == is_stray }
+    if is_stray { pitches[start..end].fill(none) }
+
+    start = end + 1
+  }
+
+  Track { frame_micros: @frame_micros, pitches, marks: @marks }
+}
+
+// A student never loses any of a note that the teacher held for long enough.
+pub proof fn long_note_is_kept(track: Track, shortest_note_ms: NoteMillis, start: Size, end: Size) {
+  require start < end <= track.pitches.size
+  require every frame in start..end { track.pitches[frame] is not none }
+  require (end - start) * track.frame_micros >= shortest_note_ms * 1000
+
+  claim track.cleared(shortest_note_ms).pitches[start..end] == track.pitches[start..end]
+}
+
+// However many blips a tracker hears in a breath, they don't break it up.
+pub proof fn silence_is_mended(
+  track: Track,
+  shortest_note_ms: NoteMillis,
+  first: Size,
+  last: Size,
+) {
+  require first <= last < track.pitches.size
+  require track.pitches[first] is none, track.pitches[last] is none
+  require every start in first..last {
+    every end in start + 1..last + 1 {
+      (end - start) * track.frame_micros < shortest_note_ms * 1000
+        or any frame in start..end { track.pitches[frame] is none }
+    }
+  }
+
+  claim every frame in first..last + 1 { track.cleared(shortest_note_ms).pitches[frame] is none }
+}
+
+spec fn Track.is_stray_at(self, frame: Int, shortest_note_ms: Int) -> Bool {
+  any start in 0..frame + 1 {
+    any end in frame + 1..@pitches.size { @is_stray_run(start, end, shortest_note_ms) }
+  }
+}
+
+spec fn Track.is_stray_run(self, start: Int, end: Int, shortest_note_ms: Int) -> Bool {
+  0 < start < end < @pitches.size
+    and @pitches[start - 1] is none
+    and @pitches[end] is none
+    and (every frame in start..end { @pitches[frame] is not none })
+    and (end - start) * @frame_micros < shortest_note_ms * 1000
+}
+
 // Returns the pitch that's nearest to a frequency, or none if that's outside Pitch's range.
 pub fn pitch_of(hertz: F64) -> Pitch? {
   Pitch.of(try (6900.0 + 1200.0 * (hertz / 440.0).log2()).round().to_int())

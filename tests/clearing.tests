@@ -1,0 +1,58 @@
+import codec
+import melody { Breathing, Pitch, Track }
+
+// Two phrases, with one misheard frame in the middle of the 410 ms breath between them.
+fn track_s() -> Track {
+  var pitches = List<Pitch?>.filled(100, 5700)
+  pitches.grow_by(41, none)
+  pitches.grow_by(100, 5900)
+  pitches[120] = 5700
+  Track { frame_micros: 10_000, pitches }
+}
+
+fn guide_to(track: Track) -> List<u8> { melody.encode(track, 25, Breathing { shortest_ms: 250 }) }
+
+test "a cleared track has the breath that a stray frame hid" {
+  guide = guide_to(track_s().cleared(each(30, 11)))
+  expect codec.hex(guide) == "014710e63c6235c3046b0c80"
+
+  outline = melody.decode(guide)
+  expect outline.segments.filter(part => part.shape.is_silent())
+    == [melody.Segment { start: 100, end: 141, shape: :breath }]
+  expect outline.stretches().map(stretch => (stretch.start, stretch.end - 1))
+    == [(0, 99), (141, 240)]
+}
+
+test "a run as long as the shortest note stays, and encoding clears nothing" {
+  track = each(track_s().cleared(10), track_s().cleared(0), track_s())
+  expect codec.hex(guide_to(track)) == "024710e63c6235c6d88da35867"
+}
+
+fn short_runs() -> Track {
+  pitches: List<Pitch?> = [5700, none, 5800, 5800, none, 5900, none, 6000, 6000, 6000, none, 6100]
+  Track { frame_micros: 10_000, pitches, marks: [5] }
+}
+
+fn without(track: Track, frames: [Size]) -> Track {
+  var rest = copy track
+  for frame in frames { rest.pitches[frame] = none }
+  rest
+}
+
+test "short runs go, but those at the ends stay, and so do the marks" {
+  track = short_runs()
+  expect track.cleared(30) == without(track, [2, 3, 5])
+  expect track.cleared(each(31, 60_000)) == without(track, [2, 3, 5, 7, 8, 9])
+}
+
+test "a run's length isn't rounded" {
+  track = Track { ..short_runs(), frame_micros: 11_610 }
+  expect track.cleared(23) == without(track, [5])
+  expect track.cleared(24) == without(track, [2, 3, 5])
+}
+
+test "a track that's empty, silent or all voiced has nothing to clear" {
+  pitches = List<Pitch?>.filled(each(0, 1, 3), each<Pitch?>(none, 5700))
+  track = Track { frame_micros: each(1, 1_000_000), pitches, marks: [7, -1] }
+  expect track.cleared(60_000) == track
+}
