@@ -110,6 +110,33 @@ pub proof fn stretch_fits_its_view(
   }
 }
 
+// A stretch shows the marks from just after the very end of the one before, up to its own very end.
+pub proof fn stretch_shows_its_marks(outline: Outline, i: Size, width: Pixels, height: Pixels) {
+  spec stretches = outline.stretches()
+
+  require i < stretches.size
+
+  spec view = View.of_stretch(stretches[i], width, height)
+  spec first = if i == 0 { 0 } else { stretches[i - 1].end + 1 }
+
+  claim view.are_columns_of(
+    view.draw(outline).marks,
+    outline.marks.filter(mark => first <= mark <= stretches[i].end),
+  )
+}
+
+// A student who practices the first few stretches, or all of them, sees as many marks as the
+// teacher made up to there.
+pub proof fn no_mark_is_lost(outline: Outline, count: Size, width: Pixels, height: Pixels) {
+  spec stretches = outline.stretches()
+
+  require 0 < count <= stretches.size
+
+  claim stretches[..count].sum(
+    stretch => View.of_stretch(stretch, width, height).draw(outline).marks.size
+  ) == outline.marks.count(mark => mark <= stretches[count - 1].end)
+}
+
 // Returns the column at which a frame begins.
 pub fn View.x(self, frame: Frame) -> Int {
   claim if @start <= frame < @end { 0 <= result < @width }
@@ -340,7 +367,7 @@ spec fn View.is_bridge_of(self, bridge: Bridge, gap: Segment, outline: Outline) 
 
 spec fn View.are_columns_of(self, columns: [Int], marks: [Frame]) -> Bool {
   columns.size == marks.size and every i, mark in marks {
-    columns[i] == if mark == @end { @width - 1 } else { @x(mark) }
+    columns[i] == if mark < @start { 0 } else if mark == @end { @width - 1 } else { @x(mark) }
   }
 }
 
