@@ -17,6 +17,7 @@
 10. A part opens in the app that students have today, like any other guide.
 11. Asking for the whole passage gives back the guide's own bytes.
 12. Clearing removes just the voiced runs that last less than the shortest note and have an unvoiced frame on each side. It changes no other frame and no mark.
+13. Every mark up to the last stretch's very end shows in exactly one stretch's picture.
 
 ## Other rules
 - A silence at either end of the track is a breath. Any other is what the teacher named it, or else a breath if it lasts at least the shortest breath, and a gap if not.
@@ -32,6 +33,7 @@
 - A melody's or a stretch's range counts a waver's full depth, even if no frame falls on its crest or its trough.
 - A guide may have a piece that isn't a candidate, such as one of over 1,024 frames. It's read and drawn like any other.
 - A breath is drawn at least one pixel wide, and a mark at the very end of a view or a stretch is drawn in its last column.
+- A stretch's picture has the marks before it only while it's shown from its start, at any zoom. Scrolled either way, it has just the marks in view.
 - Neighboring pieces are drawn as one unbroken line, unless there's a silence between them.
 - A part has the frames that overlap its time, with exactly the guide's pitches, breaths and gaps. It keeps the marks on all of its frames, even those that it grew by, and any at its very end.
 - A glide or a waver that's cut keeps the fewest frames that one piece can draw exactly, and the earliest if there's a tie. That piece is a hold, a glide, or the same waver at any phase.

@@ -48,7 +48,7 @@ Pitches are whole cents, which are hundredths of a semitone, and 6900 is 440 Hz.
 | `outline.stretch_at(frame)` | Returns the stretch that has a frame, or none in a breath or outside the passage. |
 | `outline.transposed(cents)`, `outline.centered_on(pitch)` | Move the melody to another vocal range. |
 | `View.of(outline, width, height)` | Fits the whole passage on a screen, with a `margin` of 100 cents above and below its `range`. Change its `start` and `end` to scroll or zoom. |
-| `View.of_stretch(stretch, width, height)` | Fits just one stretch and its own range, with the same margin. |
+| `View.of_stretch(stretch, width, height)` | Fits just one stretch and its own range, with the same margin. Shown from its start, its first column also has each mark that's before it and beyond the very end of the stretch before. |
 | `view.draw(outline)` | Returns a line for each piece, a band for each breath, a bridge across each gap and a column for each mark. `view.x(frame)` and `view.y(pitch)` place a cursor. Draw the lines with round caps, since a lone voiced frame is a line of no length. A bridge's ends may be off the screen. |
 
 ## Breaths and gaps
@@ -134,7 +134,8 @@ Changing the vocal range:
 - The picture stays the same if the view is made afresh from the moved outline, by `View.of` at any scroll or zoom, or by `View.of_stretch`.
 
 Drawing:
-- `draw` returns a line for each piece in view, a band for each breath, a bridge for each gap and a column for each mark. They're in order and at their own frames, and there's nothing else.
+- `draw` returns a line for each piece in view, a band for each breath, a bridge for each gap and a column for each mark. They're in order and at their own frames, and there's nothing else, except that a stretch's view also has the marks before it while it's shown from its start.
+- Every mark up to the last stretch's very end is in exactly one stretch's picture. That's the first stretch whose very end isn't before the mark, and a mark before that stretch is in its first column.
 - A line's points are the outline's pitches. They include the piece's first and last frames in view, and never cross a silence. There are at most two for each column that the line spans, and three more.
 - A bridge joins the frames just before and after its gap.
 - A waver has a point in every column that has one of its frames. If it has at most 1,024 frames, as all that `encode` writes do, its points go as high and as low in each column as its frames do.

@@ -1,5 +1,6 @@
 // Turns an outline into lines for any canvas to draw. There's a limit to the work for each pixel,
-// each segment in view and each of the outline's marks, however many frames there are.
+// each segment in view or in the breath before it, and each of the outline's marks, however many
+// frames there are.
 
 must not panic
 
@@ -7,7 +8,7 @@ part proofs/drawing
 
 import ./outline {
   Outline, Stretch, are_moved, range_has_its_pitch, is_moved, is_transposition,
-  segments_are_in_order, stretch_is_moved,
+  lead_in_follows_the_stretch_before, lead_in_stays, segments_are_in_order, stretch_is_moved,
 }
 import ./sampling { Axis, Pixels }
 import ./segment {
@@ -17,6 +18,9 @@ import ./segment {
 // Shows the frames in `start..end` across `width` pixels, and `range` up `height` pixels, with
 // `margin` cents to spare above and below it. The view can run past the end of the passage, and its
 // margin past the ends of Pitch's range.
+//
+// A view of a stretch has its `stretch_start`. Unless it's scrolled away from there, its first
+// column also has the marks in the breath before.
 pub data View {
   start: Frame,
   end: Frame,
@@ -24,6 +28,7 @@ pub data View {
   margin: Pitch = 0,
   width: Pixels,
   height: Pixels,
+  stretch_start: Frame? = none,
 } where start < end
 
 // The origin is at the top left.
@@ -52,7 +57,7 @@ const usual_margin = 100
 // Returns a view of the whole passage, with a semitone to spare above and below.
 pub fn View.of(outline: Outline, width: Pixels, height: Pixels) -> View {
   claim result.start == 0 and result.end == max(outline.frame_count, 1)
-  claim result.width == width and result.height == height
+  claim result.width == width and result.height == height and result.stretch_start is none
 
   // No part of the melody is off the top or the bottom.
   claim every frame in 0..outline.frame_count {
@@ -67,7 +72,7 @@ pub fn View.of(outline: Outline, width: Pixels, height: Pixels) -> View {
 pub fn View.of_stretch(stretch: Stretch, width: Pixels, height: Pixels) -> View {
   claim result.start == stretch.start and result.end == stretch.end
   claim result.range == stretch.range and result.margin == 100
-  claim result.width == width and result.height == height
+  claim result.width == width and result.height == height and result.stretch_start == stretch.start
 
   View {
     start: stretch.start,
@@ -76,6 +81,7 @@ pub fn View.of_stretch(stretch: Stretch, width: Pixels, height: Pixels) -> View 
     margin: usual_margin,
     width,
     height,
+    stretch_start: stretch.start,
   }
 }
 
@@ -123,6 +129,8 @@ pub proof fn stretch_shows_its_marks(outline: Outline, i: Size, width: Pixels, h
     view.draw(outline).marks,
     outline.marks.filter(mark => first <= mark <= stretches[i].end),
   )
+
+  lead_in_follows_the_stretch_before(outline, i, view.first_mark_frame(outline))
 }
 
 // A student who practices the first few stretches, or all of them, sees as many marks as the
@@ -131,10 +139,17 @@ pub proof fn no_mark_is_lost(outline: Outline, count: Size, width: Pixels, heigh
   spec stretches = outline.stretches()
 
   require 0 < count <= stretches.size
+  decreases count
 
   claim stretches[..count].sum(
     stretch => View.of_stretch(stretch, width, height).draw(outline).marks.size
   ) == outline.marks.count(mark => mark <= stretches[count - 1].end)
+
+  stretch_shows_its_marks(outline, count - 1, width, height)
+  if count > 1 {
+    no_mark_is_lost(outline, count - 1, width, height)
+    counts_add_up(outline.marks, stretches[count - 2].end, stretches[count - 1].end)
+  }
 }
 
 // Returns the column at which a frame begins.
@@ -175,7 +190,7 @@ pub fn View.draw(self, outline: Outline) -> Picture {
   claim @are_strokes_of(result.strokes, @pieces_in(outline.segments), outline)
   claim @are_bands_of(result.breaths, @breaths_in(outline.segments))
   claim @are_bridges_of(result.bridges, @gaps_in(outline.segments), outline)
-  claim @are_columns_of(result.marks, outline.marks.filter(mark => @start <= mark <= @end))
+  claim @are_columns_of(result.marks, @marks_from(@first_mark_frame(outline), outline.marks))
 
   // A few bytes can describe a waver of billions of frames, which mustn't fill a phone's memory.
   claim every stroke in result.strokes { stroke.points.size <= 2 * @width + 3 }
@@ -203,7 +218,12 @@ pub fn View.draw(self, outline: Outline) -> Picture {
     }
   }
 
-  Picture { strokes, breaths, bridges, marks: @mark_columns(outline.marks) }
+  Picture {
+    strokes,
+    breaths,
+    bridges,
+    marks: @mark_columns(@first_mark_frame(outline), outline.marks),
+  }
 }
 
 // A student sees the same picture in every vocal range, at any size, scroll and zoom.
@@ -321,12 +341,19 @@ fn View.trace_piece(
   points
 }
 
-// A mark at the view's end is drawn in the last column, so that one at the end of a passage is
-// seen.
-fn View.mark_columns(self, marks: [Frame]) -> List<Int> {
-  claim @are_columns_of(result, marks.filter(mark => @start <= mark <= @end))
+// Returns the earliest frame whose marks are shown.
+fn View.first_mark_frame(self, outline: Outline) -> Frame {
+  claim if @stretch_start == @start { outline.is_lead_in(result, @start) } else { result == @start }
 
-  marks.filter(mark => @start <= mark <= @end).map(mark => min(@x(mark), @width - 1))
+  if @stretch_start == @start { outline.lead_in_to(@start) } else { @start }
+}
+
+// A mark before the view is drawn in the first column. One at its end is drawn in the last, so that
+// a mark at the end of a passage is seen.
+fn View.mark_columns(self, first: Frame, marks: [Frame]) -> List<Int> {
+  claim @are_columns_of(result, @marks_from(first, marks))
+
+  marks.filter(mark => first <= mark <= @end).map(mark => @x(mark).clamp(0, @width - 1))
 }
 
 // ## What a picture has to show
@@ -341,6 +368,10 @@ spec fn View.breaths_in(self, segments: [Segment]) -> [Segment] {
 
 spec fn View.gaps_in(self, segments: [Segment]) -> [Segment] {
   segments.filter(segment => @overlaps(segment) and segment.shape is :gap)
+}
+
+spec fn View.marks_from(self, first: Int, marks: [Frame]) -> [Frame] {
+  marks.filter(mark => first <= mark <= @end)
 }
 
 spec fn View.overlaps(self, segment: Segment) -> Bool {

@@ -182,3 +182,22 @@ test "each column of a waver spans what its frames do" (rate: Rate, phase: Phase
     expect top <= drawn[x].0 <= top + slack and bottom - slack <= drawn[x].1 <= bottom
   }
 }
+
+test "a stretch has the marks in all of the breaths that touch before it, and none after its end" {
+  shapes: List<Shape> = [
+    :breath,
+    :breath,
+    :hold(5000),
+    :breath,
+    :hold(5000),
+    :breath,
+    :breath,
+    :hold(5000),
+    :breath,
+    :breath,
+  ]
+  segments = List.filled_by(10, at => Segment { start: at, end: at + 1, shape: shapes[at] })
+  marked = assemble(10_000, 10, 10, segments, List<Frame>.filled_by(11, frame => frame))
+  expect marked.stretches().map(stretch => View.of_stretch(stretch, 10, 10).draw(marked).marks)
+    == [[0, 0, 0, 9], [0, 9], [0, 0, 9]]
+}

@@ -60,6 +60,25 @@ fn Outline.stretch_around(self, i: Size) -> Stretch {
   stretch
 }
 
+// Returns the first frame of the lead-in to a stretch that begins at `start`. That's the breath
+// before it, less the frame at the very end of an earlier stretch, which has the marks there.
+pub fn Outline.lead_in_to(self, start: Frame) -> Frame {
+  claim terminates
+  claim @is_lead_in(result, start)
+
+  // A guide may have several breaths that touch.
+  var breath_start = start
+  while @find_segment(breath_start - 1) is some(i) and @segments[i].shape is :breath {
+    invariant breath_start <= start, every frame in breath_start..start { @is_breath_at(frame) }
+
+    breath_start = @segments[i].start
+  }
+
+  proof segments_are_in_order(@segments, @frame_count)
+  prove not @is_breath_at(breath_start - 1)
+  if breath_start == 0 { 0 } else { min(breath_start + 1, start) }
+}
+
 // What's found at a frame is the stretch that's listed there.
 pub proof fn found_stretch_is_listed(outline: Outline, frame: Int) {
   claim if outline.stretch_at(frame) is some(stretch) { outline.stretches().has(stretch) }
@@ -85,6 +104,16 @@ pub spec fn Outline.is_stretch(self, stretch: Stretch) -> Bool {
     and (stretch.start == 0 or @is_breath_at(stretch.start - 1))
     and (stretch.end == @frame_count or @is_breath_at(stretch.end))
     and is_range_of(stretch.range, @segments.filter(segment => stretch.holds(segment)))
+}
+
+// Whether `first..start` has just the frames whose marks lead into `start`.
+pub spec fn Outline.is_lead_in(self, first: Int, start: Int) -> Bool {
+  0 <= first <= start and every mark in 0..start { (first <= mark) == @leads_into(mark, start) }
+}
+
+// There's only breath from the mark to `start`, and no stretch ends at the mark.
+pub spec fn Outline.leads_into(self, mark: Int, start: Int) -> Bool {
+  every frame in max(mark - 1, 0)..start { @is_breath_at(frame) }
 }
 
 spec fn are_apart(stretches: [Stretch]) -> Bool {

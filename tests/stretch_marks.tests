@@ -30,3 +30,11 @@ test "the whole passage's picture has only the marks in view, even if it's scrol
   view = View { ..View.of(marked_a(), 90, 100), start: 120, end: 200 }
   expect view.draw(marked_a()).marks == [0, 89]
 }
+
+test "a stretch has the marks before it only while it's shown from its start" {
+  view = View.of_stretch(marked_a().stretches()[1], 90, 100)
+  expect View { ..view, end: 130 }.draw(marked_a()).marks == [0, 0, 0]
+  expect View { ..view, start: 121 }.draw(marked_a()).marks == [89]
+  expect View { ..view, start: 110 }.draw(marked_a()).marks == [9, 10, 89]
+  expect View { ..view, start: 5, end: 95 }.draw(marked_a()).marks == [45, 89]
+}

@@ -95,6 +95,8 @@ proof fn moved_picture_is_the_same(move: Move) {
   claim is_same_picture(after, before)
 
   shown_are_moved(move, move.moved.segments, move.outline.segments, move.outline.frame_micros)
+  lead_in_stays(move.moved, move.outline, move.cents, move.view.start)
+  prove after.marks == before.marks
   prove after.breaths == before.breaths
   prove every i in 0..before.bridges.size { after.bridges[i] == before.bridges[i] } by {
     moved_gap = move.moved_view.gaps_in(move.moved.segments)[i]
@@ -210,4 +212,12 @@ proof fn bridges_are_the_same(
   prove move.view.is_at(before.to, gap.end, move.outline)
 
   places_are_the_same(move)
+}
+
+proof fn counts_add_up(marks: [Frame], earlier: Int, later: Int) {
+  require earlier <= later
+
+  claim marks.count(mark => mark <= earlier)
+      + marks.filter(mark => earlier + 1 <= mark <= later).size
+    == marks.count(mark => mark <= later)
 }
