@@ -1,0 +1,28 @@
+import codec
+import melody { Part }
+
+// A tracker that takes a frame after every `samples`, of `rate` in a second.
+data Tracker { samples: Int, rate: Int }
+
+// Cuts a guide at times in the recording, as an app that knows its tracker's true step would.
+fn Tracker.cut(self, guide: [u8], start_ms: Int, end_ms: Int) -> Part {
+  melody.cut(guide, start_ms, end_ms)
+}
+
+fn from_hex(digits: Str) -> List<u8> { codec.from_hex(digits) else panic("these are hex digits") }
+
+// Its frames of 5,333.3 microseconds are given as 5,333. A phrase begins an hour in, at 675,000.
+fn guide_l() -> List<u8> { from_hex("01d357900a58a0a002936e00000a4cbf40fbe0") }
+
+test "a phrase that's an hour in is cut with its start and its mark" {
+  part = Tracker { samples: 256, rate: 48_000 }.cut(guide_l(), 3_600_000, 3_604_000)
+  expect part == Part { guide: from_hex("01d3579aeeb0040bd6"), start: 675_000, end: 675_750 }
+
+  outline = melody.decode(part.guide)
+  expect outline.segments.map(segment => segment.shape) == [:hold(5695)] and outline.marks == [0]
+}
+
+test "a cut by time goes by the frame time that the guide has" {
+  part = melody.cut(guide_l(), 3_600_000, 3_604_000)
+  expect (part.start, part.end - 1) == (675_042, 675_792)
+}
