@@ -1,5 +1,6 @@
 import codec
-import melody { Part }
+import melody { Part, Pitch, Track }
+import random
 
 // A tracker that takes a frame after every `samples`, of `rate` in a second.
 data Tracker { samples: Int, rate: Int }
@@ -25,4 +26,26 @@ test "a phrase that's an hour in is cut with its start and its mark" {
 test "a cut by time goes by the frame time that the guide has" {
   part = melody.cut(guide_l(), 3_600_000, 3_604_000)
   expect (part.start, part.end - 1) == (675_042, 675_792)
+}
+
+test "a part has just the frames that overlap its time in the recording, with any tracker" (
+  seed: u32,
+) {
+  var rng = random.new(seed)
+  samples = rng.between(64, 1024)
+  rate = [8000, 16_000, 22_050, 44_100, 48_000][rng.below(5)]
+  frame_micros = (samples * 1_000_000 + rate / 2) / rate
+
+  // An edge in a breath doesn't move.
+  pitches = List<Pitch?>.filled(20_000, none)
+  guide = melody.encode(Track { frame_micros, pitches }, 25)
+  half_ms = 10_000 * samples * 1000 / rate
+  start_ms = rng.below(half_ms)
+  end_ms = start_ms + rng.between(1, half_ms)
+  part = Tracker { samples, rate }.cut(guide, start_ms, end_ms)
+
+  // These are in thousandths of a sample.
+  (start, end, step) = (start_ms * rate, end_ms * rate, samples * 1000)
+  expect part.start * step <= start < (part.start + 1) * step
+  expect (part.end - 1) * step < end <= part.end * step
 }
