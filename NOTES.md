@@ -18,6 +18,7 @@
 11. Asking for the whole passage gives back the guide's own bytes.
 12. Clearing removes just the voiced runs that last less than the shortest note and have an unvoiced frame on each side. It changes no other frame and no mark.
 13. Every mark up to the last stretch's very end shows in exactly one stretch's picture.
+14. A cut by frames is as true to the teacher as a cut by time.
 
 ## Other rules
 - A silence at either end of the track is a breath. Any other is what the teacher named it, or else a breath if it lasts at least the shortest breath, and a gap if not.
@@ -35,8 +36,8 @@
 - A breath is drawn at least one pixel wide, and a mark at the very end of a view or a stretch is drawn in its last column.
 - A stretch's picture has the marks before it only while it's shown from its start, at any zoom. Scrolled either way, it has just the marks in view.
 - Neighboring pieces are drawn as one unbroken line, unless there's a silence between them.
-- A part has the frames that overlap its time, with exactly the guide's pitches, breaths and gaps. It keeps the marks on all of its frames, even those that it grew by, and any at its very end.
+- A part has the frames that were asked for or that overlap its time, with exactly the guide's pitches, breaths and gaps. It keeps the marks on all of its frames, even those that it grew by, and any at its very end.
 - A glide or a waver that's cut keeps the fewest frames that one piece can draw exactly, and the earliest if there's a tie. That piece is a hold, a glide, or the same waver at any phase.
 - At a tolerance of 0 or 1, every pitch can be stored. So what's left of a piece becomes several pieces if it has to, and doesn't grow.
 - If a glide or a waver would have to keep over 1,024 frames, a glide is kept whole and a waver from its start. `encode` writes none so long, and comparing billions of frames would break rule 5.
-- A cut is refused for the first of these that applies: a damaged guide, a negative start, a start that isn't before the end as it was given, and a start at or beyond the passage's end.
+- A cut, by time or by frames, is refused for the first of these that applies: a damaged guide, a negative start, a start that isn't before the end as it was given, and a start at or beyond the passage's end.

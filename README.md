@@ -43,6 +43,7 @@ Pitches are whole cents, which are hundredths of a semitone, and 6900 is 440 Hz.
 | `encode(track, tolerance, breathing)` | Returns the guide's bytes ([FORMAT.md](FORMAT.md)). Marks can be in any order, from frame 0 to the track's end. Without `breathing`, every silence is a breath. |
 | `decode(guide)` | Returns an `Outline`, with its `segments` and sorted `marks`. It refuses bytes that are cut short or impossible, but there's no checksum, so a damaged guide may decode to another melody. |
 | `cut(guide, start_ms, end_ms)` | Returns a `Part`, with its own `guide` and the frames `start..end` of the whole guide that it has. |
+| `cut_frames(guide, start, end)` | Does the same for the frames from `start` up to `end`, which isn't included. |
 | `outline.pitch_at(frame)` | Returns the pitch at a frame, or none in a breath or a gap. |
 | `outline.stretches()` | Lists the stretches from one breath to the next, each with its frames `start..end` and its own `range`. |
 | `outline.stretch_at(frame)` | Returns the stretch that has a frame, or none in a breath or outside the passage. |
@@ -79,6 +80,17 @@ A part has the frames that overlap its time, counted from 0, with the marks on t
 | A gap | It moves out to take in the voiced frame beyond the gap, and then as it would for that frame's piece. |
 
 At a tolerance of 0 or 1, only a gap moves an edge of a guide that `encode` wrote. At 25, parts cut at random from the made-up recitation grew by 6 frames on average, and by 95 at most. A part isn't searched afresh for the fewest bits.
+
+### When times drift
+A guide's frame time is a whole number of microseconds. If the tracker's true step isn't, every frame adds the same error to a time, of up to half a microsecond if you round to the nearest. That's up to 0.18 s an hour for frames of about 10 ms, and 0.36 s for frames of about 5 ms. For example, 256 samples at 48 kHz are 5,333.3 microseconds. Given as 5,333, they make a cut that's an hour in start 42 frames late, which is 0.2 s. A step that's rounded up makes it early.
+
+**Then cut by frames,** worked out from the true step, which only your app knows:
+
+    start = start_ms * sample_rate / (1000 * step_samples)
+    end = (end_ms * sample_rate).ceil_div(1000 * step_samples)
+    part = melody.cut_frames(guide, start, end)
+
+Its growth, marks and refusals are those of `cut`. Use the true step to turn the part's `start` and `end` back into places in the recording, too.
 
 ## The demo
     stet build demo/main.stet -o tmp/demo
@@ -121,6 +133,7 @@ Making a guide:
 - Each silence is one breath or one gap, as the teacher chose. Other choices would change no pitch, piece or mark, and would save at most a bit for each silence, rounded up to a byte.
 - Its pieces are candidates, and no other choice of candidates gives a shorter guide.
 - If `Track.from_hertz` succeeds, it keeps each frame and mark, and a frame is voiced exactly if its frequency is above zero.
+- `cleared` removes just the voiced runs that last less than the shortest note and have an unvoiced frame on each side. It changes no other frame and no mark.
 
 Reading one:
 - What's written reads back. `decode` accepts exactly the bytes that src/layout.stet describes, and returns at most two segments or marks for each byte.
@@ -143,17 +156,18 @@ Drawing:
 - `View.of` fits every frame on the screen. `View.of_stretch` fits just the stretch's frames, and shows no breath.
 
 Cutting a part:
-- `cut` refuses a guide that `decode` does, and a start that's negative, isn't before the end, or is at or beyond the passage's end. It refuses nothing else.
+- `cut` and `cut_frames` refuse a guide that `decode` does, and a start that's negative, isn't before the end, or is at or beyond the passage's end. They refuse nothing else.
+- A cut by time gives the very same part as a cut by the frames that overlap that time. Times go by the guide's frame time, and not the tracker's true step.
 - `decode` opens every part. It has the guide's frame time and tolerance, and at each frame the guide's own pitch, breath or gap, so it's as true to the teacher as the guide is. It has just the marks on its frames and at its very end.
-- A part has every frame that overlaps its time, and may have more. An edge moves out only from a gap, a glide or, for a start, a waver. At worst it takes in the whole gap and one whole piece, which from `encode` can be about 10 s at 100 frames a second.
+- A part has every frame of the passage that was asked for or that overlaps its time, and may have more. An edge moves out only from a gap, a glide or, for a start, a waver. At worst it takes in the whole gap and one whole piece, which from `encode` can be about 10 s at 100 frames a second.
 - At a tolerance of 0 or 1, only a gap or a piece of over 1,024 frames can move an edge.
 - Asking for the whole passage gives back the guide's own bytes, unless the passage is empty.
 
-`encode`, `decode`, `draw` and `cut` never panic, and always finish, however damaged a guide is.
+`cleared`, `encode`, `decode`, `draw`, `cut` and `cut_frames` never panic, and always finish, however damaged a guide is.
 
 **Where the proofs stop.**
 - They don't limit how long a call takes, or cover running out of memory.
-- A number outside its type's range panics in your own code, so check what a user gives you. A tolerance is from 0 to 1200 cents, a shortest breath from 0 to 60,000 ms, a frame from 1 to 1,000,000 microseconds, and a screen from 1 to 2^20 pixels each way. A view needs `0 <= start < end`.
+- A number outside its type's range panics in your own code, so check what a user gives you. A tolerance is from 0 to 1200 cents, a shortest breath or note from 0 to 60,000 ms, a frame from 1 to 1,000,000 microseconds, and a screen from 1 to 2^20 pixels each way. A view needs `0 <= start < end`.
 - They take a frame's pitch to be what `pitch_at` returns, and a guide's layout to be src/layout.stet, which shares its field widths, kind codes and pitch steps with the code. That those match FORMAT.md is only tested.
 - A picture is proved as far as its points. The lines between them are the canvas's job.
 

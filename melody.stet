@@ -1,6 +1,6 @@
 // Stores a voice's pitch contour as holds, glides and wavers, small enough to send to students as a
 // practice guide. `encode` turns a measured track into bytes, and `decode` turns those into an
-// outline. `cut` makes a guide to just some of a passage.
+// outline. `cut` and `cut_frames` make a guide to just some of a passage.
 
 pub module
 
@@ -207,17 +207,57 @@ pub fn cut(guide: [u8], start_ms: Int, end_ms: Int) -> Part fails Damaged | Inva
 
   whole = decode(guide)
   proof format.guide_can_be_written(guide, whole)
-  excerpt = cutting.excerpt_of(whole, timing.frames_between(whole, start_ms, end_ms))
+  part_of(whole, timing.frames_between(whole, start_ms, end_ms))
+}
+
+// Returns a guide to the frames in `start..end`, which may grow as `cut`'s do. Times drift if the
+// tracker's true step isn't a whole number of microseconds, and frames don't.
+pub fn cut_frames(guide: [u8], start: Int, end: Int) -> Part fails Damaged | InvalidTimes {
+  claim never panics
+  claim terminates
+  claim succeeds == (decode(guide) returns passage and 0 <= start < min(end, passage.frame_count))
+  claim if succeeds {
+    decode(result.guide) returns shown
+      and cutting.shows(shown, decode(guide), result.start, result.end)
+  }
+
+  claim if succeeds {
+    has_frames(result, decode(guide), start, min(end, decode(guide).frame_count))
+  }
+
+  // Asking for the whole passage gives back the guide's own bytes.
+  claim if succeeds and start == 0 and end >= decode(guide).frame_count { result.guide == guide }
+
+  whole = decode(guide)
+  proof format.guide_can_be_written(guide, whole)
+  part_of(whole, timing.frames_within(whole, start, end))
+}
+
+fn part_of(whole: Outline, wanted: timing.Span) -> Part {
+  require wanted.end <= whole.frame_count
+  proved require format.can_write(whole)
+
+  claim decode(result.guide) returns shown and cutting.shows(shown, whole, result.start, result.end)
+  claim has_frames(result, whole, wanted.start, wanted.end)
+  claim every guide: List<u8> {
+    if format.is_guide(guide, whole) and wanted.start == 0 and wanted.end == whole.frame_count {
+      result.guide == guide
+    }
+  }
+
+  excerpt = cutting.excerpt_of(whole, wanted)
   bytes = format.write(excerpt.outline)
-  prove if excerpt.outline == whole { bytes == guide } by {
+  prove every guide: List<u8> {
+    if format.is_guide(guide, whole) and excerpt.outline == whole { bytes == guide }
+  } by {
     format.guide_is_unique(bytes, guide, whole)
   }
 
   Part { guide: bytes, start: excerpt.frames.start, end: excerpt.frames.end }
 }
 
-// However a guide is cut, a student is never shown a wrong pitch, or told to breathe where the
-// teacher sang or named a gap.
+// Whatever times a guide is cut at, a student is never shown a wrong pitch, or told to breathe
+// where the teacher sang or named a gap.
 pub proof fn part_is_true_to_the_teacher(
   measured: Track,
   tolerance: Tolerance,
@@ -239,6 +279,40 @@ pub proof fn part_is_true_to_the_teacher(
   }
 
   names_are_obeyed(measured, tolerance, breathing)
+}
+
+// Nor if it's cut by frames.
+pub proof fn frames_are_true_to_the_teacher(
+  measured: Track,
+  tolerance: Tolerance,
+  breathing: Breathing,
+  start: Int,
+  end: Int,
+) {
+  require encode(measured, tolerance, breathing) succeeds
+  require cut_frames(encode(measured, tolerance, breathing), start, end) succeeds
+
+  spec part = cut_frames(encode(measured, tolerance, breathing), start, end)
+  spec received = decode(part.guide)
+
+  claim keeps_pitches(received, measured.pitches[part.start..part.end], tolerance)
+  claim every frame in part.start..part.end {
+    if received.is_breath_at(frame - part.start) {
+      measured.pitches[frame] is none and not breathing.gaps.has(frame)
+    }
+  }
+
+  names_are_obeyed(measured, tolerance, breathing)
+}
+
+// A cut by time gives the very same part as a cut by the frames that overlap that time.
+pub proof fn both_cuts_agree(guide: [u8], start_ms: Int, end_ms: Int) {
+  require cut(guide, start_ms, end_ms) succeeds
+
+  spec wanted = timing.frames_between(decode(guide), start_ms, end_ms)
+
+  claim cut_frames(guide, wanted.start, wanted.end) returns part
+    and part == cut(guide, start_ms, end_ms)
 }
 
 // Returns the pitch that's nearest to a frequency, or none if that's outside Pitch's range.
@@ -351,6 +425,10 @@ spec fn keeps_breaths(segments: [Segment], measured: Track, breathing: Breathing
 spec fn has_frames_for(part: Part, whole: Outline, start_ms: Int, end_ms: Int) -> Bool {
   start = start_ms * 1000 / whole.frame_micros
   end = min((end_ms * 1000).ceil_div(whole.frame_micros), whole.frame_count)
+  has_frames(part, whole, start, end)
+}
+
+spec fn has_frames(part: Part, whole: Outline, start: Int, end: Int) -> Bool {
   part.start <= start
     and end <= part.end
     and cutting.is_start_for(whole, start, part.start)

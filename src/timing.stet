@@ -1,4 +1,4 @@
-// Finds the frames that overlap a time in the recording.
+// Finds the frames that a cut asks for, by their numbers or by a time in the recording.
 
 must not panic
 
@@ -8,7 +8,8 @@ import ./segment { Frame }
 // The frames in `start..end`.
 pub data Span { start: Frame, end: Frame } where start < end
 
-// `start_outside` is for a start that's at or beyond the passage's end.
+// Why a start and an end are refused, in milliseconds or in frames. `start_outside` is for a start
+// that's at or beyond the passage's end.
 pub type InvalidTimes = negative_start | start_not_before_end | start_outside
 
 InvalidTimes is Shown {
@@ -48,4 +49,22 @@ pub fn frames_between(outline: Outline, start_ms: Int, end_ms: Int) -> Span fail
   start = start_ms * 1000 / outline.frame_micros
   if end_ms >= passage_ms { return Span { start, end: outline.frame_count } }
   Span { start, end: (end_ms * 1000).ceil_div(outline.frame_micros) }
+}
+
+pub fn frames_within(outline: Outline, start: Int, end: Int) -> Span fails InvalidTimes {
+  claim if start < 0 {
+    fails :negative_start
+  } else if start >= end {
+    fails :start_not_before_end
+  } else if start >= outline.frame_count {
+    fails :start_outside
+  } else {
+    succeeds and result.start == start and result.end == min(end, outline.frame_count)
+  }
+
+  if start < 0 { fail InvalidTimes.negative_start }
+  if start >= end { fail InvalidTimes.start_not_before_end }
+  if start >= outline.frame_count { fail InvalidTimes.start_outside }
+
+  Span { start, end: min(end, outline.frame_count) }
 }

@@ -1,13 +1,16 @@
 import codec
-import melody { Part, Pitch, Track }
+import melody { Breathing, Part, Pitch, Track }
 import random
+import ./track_a
 
 // A tracker that takes a frame after every `samples`, of `rate` in a second.
 data Tracker { samples: Int, rate: Int }
 
 // Cuts a guide at times in the recording, as an app that knows its tracker's true step would.
 fn Tracker.cut(self, guide: [u8], start_ms: Int, end_ms: Int) -> Part {
-  melody.cut(guide, start_ms, end_ms)
+  start = start_ms * @rate / (1000 * @samples)
+  end = (end_ms * @rate).ceil_div(1000 * @samples)
+  melody.cut_frames(guide, start, end)
 }
 
 fn from_hex(digits: Str) -> List<u8> { codec.from_hex(digits) else panic("these are hex digits") }
@@ -48,4 +51,30 @@ test "a part has just the frames that overlap its time in the recording, with an
   (start, end, step) = (start_ms * rate, end_ms * rate, samples * 1000)
   expect part.start * step <= start < (part.start + 1) * step
   expect (part.end - 1) * step < end <= part.end * step
+}
+
+fn guide_a() -> List<u8> { track_a.guide(Breathing { shortest_ms: 250 }) }
+
+test "the end frame isn't included, and one beyond the passage is the passage's end" {
+  expect melody.cut_frames(guide_a(), 120, each(200, 9999, Int.max_value()))
+    == Part { guide: from_hex("02471082142c012f002bc8fab80642"), start: 120, end: 200 }
+}
+
+test "a start frame inside a gap takes in the gap and one voiced frame" {
+  expect melody.cut_frames(guide_a(), 50, 70)
+    == Part { guide: from_hex("0247108206a31115600c8c"), start: 44, end: 70 }
+}
+
+test "all of the frames are the guide's own bytes" {
+  expect melody.cut_frames(guide_a(), 0, 200) == Part { guide: guide_a(), start: 0, end: 200 }
+}
+
+test "frames are refused for the first reason that applies, as times are" {
+  expect melody.cut_frames(guide_a()[..23], -1, 50) fails :truncated
+  expect melody.cut_frames(guide_a(), each(-1, Int.min_value()), each(50, -5)) fails :negative_start
+  expect melody.cut_frames(guide_a(), each(30, 70, 250), 30) fails :start_not_before_end
+  expect melody.cut_frames(guide_a(), 200, 250) fails :start_outside
+
+  empty = melody.encode(Track { frame_micros: 10_000, pitches: [] }, 0)
+  expect melody.cut_frames(empty, 0, 1) fails :start_outside
 }

@@ -1,5 +1,5 @@
-// Compares `cut` with a slow, plain search for a part's frames, written from NOTES.md. It takes its
-// curves from the model, and only the whole guide's outline from the package.
+// Compares both cuts with a slow, plain search for a part's frames, written from NOTES.md. It takes
+// its curves from the model, and only the whole guide's outline from the package.
 
 import melody { Breathing, Glide, Outline, Part, Pitch, Segment, Shape, Track, Waver }
 import random { Rng }
@@ -123,6 +123,7 @@ test "a part has the frames that the model says, and shows just what the guide d
       expected = whole.grown(wanted)
       expect (Int(part.start), Int(part.end)) == expected
       whole.expect_shown_by(part)
+      expect melody.cut_frames(guide, wanted.0, wanted.1) == part
 
       if expected == wanted { exact += 1 } else { grown += 1 }
       if whole.segment_at(wanted.0).shape is :gap { in_gap += 1 }
