@@ -71,3 +71,21 @@ test "a picture is of what was sung, whatever blips were heard in its silences" 
   picture = svg(melody.decode(guide).centered_on(student_middle)).xml()
   expect run_demo(heard.map(hertz => "{hertz}").join("\n")).stdout == "{picture}\n"
 }
+
+fn is_refused_as_times(ended: CommandResult) -> Bool {
+  ended.exit_code == 1
+    and ended.stdout == ""
+    and ended.stderr.contains("looks like times and frequencies")
+}
+
+test "a file of times and frequencies is refused as that" with scenarios {
+  long = List.filled_by(300, frame => "{(60.0 + F64(frame) / 100.0).to_fixed(2)} 220.0\n").join("")
+  text = each(long, "60.00 220.0\n60.01 nan\n60.02 220.0\n", "0.00 220.0\n0.01 nan\n0.02 220.0\n")
+  expect is_refused_as_times(run_demo(text))
+}
+
+test "two frequencies to a line are drawn if there are two lines, or the first don't rise"
+    with scenarios {
+  ended = run_demo(each("220 221\n222 223\n", "220 220\n221 221\n221 220\n"))
+  expect ended.exit_code == 0 and ended.stdout.contains("<polyline")
+}
