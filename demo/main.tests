@@ -89,3 +89,55 @@ test "two frequencies to a line are drawn if there are two lines, or the first d
   ended = run_demo(each("220 221\n222 223\n", "220 220\n221 221\n221 220\n"))
   expect ended.exit_code == 0 and ended.stdout.contains("<polyline")
 }
+
+// Makes up a tracker's rows, each with a time and a frequency.
+fn made_up_rows(edit rng: random.Rng, first_second: Int) -> List<List<Text>> {
+  var rows = List<List<Text>>(), ms = 1000 * first_second
+  for _ in 0..rng.between(3, 8) {
+    hertz = ["220", "246.94", "2.2e2", "0", "-1", "nan", "-nan", "NaN"][rng.below(8)]
+    rows.push(["{F64(ms) / 1000.0}", hertz])
+    ms += rng.between(1, 600)
+  }
+
+  rows
+}
+
+// Lays rows out with any spaces, line endings and blank lines.
+fn file_of(rows: [List<Text>], edit rng: random.Rng) -> Text {
+  var text = ""
+  for row in rows {
+    text.add(["", " ", "\n", " \t\r\n"][rng.below(4)])
+    text.add(row.join([" ", "\t", "   "][rng.below(3)]))
+    text.add(["\n", "\r\n", " \n"][rng.below(3)])
+  }
+
+  text
+}
+
+test "a tracker's two columns are refused, whatever their times and layout" (seed: u32)
+    with scenarios {
+  var rng = random.new(seed)
+  var rows = made_up_rows(edit rng, first_second: [-1, 0, 9, 99, 3600, 40_000][rng.below(6)])
+  if rng.chance(0.3) { rows[1].insert(0, "|") }
+  expect is_refused_as_times(run_demo(file_of(rows, edit rng)))
+}
+
+test "a file that differs from two such columns in any one way is drawn" (seed: u32)
+    with scenarios {
+  var rng = random.new(seed)
+  var rows = made_up_rows(edit rng, first_second: 60)
+  at = rng.below(rows.size)
+  later = rng.between(1, rows.size - 1)
+  match rng.below(7) {
+    0 => rows.truncate(rng.below(3))
+    1 => rows[at].truncate(1)
+    2 => rows[at].push("220")
+    3 => rows[at][0] = "nan"
+    4 => rows[later][0] = rows[later - 1][0]
+    5 => rows.swap(later - 1, later)
+    else => rows.insert(at, ["|"])
+  }
+
+  ended = run_demo(file_of(rows, edit rng))
+  expect ended.exit_code == 0 and ended.stdout.starts_with("<svg")
+}
