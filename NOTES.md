@@ -3,6 +3,7 @@
 ## Open questions
 - **May a part have more frames than were asked for, if a time falls inside a glide or a waver?** It does, unless what's left of that piece can be stored with exactly its pitches. Today's format has only whole steps and eighths of a cycle, and with the track gone, rounding by even a cent could break rule 1. The part never grows past that piece, and the app is told its frames.
 - **And if a time falls inside a gap?** The part takes in the whole gap and the voiced frame beyond it, whose piece is cut as above. Today's app refuses a gap at either end, and calling it a breath would break rule 7.
+- **Does a `|` count when the demo looks for times and frequencies?** It isn't a number, so `| 60.00 220.0` has exactly two, and such a file is refused. A `|` on a line of its own makes a line with none, so that file is drawn, times and all.
 
 ## Rules that must always hold
 1. The guide never shows a voiced frame further from the teacher's pitch than the tolerance.

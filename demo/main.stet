@@ -23,6 +23,14 @@ NotANumber is Shown {
   fn text(self) -> Text { "{@word} isn't a frequency or a |" }
 }
 
+data TimesAndFrequencies {}
+
+TimesAndFrequencies is Shown {
+  fn text(self) -> Text {
+    "the file looks like times and frequencies; give just a frequency for every 10 ms"
+  }
+}
+
 fn main() -> u8 {
   track = match Env.args() {
     [] => recitation.make_up(seconds: 10, seed: 1)
@@ -43,18 +51,35 @@ fn main() -> u8 {
 }
 
 fn parse_track(text: Str) -> Track {
+  if has_times_and_frequencies(text) { fail TimesAndFrequencies {} }
+
   var hertz = List<F64>(), marks = List<Int>()
   for word in text.words() {
     if word == "|" {
       marks.push(hertz.size)
-    } else if word.trim_prefix("-").equals_no_case_ascii("nan") {
-      hertz.push(0.0)
     } else {
-      hertz.push(word.to_float() else fail NotANumber { word })
+      hertz.push(parse_hertz(word) else fail NotANumber { word })
     }
   }
 
   Track.from_hertz(10_000, hertz, marks)
+}
+
+fn parse_hertz(word: Str) -> F64? {
+  if word.trim_prefix("-").equals_no_case_ascii("nan") { 0.0 } else { word.to_float() }
+}
+
+// Many trackers write a time before each frequency, and those times would be drawn as pitches.
+fn has_times_and_frequencies(text: Str) -> Bool {
+  var times = List<F64>()
+  for line in text.lines() {
+    if line.is_blank() { continue }
+    [time, frequency] = line.words().filter(word => word != "|") else return false
+    if parse_hertz(frequency) is none { return false }
+    times.push(time.to_float() else return false)
+  }
+
+  times.size >= 3 and every i in 1..times.size { times[i - 1] < times[i] }
 }
 
 table color(shape: Shape) -> Str {
