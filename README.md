@@ -34,7 +34,11 @@ fn main() {
 }
 ```
 
-Pitches are whole cents, which are hundredths of a semitone, and 6900 is 440 Hz. A tolerance of 25 cents is a good start. It's counted from those whole cents, so a guide may be half a cent further from a frequency. The package follows the track faithfully, so remove a tracker's octave errors first.
+Pitches are whole cents, which are hundredths of a semitone, and 6900 is 440 Hz. The tolerance is counted from those whole cents, so a guide may be half a cent further from a frequency.
+
+A tolerance of 25 cents is a good start, but **use 15 where quarter tones matter.** A step of up to twice the tolerance can vanish or become a slide: at 25, a second at 5670 and a second at 5720 become one hold of 5695. Going to 15 can double a guide's size, though the made-up recitation below only goes from 5.4 to 7.4 bytes a second.
+
+The package follows the track faithfully, so remove a tracker's octave errors first. A track that keeps losing the voice makes a much larger guide, since every silence is stored and ends a piece. One such took 43 bytes a second, where cleaner tracks of the same voice took under 9.
 
 | Call | What it does |
 |-|-|
