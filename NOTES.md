@@ -1,8 +1,6 @@
 # Notes
 
 ## Open questions
-- **May a part have more frames than were asked for, if a time falls inside a glide or a waver?** It does, unless what's left of that piece can be stored with exactly its pitches. Today's format has only whole steps and eighths of a cycle, and with the track gone, rounding by even a cent could break rule 1. The part never grows past that piece, and the app is told its frames.
-- **And if a time falls inside a gap?** The part takes in the whole gap and the voiced frame beyond it, whose piece is cut as above. Today's app refuses a gap at either end, and calling it a breath would break rule 7.
 - **Does a `|` count when the demo looks for times and frequencies?** It isn't a number, so `| 60.00 220.0` has exactly two, and such a file is refused. A `|` on a line of its own makes a line with none, so that file is drawn, times and all.
 
 ## Rules that must always hold
@@ -38,6 +36,8 @@
 - A stretch's picture has the marks before it only while it's shown from its start, at any zoom. Scrolled either way, it has just the marks in view.
 - Neighboring pieces are drawn as one unbroken line, unless there's a silence between them.
 - A part has the frames that were asked for or that overlap its time, with exactly the guide's pitches, breaths and gaps. It keeps the marks on all of its frames, even those that it grew by, and any at its very end.
+- A part may have more frames than were asked for. An edge inside a glide or a waver moves out, never past that piece, unless what's left can be stored with exactly its pitches. Rounding those could break rule 1.
+- An edge inside a gap takes in the whole gap and the voiced frame beyond it, whose piece is cut like any other. A guide can't begin or end with a gap, and calling it a breath would break rule 7.
 - A glide or a waver that's cut keeps the fewest frames that one piece can draw exactly, and the earliest if there's a tie. That piece is a hold, a glide, or the same waver at any phase.
 - At a tolerance of 0 or 1, every pitch can be stored. So what's left of a piece becomes several pieces if it has to, and doesn't grow.
 - If a glide or a waver would have to keep over 1,024 frames, a glide is kept whole and a waver from its start. `encode` writes none so long, and comparing billions of frames would break rule 5.
