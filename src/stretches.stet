@@ -75,7 +75,6 @@ pub fn Outline.lead_in_to(self, start: Frame) -> Frame {
   }
 
   proof segments_are_in_order(@segments, @frame_count)
-  prove not @is_breath_at(breath_start - 1)
   if breath_start == 0 { 0 } else { min(breath_start + 1, start) }
 }
 

@@ -67,11 +67,7 @@ pub fn Track.cleared(self, shortest_note_ms: NoteMillis) -> Track {
     }
 
     if pitch is not none { continue }
-    is_stray = start > 0 and end - start < shortest_frames
-    prove if start < end { is_stray == @is_stray_run(start, end, shortest_note_ms) }
-    prove every frame in start..end { @is_stray_at(frame, shortest_note_ms) == is_stray }
-    if is_stray { pitches[start..end].fill(none) }
-
+    if start > 0 and end - start < shortest_frames { pitches[start..end].fill(none) }
     start = end + 1
   }
 

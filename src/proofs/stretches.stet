@@ -85,19 +85,7 @@ pub proof fn lead_in_follows_the_stretch_before(outline: Outline, i: Size, first
 
   claim first == if i == 0 { 0 } else { stretches[i - 1].end + 1 }
 
-  start = stretches[i].start
-  before = if i == 0 { 0 } else { stretches[i - 1].end }
-  prove every frame in before..start { outline.is_breath_at(frame) } by {
-    prove every j in 0..stretches.size { not stretches[j].has(frame) }
-  }
-
-  if i == 0 {
-    prove outline.leads_into(0, start)
-  } else {
-    prove not outline.is_breath_at(before - 1)
-    prove not outline.leads_into(before, start)
-    prove outline.leads_into(before + 1, start)
-  }
+  if i > 0 { prove not outline.is_breath_at(stretches[i - 1].end - 1) }
 }
 
 pub proof fn lead_in_stays(moved: Outline, original: Outline, cents: Int, start: Frame) {
@@ -106,6 +94,4 @@ pub proof fn lead_in_stays(moved: Outline, original: Outline, cents: Int, start:
   claim moved.lead_in_to(start) == original.lead_in_to(start)
 
   breaths_stay(moved, original, cents)
-  mark = min(moved.lead_in_to(start), original.lead_in_to(start))
-  prove moved.leads_into(mark, start) == original.leads_into(mark, start)
 }
