@@ -105,7 +105,7 @@ That draws a made-up recitation. To draw your own, pass a file that has a freque
     echo "| 220 221 219 0 nan | 247 247" > tmp/track.txt
     tmp/demo tmp/track.txt > tmp/guide.svg
 
-The demo refuses a file that looks like times and frequencies, and draws nothing. Leaving blank lines aside, that's one with three or more lines, where each has exactly two numbers, and the first numbers rise strictly from line to line. The second may be `nan` or `-nan`. Pass just the column of frequencies.
+The demo refuses a file that looks like times and frequencies, and draws nothing. Leaving blank lines aside, that's one with three or more lines, where each has exactly two numbers, and the first numbers rise strictly from line to line. The second may be `nan` or `-nan`. A `|` isn't a number, and a line that has only a `|` isn't blank. Pass just the column of frequencies.
 
 ## The candidate pieces
 Pitches and depths are rounded to steps of about two thirds of the tolerance. A candidate is any of these that stays within the tolerance, has no unvoiced frame and lasts at most 1,024 frames:
