@@ -2,7 +2,7 @@ import codec
 import melody { Breathing, NameProblem, Outline, Pitch, Segment, Shape, Track }
 import random { Rng }
 import ./model { Model }
-import ./track_a
+import ./samples { encode_four_notes, four_notes, four_notes_outline }
 
 // The first and the last frame of each segment that has this shape.
 fn spans(outline: Outline, shape: Shape) -> List<(Int, Int)> {
@@ -14,34 +14,38 @@ fn pieces(outline: Outline) -> List<Segment> {
 }
 
 test "a silence is a breath if it lasts long enough, or is at an end" {
-  outline = track_a.outline(250)
+  outline = four_notes_outline(250)
   expect spans(outline, :breath) == [(0, 4), (95, 119)]
   expect spans(outline, :gap) == [(45, 54), (160, 183)]
   expect outline.pitch_at(50) is none
 
-  longer = track_a.outline(each(251, 60_000))
+  longer = four_notes_outline(each(251, 60_000))
   expect spans(longer, :breath) == [(0, 4)] and longer.marks == [5, 120]
 }
 
 test "a guide without gaps has the bytes that it had before there were gaps" {
-  guide = each(melody.encode(track_a.track(), 0), track_a.guide(Breathing { shortest_ms: 100 }))
+  guide = each(melody.encode(four_notes(), 0), encode_four_notes(Breathing { shortest_ms: 100 }))
   expect codec.hex(guide) == "01471082323416e6625f114bc03221025e00fa47d5c03200"
   outline = melody.decode(guide)
   expect spans(outline, :breath).size == 4 and spans(outline, :gap) == []
 }
 
 test "a guide with gaps is little larger, and is refused if it's cut short" {
-  guide = track_a.guide(Breathing { shortest_ms: 250 })
+  guide = encode_four_notes(Breathing { shortest_ms: 250 })
   expect guide.size <= 27
   expect melody.decode(guide[..each(0..guide.size)]) fails :truncated
 }
 
 test "a name overrules a silence's length, and changes no piece" {
-  outline =
-    melody.decode(track_a.guide(Breathing { shortest_ms: 250, breaths: [54, 45, 54], gaps: [119] }))
+  outline = melody.decode(encode_four_notes(Breathing {
+    shortest_ms: 250,
+    breaths: [54, 45, 54],
+    gaps: [119],
+  }))
+
   expect spans(outline, :breath) == [(0, 4), (45, 54)]
   expect spans(outline, :gap) == [(95, 119), (160, 183)]
-  expect pieces(outline).size == 4 and pieces(outline) == pieces(track_a.outline(0))
+  expect pieces(outline).size == 4 and pieces(outline) == pieces(four_notes_outline(0))
 }
 
 fn refusal(track: Track, breathing: Breathing) -> melody.InvalidTrack? {
@@ -50,7 +54,7 @@ fn refusal(track: Track, breathing: Breathing) -> melody.InvalidTrack? {
 }
 
 fn is_refused(breaths: [Int], gaps: [Int], frame: Int, problem: NameProblem) -> Bool {
-  refusal(track_a.track(), Breathing { breaths, gaps }) == :misnamed(frame, problem)
+  refusal(four_notes(), Breathing { breaths, gaps }) == :misnamed(frame, problem)
 }
 
 test "the lowest frame that can't be named is refused, with the reason" {
@@ -73,7 +77,7 @@ test "an end silence that's named both ways is refused as that" {
 }
 
 test "a mark outside the track is refused before a name" {
-  expect refusal(Track { ..track_a.track(), marks: [201] }, Breathing { gaps: [2] })
+  expect refusal(Track { ..four_notes(), marks: [201] }, Breathing { gaps: [2] })
     == :mark_outside(201)
 }
 

@@ -2,7 +2,7 @@ import codec
 import melody { Breathing, Pitch, Track }
 
 // Two phrases, with one misheard frame in the middle of the 410 ms breath between them.
-fn track_s() -> Track {
+fn misheard_breath() -> Track {
   var pitches = List<Pitch?>.filled(100, 5700)
   pitches.grow_by(41, none)
   pitches.grow_by(100, 5900)
@@ -13,7 +13,7 @@ fn track_s() -> Track {
 fn guide_to(track: Track) -> List<u8> { melody.encode(track, 25, Breathing { shortest_ms: 250 }) }
 
 test "a cleared track has the breath that a stray frame hid" {
-  guide = guide_to(track_s().cleared(each(30, 11)))
+  guide = guide_to(misheard_breath().cleared(each(30, 11)))
   expect codec.hex(guide) == "014710e63c6235c3046b0c80"
 
   outline = melody.decode(guide)
@@ -24,7 +24,7 @@ test "a cleared track has the breath that a stray frame hid" {
 }
 
 test "a run as long as the shortest note stays, and encoding clears nothing" {
-  track = each(track_s().cleared(10), track_s().cleared(0), track_s())
+  track = each(misheard_breath().cleared(10), misheard_breath().cleared(0), misheard_breath())
   expect codec.hex(guide_to(track)) == "024710e63c6235c6d88da35867"
 }
 

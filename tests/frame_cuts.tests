@@ -1,7 +1,6 @@
-import codec
 import melody { Breathing, Part, Pitch, Track }
 import random
-import ./track_a
+import ./samples { four_notes_guide, from_hex }
 
 // A tracker that takes a frame after every `samples`, of `rate` in a second.
 data Tracker { samples: Int, rate: Int }
@@ -13,13 +12,11 @@ fn Tracker.cut(self, guide: [u8], start_ms: Int, end_ms: Int) -> Part {
   melody.cut_frames(guide, start, end)
 }
 
-fn from_hex(digits: Str) -> List<u8> { codec.from_hex(digits) else panic("these are hex digits") }
-
 // Its frames of 5,333.3 microseconds are given as 5,333. A phrase begins an hour in, at 675,000.
-fn guide_l() -> List<u8> { from_hex("01d357900a58a0a002936e00000a4cbf40fbe0") }
+fn hour_long_guide() -> List<u8> { from_hex("01d357900a58a0a002936e00000a4cbf40fbe0") }
 
 test "a phrase that's an hour in is cut with its start and its mark" {
-  part = Tracker { samples: 256, rate: 48_000 }.cut(guide_l(), 3_600_000, 3_604_000)
+  part = Tracker { samples: 256, rate: 48_000 }.cut(hour_long_guide(), 3_600_000, 3_604_000)
   expect part == Part { guide: from_hex("01d3579aeeb0040bd6"), start: 675_000, end: 675_750 }
 
   outline = melody.decode(part.guide)
@@ -27,7 +24,7 @@ test "a phrase that's an hour in is cut with its start and its mark" {
 }
 
 test "a cut by time goes by the frame time that the guide has" {
-  part = melody.cut(guide_l(), 3_600_000, 3_604_000)
+  part = melody.cut(hour_long_guide(), 3_600_000, 3_604_000)
   expect (part.start, part.end - 1) == (675_042, 675_792)
 }
 
@@ -53,27 +50,30 @@ test "a part has just the frames that overlap its time in the recording, with an
   expect (part.end - 1) * step < end <= part.end * step
 }
 
-fn guide_a() -> List<u8> { track_a.guide(Breathing { shortest_ms: 250 }) }
-
 test "the end frame isn't included, and one beyond the passage is the passage's end" {
-  expect melody.cut_frames(guide_a(), 120, each(200, 9999, Int.max_value()))
+  expect melody.cut_frames(four_notes_guide(), 120, each(200, 9999, Int.max_value()))
     == Part { guide: from_hex("02471082142c012f002bc8fab80642"), start: 120, end: 200 }
 }
 
 test "a start frame inside a gap takes in the gap and one voiced frame" {
-  expect melody.cut_frames(guide_a(), 50, 70)
+  expect melody.cut_frames(four_notes_guide(), 50, 70)
     == Part { guide: from_hex("0247108206a31115600c8c"), start: 44, end: 70 }
 }
 
 test "all of the frames are the guide's own bytes" {
-  expect melody.cut_frames(guide_a(), 0, 200) == Part { guide: guide_a(), start: 0, end: 200 }
+  expect melody.cut_frames(four_notes_guide(), 0, 200)
+    == Part { guide: four_notes_guide(), start: 0, end: 200 }
 }
 
 test "frames are refused for the first reason that applies, as times are" {
-  expect melody.cut_frames(guide_a()[..23], -1, 50) fails :truncated
-  expect melody.cut_frames(guide_a(), each(-1, Int.min_value()), each(50, -5)) fails :negative_start
-  expect melody.cut_frames(guide_a(), each(30, 70, 250), 30) fails :start_not_before_end
-  expect melody.cut_frames(guide_a(), 200, 250) fails :start_outside
+  expect melody.cut_frames(four_notes_guide()[..23], -1, 50) fails :truncated
+  expect melody.cut_frames(
+    four_notes_guide(),
+    each(-1, Int.min_value()),
+    each(50, -5),
+  ) fails :negative_start
+  expect melody.cut_frames(four_notes_guide(), each(30, 70, 250), 30) fails :start_not_before_end
+  expect melody.cut_frames(four_notes_guide(), 200, 250) fails :start_outside
 
   empty = melody.encode(Track { frame_micros: 10_000, pitches: [] }, 0)
   expect melody.cut_frames(empty, 0, 1) fails :start_outside

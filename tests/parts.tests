@@ -1,12 +1,16 @@
 import codec
 import melody { Breathing, Glide, Part, Pitch, Range, Shape, Stretch, Track, Waver }
-import ./track_a
+import ./samples { four_notes, four_notes_guide, from_hex }
 
-fn from_hex(digits: Str) -> List<u8> { codec.from_hex(digits) else panic("these are hex digits") }
-
-fn guide_a() -> List<u8> { from_hex("02471082323416e6625f114bc03221025e00fa47d5c0320a") }
-
-fn guide_b() -> List<u8> { from_hex("024710e64b3c02a1b44e612c602cbcdc6ba300509782e4") }
+// A guide at a tolerance of 25 cents, with marks at 0, 80 and 260:
+//   frames   0 to  49  a hold at 5695
+//           50 to  79  a breath
+//           80 to 120  a glide from 5780 to 6120
+//          121 to 126  a gap
+//          127 to 226  a waver of 5 Hz, 102 cents to each side of 6120
+//          227 to 259  a breath
+//          260 to 299  a hold at 5695
+fn every_shape_guide() -> List<u8> { from_hex("024710e64b3c02a1b44e612c602cbcdc6ba300509782e4") }
 
 // The first and the last of the whole guide's frames that a part has.
 fn frames(part: Part) -> (Int, Int) { (part.start, part.end - 1) }
@@ -18,7 +22,7 @@ fn shapes(part: Part) -> List<(Shape, Int, Int)> {
 }
 
 test "a part is a guide of its own, counted from 0" {
-  part = melody.cut(guide_a(), 1200, each(2000, 9999))
+  part = melody.cut(four_notes_guide(), 1200, each(2000, 9999))
   expect frames(part) == (120, 199)
   expect shapes(part) == [(:hold(6400), 0, 39), (:gap, 40, 63), (:hold(6200), 64, 79)]
   expect melody.decode(part.guide).marks == [0]
@@ -26,14 +30,14 @@ test "a part is a guide of its own, counted from 0" {
 }
 
 test "a part has the frames that overlap its time, even inside a hold" {
-  part = melody.cut(guide_a(), 205, 701)
+  part = melody.cut(four_notes_guide(), 205, 701)
   expect frames(part) == (20, 70)
   expect shapes(part) == [(:hold(5700), 0, 24), (:gap, 25, 34), (:hold(5900), 35, 50)]
   expect melody.decode(part.guide).marks == []
 }
 
 test "a part keeps a mark at its very end, and is of version 1 if it has no gap" {
-  part = melody.cut(guide_a(), 800, 1200)
+  part = melody.cut(four_notes_guide(), 800, 1200)
   expect frames(part) == (80, 119)
   expect shapes(part) == [(:hold(5900), 0, 14), (:breath, 15, 39)]
   expect melody.decode(part.guide).marks == [40]
@@ -41,28 +45,29 @@ test "a part keeps a mark at its very end, and is of version 1 if it has no gap"
 }
 
 test "a part may be just some of a breath" {
-  part = melody.cut(guide_a(), 1000, 1100)
+  part = melody.cut(four_notes_guide(), 1000, 1100)
   outline = melody.decode(part.guide)
   expect shapes(part) == [(:breath, 0, 9)] and outline.marks == [] and outline.stretches() == []
 }
 
 test "the whole passage is the guide's own bytes" {
-  expect melody.cut(guide_a(), 0, each(1991, 2000, Int.max_value()))
-    == Part { guide: guide_a(), start: 0, end: 200 }
-  expect melody.cut(guide_b(), 0, 3000) == Part { guide: guide_b(), start: 0, end: 300 }
+  expect melody.cut(four_notes_guide(), 0, each(1991, 2000, Int.max_value()))
+    == Part { guide: four_notes_guide(), start: 0, end: 200 }
+  expect melody.cut(every_shape_guide(), 0, 3000)
+    == Part { guide: every_shape_guide(), start: 0, end: 300 }
 }
 
 test "a start that's negative, not before the end or outside the passage is refused" {
-  expect melody.cut(guide_a(), -1, 500) fails :negative_start
-  expect melody.cut(guide_a(), each(300, 700), 300) fails :start_not_before_end
-  expect melody.cut(guide_a(), 2000, 2500) fails :start_outside
+  expect melody.cut(four_notes_guide(), -1, 500) fails :negative_start
+  expect melody.cut(four_notes_guide(), each(300, 700), 300) fails :start_not_before_end
+  expect melody.cut(four_notes_guide(), 2000, 2500) fails :start_outside
 
   empty = melody.encode(Track { frame_micros: 10_000, pitches: [] }, 0)
   expect melody.cut(empty, 0, 10) fails :start_outside
 }
 
 test "a damaged guide is refused, whatever the times" {
-  expect melody.cut(guide_a()[..23], each(-1, 0), 2000) fails :truncated
+  expect melody.cut(four_notes_guide()[..23], each(-1, 0), 2000) fails :truncated
 }
 
 test "a frame needn't last a whole number of milliseconds" {
@@ -75,7 +80,7 @@ test "a frame needn't last a whole number of milliseconds" {
 }
 
 test "a part keeps the tolerance, and whole glides and wavers" {
-  part = melody.cut(guide_b(), 700, 2400)
+  part = melody.cut(every_shape_guide(), 700, 2400)
   expect frames(part) == (70, 239)
   expect shapes(part) == [
     (:breath, 0, 9),
@@ -92,52 +97,52 @@ test "a part keeps the tolerance, and whole glides and wavers" {
 }
 
 test "a time inside a gap takes in the gap and one voiced frame, and shows no breath" {
-  part = melody.cut(guide_a(), each(450, 500, 540), each(541, 550))
+  part = melody.cut(four_notes_guide(), each(450, 500, 540), each(541, 550))
   expect frames(part) == (44, 55)
   expect shapes(part) == [(:hold(5700), 0, 0), (:gap, 1, 10), (:hold(5900), 11, 11)]
 }
 
 test "a time that only touches a gap leaves it out" {
-  expect frames(melody.cut(guide_a(), 550, 1600)) == (55, 159)
+  expect frames(melody.cut(four_notes_guide(), 550, 1600)) == (55, 159)
 }
 
 test "a part keeps repeated marks, and those on the frames that it grew by" {
-  track = Track { ..track_a.track(), marks: [43, 44, 50, 50, 56, 57] }
+  track = Track { ..four_notes(), marks: [43, 44, 50, 50, 56, 57] }
   part = melody.cut(melody.encode(track, 0, Breathing { shortest_ms: 250 }), 500, 510)
   expect melody.decode(part.guide).marks == [0, 6, 6, 12]
 }
 
 test "a glide that would have to be rounded is kept whole" {
-  part = melody.cut(guide_b(), 810, 1200)
+  part = melody.cut(every_shape_guide(), 810, 1200)
   expect frames(part) == (80, 120)
   expect shapes(part) == [(:glide(Glide { first: 5780, last: 6120 }), 0, 40)]
 }
 
 test "a waver keeps its start if its phase would have to be rounded, but can end anywhere" {
-  part = melody.cut(guide_b(), 1280, 1500)
+  part = melody.cut(every_shape_guide(), 1280, 1500)
   expect frames(part) == (127, 149)
   expect shapes(part) == [(:waver(Waver { center: 6120, depth: 102, rate: 20, phase: 0 }), 0, 22)]
 }
 
 test "a glide is cut at the nearest frames that are on whole steps" {
-  part = melody.cut(guide_b(), each(900, 910), each(1000, 1010))
+  part = melody.cut(every_shape_guide(), each(900, 910), each(1000, 1010))
   expect frames(part) == (90, 100)
   expect shapes(part) == [(:glide(Glide { first: 5865, last: 5950 }), 0, 10)]
 }
 
 test "a waver begins at the nearest frame that has a phase of its own" {
-  part = melody.cut(guide_b(), each(1520, 1530, 1560), 2000)
+  part = melody.cut(every_shape_guide(), each(1520, 1530, 1560), 2000)
   expect frames(part) == (152, 199)
   expect shapes(part) == [(:waver(Waver { center: 6120, depth: 102, rate: 20, phase: 2 }), 0, 47)]
 }
 
 test "one frame of a glide is a hold" {
-  part = melody.cut(guide_b(), 1230, 1240)
+  part = melody.cut(every_shape_guide(), 1230, 1240)
   expect frames(part) == (120, 127) and shapes(part)[..2] == [(:hold(6120), 0, 0), (:gap, 1, 6)]
 }
 
 test "a part is within the tolerance of a teacher who was at the very edge of it" {
-  drawn = melody.decode(guide_b())
+  drawn = melody.decode(every_shape_guide())
   pitches = List<Pitch?>.filled_by(300, frame => (try drawn.pitch_at(frame)) + [25, -25][frame % 2])
   guide = melody.encode(Track { frame_micros: 10_000, pitches }, 25, Breathing { shortest_ms: 250 })
   expect melody.decode(guide).segments.has(drawn.segments[2])

@@ -1,6 +1,6 @@
 import math { tau }
 import melody { Band, Picture, Pitch, Pixels, Point, Range, Track, View }
-import ./track_a
+import ./samples { four_notes, four_notes_outline }
 
 const tolerance = 25
 
@@ -53,7 +53,7 @@ fn bridges(picture: Picture) -> List<List<(Int, Int)>> {
 }
 
 test "a passage has bands for its breaths, and bridges for the gaps in view" {
-  outline = track_a.outline(250)
+  outline = four_notes_outline(250)
   view = View.of(outline, width: 200, height: 901)
   whole = view.draw(outline)
   expect whole.strokes.size == 4
@@ -68,7 +68,7 @@ test "a passage has bands for its breaths, and bridges for the gaps in view" {
 
 test "a stretch fills the screen, in any vocal range" {
   (cents, low, high) = each((0, 6200, 6400), (-700, 5500, 5700))
-  outline = track_a.outline(250).transposed(cents)
+  outline = four_notes_outline(250).transposed(cents)
   stretch = outline.stretches()[1]
   expect stretch.range == Range { low, high }
 
@@ -79,6 +79,6 @@ test "a stretch fills the screen, in any vocal range" {
 }
 
 test "a mark at the end of a stretch is in its last column" {
-  outline = melody.decode(melody.encode(Track { ..track_a.track(), marks: [45, 46] }, 0))
+  outline = melody.decode(melody.encode(Track { ..four_notes(), marks: [45, 46] }, 0))
   expect View.of_stretch(outline.stretches()[0], 80, 401).draw(outline).marks == [79]
 }

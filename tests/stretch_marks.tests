@@ -1,9 +1,5 @@
-import codec
 import melody { Outline, Pixels, View }
-
-fn outline_of(digits: Str) -> Outline {
-  melody.decode(codec.from_hex(digits) else panic("these are hex digits"))
-}
+import ./samples { early_mark_guide, from_hex }
 
 // The columns of the marks in each stretch's picture.
 fn columns(outline: Outline, width: Pixels) -> List<List<Int>> {
@@ -11,30 +7,30 @@ fn columns(outline: Outline, width: Pixels) -> List<List<Int>> {
 }
 
 test "a mark that's tapped while breathing in is at the start of the next stretch" {
-  outline = outline_of("014710e63eae551ae1ca358640")
+  outline = melody.decode(early_mark_guide())
   expect outline.marks == [149]
   expect columns(outline, width: 100) == [[], [0]]
 }
 
-// Track A's stretches are at 5 to 94 and 120 to 199, and this has marks at 0, 50, 95, 96, 119, 120
-// and 200.
-fn marked_a() -> Outline {
-  outline_of("02471082321700994b6031780d40c4be229780644204bc01f48fab806414")
+// The four notes, with marks at 0, 50, 95, 96, 119, 120 and 200. Their stretches are at 5 to 94 and
+// 120 to 199.
+fn marked_notes() -> Outline {
+  melody.decode(from_hex("02471082321700994b6031780d40c4be229780644204bc01f48fab806414"))
 }
 
 test "a stretch has the marks before it, back to the very end of the one before" {
-  expect columns(marked_a(), width: 90) == [[0, 45, 89], [0, 0, 0, 89]]
+  expect columns(marked_notes(), width: 90) == [[0, 45, 89], [0, 0, 0, 89]]
 }
 
 test "the whole passage's picture has only the marks in view, even if it's scrolled to a stretch" {
-  view = View { ..View.of(marked_a(), 90, 100), start: 120, end: 200 }
-  expect view.draw(marked_a()).marks == [0, 89]
+  view = View { ..View.of(marked_notes(), 90, 100), start: 120, end: 200 }
+  expect view.draw(marked_notes()).marks == [0, 89]
 }
 
 test "a stretch has the marks before it only while it's shown from its start" {
-  view = View.of_stretch(marked_a().stretches()[1], 90, 100)
-  expect View { ..view, end: 130 }.draw(marked_a()).marks == [0, 0, 0]
-  expect View { ..view, start: 121 }.draw(marked_a()).marks == [89]
-  expect View { ..view, start: 110 }.draw(marked_a()).marks == [9, 10, 89]
-  expect View { ..view, start: 5, end: 95 }.draw(marked_a()).marks == [45, 89]
+  view = View.of_stretch(marked_notes().stretches()[1], 90, 100)
+  expect View { ..view, end: 130 }.draw(marked_notes()).marks == [0, 0, 0]
+  expect View { ..view, start: 121 }.draw(marked_notes()).marks == [89]
+  expect View { ..view, start: 110 }.draw(marked_notes()).marks == [9, 10, 89]
+  expect View { ..view, start: 5, end: 95 }.draw(marked_notes()).marks == [45, 89]
 }

@@ -1,18 +1,18 @@
 import melody { Breathing, Pitch, Range, Stretch, Track }
-import ./track_a
+import ./samples { encode_four_notes, four_notes_outline }
 
 const first = Stretch { start: 5, end: 95, range: Range { low: 5700, high: 5900 } }
 const second = Stretch { start: 120, end: 200, range: Range { low: 6200, high: 6400 } }
 
 test "a stretch runs from one breath to the next, across any gaps" {
-  expect track_a.outline(250).stretches() == [first, second]
-  expect track_a.outline(251).stretches()
+  expect four_notes_outline(250).stretches() == [first, second]
+  expect four_notes_outline(251).stretches()
     == [Stretch { start: 5, end: 200, range: Range { low: 5700, high: 6400 } }]
-  expect track_a.outline(each(0, 100)).stretches().size == 4
+  expect four_notes_outline(each(0, 100)).stretches().size == 4
 }
 
 test "a frame is in its own stretch, or in none" {
-  outline = track_a.outline(250)
+  outline = four_notes_outline(250)
   expect outline.stretch_at(each(5, 50, 94)) == first
   expect outline.stretch_at(each(120, 199)) == second
   expect [-1, 4, 95, 119, 200, Int.min_value(), Int.max_value()].all(
@@ -21,7 +21,7 @@ test "a frame is in its own stretch, or in none" {
 }
 
 test "stretches follow the teacher's names" {
-  guide = track_a.guide(Breathing { shortest_ms: 250, breaths: [54, 45, 54], gaps: [119] })
+  guide = encode_four_notes(Breathing { shortest_ms: 250, breaths: [54, 45, 54], gaps: [119] })
   expect melody.decode(guide).stretches().map(stretch => (stretch.start, stretch.end - 1))
     == [(5, 44), (55, 199)]
 }
