@@ -34,14 +34,33 @@ test "a made-up recitation takes a few bytes a second, and its picture has breat
   expect ["#e3edf2", "#14532d", "#d97706", "#2563eb"].all(paint => picture.contains(paint))
 }
 
-// Runs the demo on a file that has this text.
-fn run_demo(text: Str) -> CommandResult {
+// Runs the demo with a file named `track`, which has this text.
+fn run_demo(text: Str, arguments: Str = "track") -> CommandResult {
   var ended = CommandResult {}
   scenarios.run(main, autostart: false, files: [("track", text)], () => {
-    ended = run_command("track")
+    ended = run_command(arguments)
   })
 
   ended
+}
+
+test "two files get the usage, and no picture" with scenarios {
+  expect run_demo("220", arguments: "track track")
+    == CommandResult { exit_code: 2, stderr: "usage: demo [FILE] > guide.svg\n" }
+}
+
+test "an empty file is a picture with no line, band or mark" with scenarios {
+  ended = run_demo("")
+  expect ended.exit_code == 0 and ended.stdout.starts_with("<svg")
+
+  // The one rectangle is the background.
+  expect ended.stdout.count("<rect") == 1 and not ended.stdout.contains("<polyline")
+}
+
+test "a frequency that no voice has is refused, with its frame" with scenarios {
+  ended = run_demo("220 5")
+  expect ended.exit_code == 1 and ended.stdout == ""
+  expect ended.stderr.contains("the pitch at frame 1 isn't between 8.2 Hz and 33 kHz")
 }
 
 test "a stray frame doesn't hide a breath" with scenarios {

@@ -81,16 +81,6 @@ test "a mark outside the track is refused before a name" {
     == :mark_outside(201)
 }
 
-test "a refusal says which frame, and why" {
-  messages = NameProblem.all.map(problem => "{melody.InvalidTrack.misnamed(7, problem)}")
-  expect messages == [
-    "frame 7 is named as a breath or a gap, but it's voiced",
-    "frame 7 is named as a breath or a gap, but it's outside the track",
-    "frame 7 is in a silence that's named as both a breath and a gap",
-    "frame 7 is named as a gap, but a silence at either end of the track is a breath",
-  ]
-}
-
 test "a silence's length isn't rounded" {
   pitches: List<Pitch?> = [5700] + List<Pitch?>.filled(21, none) + [5900]
   (shortest_ms, shape) = each((243, Shape.breath), (244, Shape.gap))

@@ -1,5 +1,5 @@
 import codec
-import melody { Breathing, Pitch, Track }
+import melody { Breathing, Outline, Pitch, Segment, Track }
 
 // Two phrases, with one misheard frame in the middle of the 410 ms breath between them.
 fn misheard_breath() -> Track {
@@ -12,13 +12,16 @@ fn misheard_breath() -> Track {
 
 fn guide_to(track: Track) -> List<u8> { melody.encode(track, 25, Breathing { shortest_ms: 250 }) }
 
+fn silences(outline: Outline) -> List<Segment> {
+  outline.segments.filter(segment => segment.shape.is_silent())
+}
+
 test "a cleared track has the breath that a stray frame hid" {
   guide = guide_to(misheard_breath().cleared(each(30, 11)))
   expect codec.hex(guide) == "014710e63c6235c3046b0c80"
 
   outline = melody.decode(guide)
-  expect outline.segments.filter(part => part.shape.is_silent())
-    == [melody.Segment { start: 100, end: 141, shape: :breath }]
+  expect silences(outline) == [Segment { start: 100, end: 141, shape: :breath }]
   expect outline.stretches().map(stretch => (stretch.start, stretch.end - 1))
     == [(0, 99), (141, 240)]
 }
@@ -55,4 +58,24 @@ test "a track that's empty, silent or all voiced has nothing to clear" {
   pitches = List<Pitch?>.filled(each(0, 1, 3), each<Pitch?>(none, 5700))
   track = Track { frame_micros: each(1, 1_000_000), pitches, marks: [7, -1] }
   expect track.cleared(60_000) == track
+}
+
+test "a stray frame can be named as a gap only once it's cleared" {
+  breathing = Breathing { shortest_ms: 250, gaps: [120] }
+  expect melody.encode(misheard_breath(), 25, breathing) fails :misnamed(120, :voiced)
+
+  guide = melody.encode(misheard_breath().cleared(30), 25, breathing)
+  expect codec.hex(guide) == "024710e63c6235c3046b0cc0"
+
+  outline = melody.decode(guide)
+  expect silences(outline) == [Segment { start: 100, end: 141, shape: :gap }]
+  expect outline.stretches().map(stretch => (stretch.start, stretch.end - 1)) == [(0, 240)]
+}
+
+test "clearing can join a named gap to an end silence, and then it's refused" {
+  track = Track { frame_micros: 10_000, pitches: [none, 5700, none, none, 5900, 5900, 5900] }
+  breathing = Breathing { shortest_ms: 250, gaps: [2] }
+  expect silences(melody.decode(melody.encode(track, 25, breathing)))
+    == [Segment { start: 0, end: 1, shape: :breath }, Segment { start: 2, end: 4, shape: :gap }]
+  expect melody.encode(track.cleared(30), 25, breathing) fails :misnamed(2, :gap_at_end)
 }

@@ -1,6 +1,6 @@
-import melody { Breathing, Part, Pitch, Track }
+import melody { Breathing, Part, Pitch, Track, View }
 import random
-import ./samples { four_notes_guide, from_hex }
+import ./samples { early_mark_guide, four_notes_guide, from_hex }
 
 // A tracker that takes a frame after every `samples`, of `rate` in a second.
 data Tracker { samples: Int, rate: Int }
@@ -77,4 +77,29 @@ test "frames are refused for the first reason that applies, as times are" {
 
   empty = melody.encode(Track { frame_micros: 10_000, pitches: [] }, 0)
   expect melody.cut_frames(empty, 0, 1) fails :start_outside
+}
+
+test "a part can be cut again, and gives the bytes that the whole guide would" {
+  part = melody.cut_frames(four_notes_guide(), 30, 170)
+  expect (part.start, part.end - 1) == (30, 184)
+
+  guide = from_hex("0247108215ad31888a5e01910814401f4c")
+  expect melody.cut_frames(part.guide, 20, 100) == Part { guide, start: 14, end: 100 }
+  expect melody.cut_frames(four_notes_guide(), 50, 130) == Part { guide, start: 44, end: 130 }
+}
+
+test "a part that begins at a phrase's first frame leaves out an early mark" {
+  part = melody.cut_frames(early_mark_guide(), 150, 250)
+  expect part.guide == from_hex("014710e61922358640") and melody.decode(part.guide).marks == []
+}
+
+test "a part that begins in the breath keeps an early mark, and its stretch shows it" {
+  part = melody.cut_frames(early_mark_guide(), 140, 250)
+  expect part.guide == from_hex("014710e61bac24451ac320")
+
+  outline = melody.decode(part.guide)
+  stretches = outline.stretches()
+  expect outline.marks == [9]
+  expect stretches.map(stretch => (stretch.start, stretch.end - 1)) == [(10, 109)]
+  expect View.of_stretch(stretches[0], 100, 201).draw(outline).marks == [0]
 }

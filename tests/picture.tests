@@ -1,6 +1,6 @@
 import math { tau }
 import melody { Band, Picture, Pitch, Pixels, Point, Range, Track, View }
-import ./samples { four_notes, four_notes_outline }
+import ./samples { early_mark_guide, four_notes, four_notes_outline }
 
 const tolerance = 25
 
@@ -81,4 +81,11 @@ test "a stretch fills the screen, in any vocal range" {
 test "a mark at the end of a stretch is in its last column" {
   outline = melody.decode(melody.encode(Track { ..four_notes(), marks: [45, 46] }, 0))
   expect View.of_stretch(outline.stretches()[0], 80, 401).draw(outline).marks == [79]
+}
+
+test "a stretch keeps its early mark in another vocal range" {
+  outline = melody.decode(early_mark_guide()).transposed(-700)
+  pictures = outline.stretches().map(stretch => View.of_stretch(stretch, 100, 201).draw(outline))
+  expect pictures.map(lines) == [[[(0, 100), (99, 100)]], [[(0, 100), (99, 100)]]]
+  expect pictures.map(picture => picture.marks) == [[], [0]]
 }
