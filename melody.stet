@@ -347,12 +347,12 @@ fn is_guide_to(guide: [u8], measured: Track, tolerance: Tolerance) -> Bool {
     and received.tolerance == tolerance
     and received.frame_count == measured.pitches.size
     and received.marks.map(mark => Int(mark)) == measured.marks.sorted()
-    and received.segments.all(part => follows(part, measured, tolerance))
+    and received.segments.all(segment => follows(segment, measured, tolerance))
 }
 
-fn follows(part: Segment, measured: Track, tolerance: Tolerance) -> Bool {
-  part.end <= measured.pitches.size and every frame in part.start..part.end {
-    match (part.pitch_at(frame, measured.frame_micros), measured.pitches[frame]) {
+fn follows(segment: Segment, measured: Track, tolerance: Tolerance) -> Bool {
+  segment.end <= measured.pitches.size and every frame in segment.start..segment.end {
+    match (segment.pitch_at(frame, measured.frame_micros), measured.pitches[frame]) {
       (some(drawn), some(sung)) => (drawn - sung).abs() <= tolerance
       (none, none) => true
       else => false
@@ -384,9 +384,9 @@ spec fn is_made_of_candidates(other: Outline, measured: Track, tolerance: Tolera
 proof fn passes_the_check(divided: Outline, measured: Track, tolerance: Tolerance) {
   require is_made_of_candidates(divided, measured, tolerance)
 
-  claim every part in divided.segments {
-    follows(part, measured, tolerance)
-      and format.is_storable(part.without_gap().shape, format.step_for(tolerance))
+  claim every segment in divided.segments {
+    follows(segment, measured, tolerance)
+      and format.is_storable(segment.without_gap().shape, format.step_for(tolerance))
   }
 }
 
@@ -403,20 +403,20 @@ spec fn keeps_pitches(received: Outline, pitches: [Pitch?], tolerance: Int) -> B
 
 // No piece has an unvoiced frame, and no silence has a voiced one.
 spec fn keeps_silences(received: Outline, pitches: [Pitch?]) -> Bool {
-  every part in received.segments {
-    every frame in part.start..part.end {
-      frame < pitches.size and part.shape.is_silent() == (pitches[frame] is none)
+  every segment in received.segments {
+    every frame in segment.start..segment.end {
+      frame < pitches.size and segment.shape.is_silent() == (pitches[frame] is none)
     }
   }
 }
 
 // Each breath and each gap is a whole silence of the track, and of the kind that the teacher chose.
 spec fn keeps_breaths(segments: [Segment], measured: Track, breathing: Breathing) -> Bool {
-  every part in segments {
-    if part.shape.is_silent() {
-      breaths.is_silence(measured.pitches, part.start, part.end)
-        and (part.shape is :breath)
-          == breathing.is_breath(part, measured.pitches.size, measured.frame_micros)
+  every segment in segments {
+    if segment.shape.is_silent() {
+      breaths.is_silence(measured.pitches, segment.start, segment.end)
+        and (segment.shape is :breath)
+          == breathing.is_breath(segment, measured.pitches.size, measured.frame_micros)
     }
   }
 }

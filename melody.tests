@@ -61,7 +61,7 @@ test "a guide with any one bit flipped is refused, or can be drawn" {
     29,
     each(Breathing {}, Breathing { gaps: [20] }),
   )
-  expect decode(guide).segments.any(part => part.shape is :waver(_))
+  expect decode(guide).segments.any(segment => segment.shape is :waver(_))
 
   var damaged = copy guide
   bit = each(0..8 * guide.size)

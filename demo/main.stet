@@ -93,31 +93,31 @@ table color(shape: Shape) -> Str {
 fn svg(outline: Outline) -> Html {
   view = View.of(outline, width: 1200, height: 320)
   picture = view.draw(outline)
-  var parts = List<Html>()
+  var elements = List<Html>()
   for band in picture.breaths {
-    parts.push(
+    elements.push(
       "<rect x='{band.left}' width='{band.right - band.left}' height='{view.height}' fill='{color(:breath)}'/>"
     )
   }
 
   for x in picture.marks {
-    parts.push("<rect x='{x}' width='2' height='{view.height}' fill='#9f1239'/>")
+    elements.push("<rect x='{x}' width='2' height='{view.height}' fill='#9f1239'/>")
   }
 
   for bridge in picture.bridges {
     points = "{bridge.from.x},{bridge.from.y} {bridge.to.x},{bridge.to.y}"
-    parts.push("<polyline points='{points}' stroke='{color(:gap)}' stroke-dasharray='1 6'/>")
+    elements.push("<polyline points='{points}' stroke='{color(:gap)}' stroke-dasharray='1 6'/>")
   }
 
   for stroke in picture.strokes {
     points = stroke.points.map(point => "{point.x},{point.y}").join(" ")
-    parts.push("<polyline points='{points}' fill='none' stroke='{color(stroke.shape)}'/>")
+    elements.push("<polyline points='{points}' fill='none' stroke='{color(stroke.shape)}'/>")
   }
 
   """
     <svg xmlns='http://www.w3.org/2000/svg' width='{view.width}' height='{view.height}'>
     <rect width='{view.width}' height='{view.height}' fill='white'/>
-    <g stroke-width='3' stroke-linecap='round' stroke-linejoin='round'>{parts}</g>
+    <g stroke-width='3' stroke-linecap='round' stroke-linejoin='round'>{elements}</g>
     </svg>
     """
 }

@@ -52,17 +52,17 @@ pub fn Breathing.applied_to(
   frame_micros: FrameMicros,
 ) -> List<Segment> {
   claim without_gaps(result) == without_gaps(segments)
-  claim every part in result {
-    if part.shape.is_silent() {
-      (part.shape is :breath) == @is_breath(part, frame_count, frame_micros)
+  claim every segment in result {
+    if segment.shape.is_silent() {
+      (segment.shape is :breath) == @is_breath(segment, frame_count, frame_micros)
     }
   }
 
   (breaths, gaps) = (@breaths.sorted(), @gaps.sorted())
-  segments.map(part => {
-    if not part.shape.is_silent() { return part }
+  segments.map(segment => {
+    if not segment.shape.is_silent() { return segment }
 
-    (start, end) = (part.start, part.end)
+    (start, end) = (segment.start, segment.end)
     is_long = (end - start) * frame_micros >= @shortest_ms * 1000
     is_breath = start == 0
       or end == frame_count

@@ -535,11 +535,11 @@ fn find_turns(
   var crests: Turns = [0; least_cycles], troughs: Turns = [0; least_cycles]
   for cycle in 0..least_cycles {
     start = cycle * least_length / least_cycles
-    part = heights[start..(cycle + 1) * least_length / least_cycles]
+    one_cycle = heights[start..(cycle + 1) * least_length / least_cycles]
     crests[cycle] =
-      u16(start + (part.find_max_by(height => height) else panic("a cycle has frames")))
+      u16(start + (one_cycle.find_max_by(height => height) else panic("a cycle has frames")))
     troughs[cycle] =
-      u16(start + (part.find_min_by(height => height) else panic("a cycle has frames")))
+      u16(start + (one_cycle.find_min_by(height => height) else panic("a cycle has frames")))
   }
 
   (crests, troughs)

@@ -68,10 +68,11 @@ pub spec fn is_division(
   tolerance: Tolerance,
 ) -> Bool {
   covers(segments, pitches.size)
-    and every segment in segments { is_part(segment, pitches, frame_micros, tolerance) }
+    and every segment in segments { is_allowed(segment, pitches, frame_micros, tolerance) }
 }
 
-pub spec fn is_part(
+// Whether a division may have this segment.
+pub spec fn is_allowed(
   segment: Segment,
   pitches: [Pitch?],
   frame_micros: FrameMicros,
@@ -300,7 +301,7 @@ fn Search.choose_segment(
 
   claim result.start == start
     and result.end <= end
-    and @has_part(result)
+    and @allows(result)
     and @levels_before(result.end).has(@next_level(result, level))
     and @bits_through(result, level, remaining) <= remaining[start][level % exit_count]
 
@@ -312,7 +313,7 @@ fn Search.choose_segment(
 
   fork = @fork(start, end, remaining[start + 1..])
   piece = fork.choose(level, remaining[start][level % exit_count])
-  proof piece_is_a_part(self, remaining, start, piece, level)
+  proof piece_is_allowed(self, remaining, start, piece, level)
   Segment { start, end: start + piece.length, shape: piece.shape }
 }
 

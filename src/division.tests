@@ -58,7 +58,7 @@ test "a waver lasts at least two cycles" {
 test "a waver has at least four frames in a cycle" {
   expect has_waver(divide(sung(vibrato, 40, 50_000), 50_000, 29))
 
-  // Parts of a slightly faster one may pass for 5 Hz, but its own rate isn't a candidate.
+  // Some of a slightly faster one may pass for 5 Hz, but its own rate isn't a candidate.
   segments = divide(sung(Waver { ..vibrato, rate: 21 }, 40, 50_000), 50_000, 29)
   expect not segments.any(segment => segment.shape is :waver(waver) and waver.rate > 20)
 }

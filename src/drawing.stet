@@ -59,7 +59,7 @@ pub fn View.of(outline: Outline, width: Pixels, height: Pixels) -> View {
   claim result.start == 0 and result.end == max(outline.frame_count, 1)
   claim result.width == width and result.height == height and result.stretch_start is none
 
-  // No part of the melody is off the top or the bottom.
+  // None of the melody is off the top or the bottom.
   claim every frame in 0..outline.frame_count {
     if outline.pitch_at(frame) is some(pitch) { 0 <= result.y(pitch) < height }
   }
@@ -297,7 +297,7 @@ fn View.bridge(self, gap: Segment, outline: Outline) -> Bridge {
   Bridge { from: @point(gap.start - 1, before), to: @point(gap.end, after) }
 }
 
-// `start..end` is the part of the piece that's in view.
+// `start..end` has the piece's frames that are in view.
 fn View.stroke(self, piece: Segment, start: Frame, end: Frame, outline: Outline) -> Stroke {
   require piece.start <= start < end <= piece.end, not piece.shape.is_silent()
   proved require outline.segments.has(piece)

@@ -37,7 +37,7 @@ test "pieces are joined, except across a breath" {
   expect picture.breaths == [Band { left: 90, right: 100 }] and picture.marks == [0, 100, 259]
 }
 
-test "a view of part of a passage cuts the pieces at its edges" {
+test "a view of some of a passage cuts the pieces at its edges" {
   picture = View { ..whole, start: 6, end: 13, width: 70 }.draw(tune())
   expect picture.strokes.map(pairs) == [[(0, 40), (20, 0)], [(40, 50), (50, 22), (60, 10)]]
   expect picture.marks == [40]
@@ -122,7 +122,7 @@ test "the longest waver takes two points for each pixel, and keeps its depth" {
   expect points.size == 2 * 260 + 2 and spans(points).values() == List.filled(260, (10, 90))
 }
 
-test "a view that scrolls into a waver shows that part of its curve" {
+test "a view that scrolls into a waver shows its curve from there" {
   picture = View { ..whole, start: 13, end: 18, width: 50 }.draw(tune())
   expect picture.strokes.map(pairs) == [[(0, 22), (10, 50), (20, 78), (30, 90), (40, 78)]]
 }

@@ -1,4 +1,4 @@
-// Writes and reads a guide's bytes, and says how many bits each part takes. FORMAT.md describes
+// Writes and reads a guide's bytes, and says how many bits each field takes. FORMAT.md describes
 // them.
 
 must only panic explicitly

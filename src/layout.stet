@@ -1,5 +1,5 @@
-// FORMAT.md, for claims to use. Each `has_` function says that some bytes have a part of a guide at
-// the bit position `at`, and each `_bits` function says how long a part is.
+// FORMAT.md, for claims to use. Each `has_` function says that some bytes have certain fields of a
+// guide at the bit position `at`, and each `_bits` function says how long those fields are.
 
 part of format
 

@@ -137,7 +137,7 @@ fn range_of(segments: [Segment]) -> Range? {
 // Whether this is the narrowest range that takes in every piece's.
 spec fn is_range_of(range: Range, segments: [Segment]) -> Bool {
   (every segment in segments {
-    if segment.shape.range() is some(part) { range.has(part.low) and range.has(part.high) }
+    if segment.shape.range() is some(own) { range.has(own.low) and range.has(own.high) }
   })
     and (any segment in segments { segment.shape.range()?.low == range.low })
     and (any segment in segments { segment.shape.range()?.high == range.high })

@@ -6,11 +6,13 @@ import ./samples { encode_four_notes, four_notes, four_notes_outline }
 
 // The first and the last frame of each segment that has this shape.
 fn spans(outline: Outline, shape: Shape) -> List<(Int, Int)> {
-  outline.segments.filter(part => part.shape == shape).map(part => (Int(part.start), part.end - 1))
+  outline.segments
+    .filter(segment => segment.shape == shape)
+    .map(segment => (Int(segment.start), segment.end - 1))
 }
 
 fn pieces(outline: Outline) -> List<Segment> {
-  outline.segments.filter(part => not part.shape.is_silent())
+  outline.segments.filter(segment => not segment.shape.is_silent())
 }
 
 test "a silence is a breath if it lasts long enough, or is at an end" {
@@ -149,9 +151,9 @@ test "breaths, gaps, stretches, sizes and refusals are as the model says" {
 
     guide = melody.encode(plain.track, 25, plain.breathing)
     outline = melody.decode(guide)
-    for part in outline.segments {
-      kind: Shape? = if part.shape.is_silent() { part.shape } else { none }
-      for frame in part.start..part.end { expect plain.kind_at(frame) == kind }
+    for segment in outline.segments {
+      kind: Shape? = if segment.shape.is_silent() { segment.shape } else { none }
+      for frame in segment.start..segment.end { expect plain.kind_at(frame) == kind }
     }
 
     stretches = outline.stretches()

@@ -273,7 +273,7 @@ pub fn Model.flag_bits(self) -> Int {
   if has_gap { silences } else { 0 }
 }
 
-// The frames that no voiced frame parts from this one.
+// The frames that no voiced frame separates from this one.
 fn Model.silence_at(self, frame: Int) -> List<Int> {
   List.filled_by(@track.pitches.size, other => Int(other)).filter(other => {
     @track.pitches[min(frame, other)..max(frame, other) + 1].all(pitch => pitch is none)

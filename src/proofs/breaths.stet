@@ -5,13 +5,17 @@ part of melody
 // What `is_division` says about voice and silence.
 spec fn fits_the_silences(segments: [Segment], pitches: [Pitch?]) -> Bool {
   outline.covers(segments, pitches.size)
-    and every part in segments { fits_its_frames(part, pitches) }
+    and every segment in segments { fits_its_frames(segment, pitches) }
 }
 
-spec fn fits_its_frames(part: Segment, pitches: [Pitch?]) -> Bool {
-  part.end <= pitches.size
-    and (every frame in part.start..part.end { (pitches[frame] is none) == part.shape.is_silent() })
-    and (not part.shape.is_silent() or part.end == pitches.size or pitches[part.end] is not none)
+spec fn fits_its_frames(segment: Segment, pitches: [Pitch?]) -> Bool {
+  segment.end <= pitches.size
+    and (every frame in segment.start..segment.end {
+      (pitches[frame] is none) == segment.shape.is_silent()
+    })
+    and (not segment.shape.is_silent()
+      or segment.end == pitches.size
+      or pitches[segment.end] is not none)
 }
 
 proof fn division_fits_the_silences(segments: [Segment], measured: Track, tolerance: Tolerance) {
@@ -27,8 +31,8 @@ proof fn division_fits_the_silences(segments: [Segment], measured: Track, tolera
 proof fn silences_are_whole(segments: [Segment], pitches: [Pitch?]) {
   require fits_the_silences(segments, pitches)
 
-  claim every part in segments {
-    if part.shape.is_silent() { breaths.is_silence(pitches, part.start, part.end) }
+  claim every segment in segments {
+    if segment.shape.is_silent() { breaths.is_silence(pitches, segment.start, segment.end) }
   }
 
   claim every i in 1..segments.size {
@@ -48,10 +52,10 @@ proof fn choices_are_kept(
     measured.frame_micros,
     tolerance,
   )
-  require every part in segments {
-    if part.shape.is_silent() {
-      (part.shape is :breath)
-        == breathing.is_breath(part, measured.pitches.size, measured.frame_micros)
+  require every segment in segments {
+    if segment.shape.is_silent() {
+      (segment.shape is :breath)
+        == breathing.is_breath(segment, measured.pitches.size, measured.frame_micros)
     }
   }
 
@@ -78,7 +82,8 @@ spec fn silences_until(pitches: [Pitch?], end: Int) -> Int {
 }
 
 proof fn silences_are_counted(segments: [Segment], pitches: [Pitch?], end: Int) {
-  require outline.covers(segments, end), every part in segments { fits_its_frames(part, pitches) }
+  require outline.covers(segments, end),
+    every segment in segments { fits_its_frames(segment, pitches) }
   decreases segments.size
 
   claim outline.silence_count(segments) == silences_until(pitches, end)
@@ -97,10 +102,10 @@ proof fn gap_is_shared(gap: Segment, other: Outline, measured: Track, breathing:
   claim outline.has_gaps(other.segments)
 
   if other.find_segment(gap.start) is some(i) {
-    part = other.segments[i]
-    prove part.shape.is_silent()
-    prove part.start == gap.start and part.end == gap.end
-    prove part.shape is :gap
+    segment = other.segments[i]
+    prove segment.shape.is_silent()
+    prove segment.start == gap.start and segment.end == gap.end
+    prove segment.shape is :gap
   }
 }
 
@@ -122,7 +127,7 @@ proof fn flags_are_no_longer(
   division_fits_the_silences(other.segments, measured, tolerance)
   silences_are_counted(chosen.segments, measured.pitches, measured.pitches.size)
   silences_are_counted(other.segments, measured.pitches, measured.pitches.size)
-  if chosen.segments.first_where(part => part.shape is :gap) is some(gap) {
+  if chosen.segments.first_where(segment => segment.shape is :gap) is some(gap) {
     gap_is_shared(gap, other, measured, breathing)
   }
 }

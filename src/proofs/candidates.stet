@@ -418,14 +418,14 @@ pub proof fn price_is_right(
   finder: Finder,
   piece: Candidate,
   ahead: [Target],
-  part: segment.Segment,
+  segment: segment.Segment,
   level: Pitch,
 ) {
   require finder.fits(piece, ahead),
-    part.shape == piece.shape,
-    part.end - part.start == piece.length
+    segment.shape == piece.shape,
+    segment.end - segment.start == piece.length
 
-  claim format.segment_bits(part, level, finder.step)
+  claim format.segment_bits(segment, level, finder.step)
     == format.jump_bits(piece.entry - level) + piece.bits
 
   if piece.shape is :glide(glide) { level_is_exact(glide.last / finder.step, finder.step) }

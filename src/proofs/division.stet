@@ -186,13 +186,13 @@ spec fn Search.grid(self) -> Grid {
   Grid { frame_micros: @finder.frame_micros, step: @finder.step }
 }
 
-spec fn Search.has_part(self, segment: Segment) -> Bool {
-  is_part(segment, @pitches, @finder.frame_micros, @finder.tolerance)
+spec fn Search.allows(self, segment: Segment) -> Bool {
+  is_allowed(segment, @pitches, @finder.frame_micros, @finder.tolerance)
 }
 
 // Whether these segments divide the frames before `end`.
 spec fn Search.is_start(self, segments: [Segment], end: Int) -> Bool {
-  covers(segments, end) and every segment in segments { @has_part(segment) }
+  covers(segments, end) and every segment in segments { @allows(segment) }
 }
 
 spec fn Search.fewest_bits(self, remaining: [Totals]) -> Int {
@@ -235,7 +235,7 @@ proof fn breath_keeps_the_total(
     and search.pitches[breath.start] is none
     and search.levels_before(breath.start).has(level)
 
-  claim search.has_part(breath), search.levels_before(breath.end).has(level)
+  claim search.allows(breath), search.levels_before(breath.end).has(level)
   claim search.bits_through(breath, level, remaining) == remaining[breath.start][level % exit_count]
 
   prove every frame in breath.start..breath.end {
@@ -243,7 +243,7 @@ proof fn breath_keeps_the_total(
   }
 }
 
-proof fn piece_is_a_part(
+proof fn piece_is_allowed(
   search: Search,
   remaining: [Totals],
   start: Size,
@@ -258,7 +258,7 @@ proof fn piece_is_a_part(
   spec segment = Segment { start, end: start + piece.length, shape: piece.shape }
 
   claim start + piece.length <= run_end(search.pitches, start)
-    and search.has_part(segment)
+    and search.allows(segment)
     and search.levels_before(segment.end).has(search.next_level(segment, level))
     and search.bits_through(segment, level, remaining) == fork.bits_with(piece, level)
 
@@ -274,8 +274,13 @@ proof fn piece_is_a_part(
   candidates.price_is_right(finder, piece, fork.ahead, segment, level)
 }
 
-proof fn no_part_is_shorter(search: Search, remaining: [Totals], segment: Segment, level: Pitch) {
-  require search.is_solved_from(0, remaining), search.has_part(segment)
+proof fn no_segment_is_shorter(
+  search: Search,
+  remaining: [Totals],
+  segment: Segment,
+  level: Pitch,
+) {
+  require search.is_solved_from(0, remaining), search.allows(segment)
   require segment.end <= search.pitches.size and search.levels_before(segment.start).has(level)
 
   claim search.levels_before(segment.end).has(search.next_level(segment, level))
@@ -286,9 +291,9 @@ proof fn no_part_is_shorter(search: Search, remaining: [Totals], segment: Segmen
   if segment.shape is :breath {
     breath_keeps_the_total(search, remaining, segment, level)
   } else {
-    part_is_a_piece(search, segment)
+    allowed_piece_fits(search, segment)
     row_is_fewest(search, remaining, start, level)
-    piece_is_a_part(
+    piece_is_allowed(
       search,
       remaining,
       start,
@@ -298,8 +303,8 @@ proof fn no_part_is_shorter(search: Search, remaining: [Totals], segment: Segmen
   }
 }
 
-proof fn part_is_a_piece(search: Search, segment: Segment) {
-  require search.has_part(segment), segment.end <= search.pitches.size
+proof fn allowed_piece_fits(search: Search, segment: Segment) {
+  require search.allows(segment), segment.end <= search.pitches.size
   require is_candidate(
     segment.shape,
     segment.end - segment.start,
@@ -313,7 +318,7 @@ proof fn part_is_a_piece(search: Search, segment: Segment) {
   claim search.finder.fits(piece, ahead)
 
   finder = search.finder
-  unfold is_part(segment, search.pitches, finder.frame_micros, finder.tolerance)
+  unfold is_allowed(segment, search.pitches, finder.frame_micros, finder.tolerance)
   prove every t in 0..piece.length { finder.is_near(finder.drawn(piece, t), ahead[t]) }
 }
 
@@ -332,7 +337,7 @@ proof fn none_is_shorter(search: Search, remaining: [Totals], segments: [Segment
   if segments.last() is some(last) {
     earlier = segments[..segments.size - 1]
     none_is_shorter(search, remaining, earlier, last.start)
-    no_part_is_shorter(search, remaining, last, current_level(earlier, search.grid()))
+    no_segment_is_shorter(search, remaining, last, current_level(earlier, search.grid()))
   } else {
     opening_level_is_possible(search)
   }
