@@ -348,15 +348,15 @@ inline fn Finder.each_depth<V: Visitor>(self, ahead: [Target], form: Form, edit 
   }
 
   prove every piece: Candidate {
-    if @fits(piece, ahead) and form.matches(piece) { @passes_gaps(piece, form, ahead) }
+    if @fits(piece, ahead) and form.matches(piece) { @passes_spreads(piece, form, ahead) }
   } by {
-    waver_passes_gaps(self, piece, form, ahead)
+    waver_passes_spreads(self, piece, form, ahead)
   }
 
   if form.least_length > ahead.size { return }
 
-  (narrowest, widest) = form.gaps(frame => ahead[frame].pitch)
-  for i, limits in form.gap_limits {
+  (narrowest, widest) = form.spreads(frame => ahead[frame].pitch)
+  for i, limits in form.spread_limits {
     invariant every piece: Candidate {
       if @fits(piece, ahead) and form.matches(piece) and @depth_index(piece) < i {
         visitor.has_weighed(piece)
@@ -475,21 +475,21 @@ inline fn Finder.waver(self, entry: Pitch, form: Form, depth: Pitch, length: Len
 }
 
 // A waver's rate and phase, with a quick test that rules out most of its depths at most frames. A
-// voice can only follow a waver if the gaps between its crests and its troughs are about the
-// waver's.
+// spread is the height from a trough to a crest, and a voice can only follow a waver if its spreads
+// are about the waver's.
 data Form {
   rate: Rate,
   phase: Phase,
   least_length: Length,
   crests: Turns,
   troughs: Turns,
-  gap_limits: [GapLimits; depth_count],  // These are for each depth, and rise with it.
+  spread_limits: [SpreadLimits; depth_count],  // These are for each depth, and rise with it.
 }
 
 // A frame in each of the first cycles.
 type Turns = [u16; least_cycles]
 
-data GapLimits { least: i32, most: i32 }
+data SpreadLimits { least: i32, most: i32 }
 
 // Returns none if no waver of this rate is a candidate, because it's too fast or too slow for the
 // frames.
@@ -508,10 +508,10 @@ fn Form.of(rate: Rate, phase: Phase, frame_micros: FrameMicros, tolerance: Toler
     least_length,
     crests,
     troughs,
-    gap_limits: [GapLimits { least: 0, most: 0 }; depth_count],
+    spread_limits: [SpreadLimits { least: 0, most: 0 }; depth_count],
   }
 
-  form.gap_limits = form.find_gap_limits(frame_micros, tolerance)
+  form.spread_limits = form.find_spread_limits(frame_micros, tolerance)
   form
 }
 
@@ -545,23 +545,23 @@ fn find_turns(
   (crests, troughs)
 }
 
-fn Form.find_gap_limits(
+fn Form.find_spread_limits(
   self,
   frame_micros: FrameMicros,
   tolerance: Tolerance,
-) -> [GapLimits; depth_count] {
+) -> [SpreadLimits; depth_count] {
   claim @are_limits_from(0, result, frame_micros, tolerance)
 
-  var limits = [GapLimits { least: 0, most: 0 }; depth_count], least = i32.max_value()
+  var limits = [SpreadLimits { least: 0, most: 0 }; depth_count], least = i32.max_value()
   for i in reverse 0..depth_count {
     invariant every j in i..depth_count { least <= limits[j].least }
 
     depth = (least_depth + i) * format.step_for(tolerance)
-    (narrowest, widest) = @gaps(frame => @offset(depth, frame, frame_micros))
+    (narrowest, widest) = @spreads(frame => @offset(depth, frame, frame_micros))
 
     // The search stops at the first limit that's too high, so no later one may be lower.
     least = min(least, i32(narrowest - 2 * tolerance))
-    limits[i] = GapLimits { least, most: i32(widest + 2 * tolerance) }
+    limits[i] = SpreadLimits { least, most: i32(widest + 2 * tolerance) }
   }
 
   limits
@@ -572,8 +572,8 @@ fn Form.offset(self, depth: Pitch, elapsed: Frame, frame_micros: FrameMicros) ->
   swing(depth, angle_at(@rate, @phase, elapsed, frame_micros))
 }
 
-// Returns the narrowest and the widest gap between a curve's heights at a crest and at a trough.
-inline fn Form.gaps(self, height_at: fn(u16) -> Int) -> (Int, Int) {
+// Returns the narrowest and the widest of a curve's spreads, given its height at each frame.
+inline fn Form.spreads(self, height_at: fn(u16) -> Int) -> (Int, Int) {
   (a, b) = (height_at(@crests[0]), height_at(@crests[1]))
   (c, d) = (height_at(@troughs[0]), height_at(@troughs[1]))
   (min(a, b) - max(c, d), max(a, b) - min(c, d))

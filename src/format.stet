@@ -29,7 +29,7 @@ const frame_micros_order = 13
 const tolerance_order = 5
 const frame_count_order = 11
 const mark_count_order = 2
-const mark_gap_order = 8
+const mark_distance_order = 8
 const length_order = 3
 const jump_order = 0
 const rise_order = 3
@@ -187,7 +187,7 @@ fn put_marks(edit writer: Writer, marks: [Frame]) {
   }
 
   for i, mark in marks {
-    put_number(edit writer, if i == 0 { mark } else { mark - marks[i - 1] }, mark_gap_order)
+    put_number(edit writer, if i == 0 { mark } else { mark - marks[i - 1] }, mark_distance_order)
   }
 }
 
@@ -384,7 +384,7 @@ fn read_marks(edit reader: Reader, count: Frame, frame_count: Frame) -> List<Fra
       }
     }
 
-    mark = (marks.last() else 0) + read_number(edit reader, mark_gap_order)
+    mark = (marks.last() else 0) + read_number(edit reader, mark_distance_order)
     if mark > frame_count { fail out_of_range(reader) }
     marks.push(mark)
   }

@@ -85,7 +85,7 @@ spec fn has_marks(bytes: [u8], at: Int, marks: [Frame]) -> Bool {
       bytes,
       at + marks_bits(marks[..i]),
       marks[i] - (marks[..i].last() else 0),
-      mark_gap_order,
+      mark_distance_order,
     )
   }
 }
@@ -93,7 +93,7 @@ spec fn has_marks(bytes: [u8], at: Int, marks: [Frame]) -> Bool {
 spec fn marks_bits(marks: [Frame]) -> Int {
   last = marks.last() else return 0
   earlier = marks[..marks.size - 1]
-  marks_bits(earlier) + code_bits(last - (earlier.last() else 0), mark_gap_order)
+  marks_bits(earlier) + code_bits(last - (earlier.last() else 0), mark_distance_order)
 }
 
 // ## Segments

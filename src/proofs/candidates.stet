@@ -203,13 +203,13 @@ spec fn Form.is_valid(self, frame_micros: FrameMicros, tolerance: Tolerance) -> 
     and (every cycle in 0..least_cycles {
       @crests[cycle] < @least_length and @troughs[cycle] < @least_length
     })
-    and @are_limits_from(0, @gap_limits, frame_micros, tolerance)
+    and @are_limits_from(0, @spread_limits, frame_micros, tolerance)
 }
 
 spec fn Form.are_limits_from(
   self,
   start: Int,
-  limits: [GapLimits; depth_count],
+  limits: [SpreadLimits; depth_count],
   frame_micros: FrameMicros,
   tolerance: Tolerance,
 ) -> Bool {
@@ -229,7 +229,7 @@ spec fn Form.are_limits_from(
 
 // Whether the limits let through any voice that's within the tolerance at each crest and trough.
 spec fn are_limits(
-  limits: GapLimits,
+  limits: SpreadLimits,
   rate: Rate,
   phase: Phase,
   crests: Turns,
@@ -322,7 +322,7 @@ spec fn Finder.are_centers(
 }
 
 // Whether the quick test lets this piece's depth through.
-spec fn Finder.passes_gaps(self, piece: Candidate, form: Form, ahead: [Target]) -> Bool {
+spec fn Finder.passes_spreads(self, piece: Candidate, form: Form, ahead: [Target]) -> Bool {
   i = @depth_index(piece)
   if form.least_length > ahead.size or not (0 <= i < depth_count) { return false }
   if max(max(form.crests[0], form.crests[1]), max(form.troughs[0], form.troughs[1])) >= ahead.size {
@@ -332,8 +332,8 @@ spec fn Finder.passes_gaps(self, piece: Candidate, form: Form, ahead: [Target]) 
   (a, b) = (ahead[form.crests[0]].pitch, ahead[form.crests[1]].pitch)
   (c, d) = (ahead[form.troughs[0]].pitch, ahead[form.troughs[1]].pitch)
   depth_of(piece) == (least_depth + i) * @step
-    and form.gap_limits[i].least <= min(a, b) - max(c, d)
-    and max(a, b) - min(c, d) <= form.gap_limits[i].most
+    and form.spread_limits[i].least <= min(a, b) - max(c, d)
+    and max(a, b) - min(c, d) <= form.spread_limits[i].most
 }
 
 proof fn long_enough(form: Form, length: Int, frame_micros: FrameMicros, tolerance: Tolerance) {
@@ -367,12 +367,12 @@ proof fn waver_is_described(
   unfold finder.fits(piece, ahead)
 }
 
-proof fn waver_passes_gaps(finder: Finder, piece: Candidate, form: Form, ahead: [Target]) {
+proof fn waver_passes_spreads(finder: Finder, piece: Candidate, form: Form, ahead: [Target]) {
   require finder.fits(piece, ahead),
     form.matches(piece),
     form.is_valid(finder.frame_micros, finder.tolerance)
 
-  claim finder.passes_gaps(piece, form, ahead)
+  claim finder.passes_spreads(piece, form, ahead)
 
   (depth, i) = (depth_of(piece), finder.depth_index(piece))
 

@@ -74,7 +74,7 @@ proof fn marks_agree(one: [u8], other: [u8], at: Int, marks: [Frame]) {
       other,
       at + marks_bits(earlier),
       last - (earlier.last() else 0),
-      mark_gap_order,
+      mark_distance_order,
     )
   }
 }
