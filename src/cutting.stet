@@ -6,7 +6,7 @@ import ./format { can_write, step_for }
 import ./outline { Outline, are_marks, assemble, gaps_are_between_pieces, segments_are_in_order }
 import ./segment { Frame, Segment }
 import ./timing { Span }
-import ./trimming { is_cut_from, is_end_in, is_run, is_start_in, trimmed }
+import ./trimming { is_cut_from, is_end_in, are_consecutive, is_start_in, trimmed }
 
 // `outline` shows these `frames` of the whole, counted from 0.
 pub data Excerpt { outline: Outline, frames: Span }
@@ -25,7 +25,7 @@ pub fn excerpt_of(whole: Outline, wanted: Span) -> Excerpt {
 
   frames = past_gaps(whole, wanted)
   kept = segments_in(whole, frames)
-  proof run_is_in_order(kept)
+  proof first_is_earliest(kept)
   proof ends_are_not_gaps(kept, whole, frames)
   (start, end) = (kept[0].start, kept[kept.size - 1].end)
   segments = kept.map(segment => segment.shifted(-start))
@@ -74,7 +74,7 @@ fn segments_in(whole: Outline, frames: Span) -> List<Segment> {
   require frames.end <= whole.frame_count
   proved require can_write(whole)
 
-  claim is_run(result),
+  claim are_consecutive(result),
     gaps_touch_no_silence(result),
     result[result.size - 1].end <= whole.frame_count
   claim every kept in result { is_from(kept, whole) }
@@ -95,7 +95,7 @@ fn segments_in(whole: Outline, frames: Span) -> List<Segment> {
     invariant if i == first {
       kept.is_empty()
     } else {
-      is_run(kept)
+      are_consecutive(kept)
         and is_start_in(whole.segments[first], frames.start, kept[0].start, step)
         and is_cut_from(kept[kept.size - 1], whole.segments[i - 1], whole.frame_micros, step)
         and is_end_in(

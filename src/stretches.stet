@@ -56,7 +56,7 @@ fn Outline.stretch_around(self, i: Size) -> Stretch {
   proof segments_are_in_order(@segments, @frame_count)
   range = range_of(@segments[first..end]) else panic("a stretch begins with a piece")
   stretch = Stretch { start: @segments[first].start, end: @segments[end - 1].end, range }
-  proof run_is_a_stretch(self, first, end, stretch)
+  proof segments_are_a_stretch(self, first, end, stretch)
   stretch
 }
 

@@ -19,7 +19,7 @@ pub fn trimmed(
   require segment.start <= wanted.start, wanted.end <= segment.end
   proved require is_storable(segment.without_gap().shape, step)
 
-  claim is_run(result)
+  claim are_consecutive(result)
   claim every kept in result { is_cut_from(kept, segment, frame_micros, step) }
   claim is_start_in(segment, wanted.start, result[0].start, step)
   claim is_end_in(segment, wanted.end, result[result.size - 1].end, step)
@@ -40,7 +40,9 @@ fn divided(piece: Segment, frames: Span, frame_micros: FrameMicros) -> List<Segm
   require piece.start <= frames.start, frames.end <= piece.end
   proved require not piece.shape.is_silent()
 
-  claim is_run(result), result[0].start == frames.start, result[result.size - 1].end == frames.end
+  claim are_consecutive(result),
+    result[0].start == frames.start,
+    result[result.size - 1].end == frames.end
   claim every kept in result { is_cut_from(kept, piece, frame_micros, 1) }
 
   pitches =
@@ -119,7 +121,7 @@ fn agrees_with(inner: Segment, outer: Segment, frame_micros: FrameMicros) -> Boo
 // ## What a trimmed segment has to be
 
 // Whether there's at least one segment, and each begins where the one before it ends.
-pub spec fn is_run(segments: [Segment]) -> Bool {
+pub spec fn are_consecutive(segments: [Segment]) -> Bool {
   segments.size > 0 and every i in 1..segments.size { segments[i - 1].end == segments[i].start }
 }
 

@@ -1,4 +1,4 @@
-// Why a run of trimmed segments is an outline, and shows what the whole does.
+// Why the trimmed segments are an outline, and show what the whole does.
 
 part of cutting
 
@@ -32,8 +32,8 @@ proof fn ends_are_not_gaps(kept: [Segment], whole: Outline, frames: Span) {
   segments_are_in_order(whole.segments, whole.frame_count)
 }
 
-proof fn run_is_in_order(kept: [Segment]) {
-  require is_run(kept)
+proof fn first_is_earliest(kept: [Segment]) {
+  require are_consecutive(kept)
 
   claim every i in 0..kept.size { kept[0].start <= kept[i].start }
 }

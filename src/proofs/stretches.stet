@@ -2,7 +2,7 @@
 
 part of outline
 
-proof fn run_is_a_stretch(outline: Outline, first: Size, end: Size, stretch: Stretch) {
+proof fn segments_are_a_stretch(outline: Outline, first: Size, end: Size, stretch: Stretch) {
   spec segments = outline.segments
 
   require first < end <= segments.size
