@@ -4,9 +4,9 @@
 
 pub module
 
-part src/proofs/breaths
+part src/proofs/encoding
 
-import ./src/breathing as breaths
+import ./src/breathing { is_silence }
 import ./src/cutting
 import ./src/division
 import ./src/drawing
@@ -21,9 +21,9 @@ import ./src/track
 pub type Track = track.Track
 pub type InvalidTrack = track.InvalidTrack
 pub type NoteMillis = track.NoteMillis
-pub type Breathing = breaths.Breathing
-pub type BreathMillis = breaths.BreathMillis
-pub type NameProblem = breaths.NameProblem
+pub type Breathing = breathing.Breathing
+pub type BreathMillis = breathing.BreathMillis
+pub type NameProblem = breathing.NameProblem
 pub type Pitch = segment.Pitch
 pub type Frame = segment.Frame
 pub type FrameMicros = segment.FrameMicros
@@ -414,7 +414,7 @@ spec fn keeps_silences(received: Outline, pitches: [Pitch?]) -> Bool {
 spec fn keeps_breaths(segments: [Segment], measured: Track, breathing: Breathing) -> Bool {
   every segment in segments {
     if segment.shape.is_silent() {
-      breaths.is_silence(measured.pitches, segment.start, segment.end)
+      is_silence(measured.pitches, segment.start, segment.end)
         and (segment.shape is :breath)
           == breathing.is_breath(segment, measured.pitches.size, measured.frame_micros)
     }

@@ -32,7 +32,7 @@ proof fn silences_are_whole(segments: [Segment], pitches: [Pitch?]) {
   require fits_the_silences(segments, pitches)
 
   claim every segment in segments {
-    if segment.shape.is_silent() { breaths.is_silence(pitches, segment.start, segment.end) }
+    if segment.shape.is_silent() { is_silence(pitches, segment.start, segment.end) }
   }
 
   claim every i in 1..segments.size {
@@ -94,7 +94,7 @@ proof fn silences_are_counted(segments: [Segment], pitches: [Pitch?], end: Int) 
 }
 
 proof fn gap_is_shared(gap: Segment, other: Outline, measured: Track, breathing: Breathing) {
-  require breaths.is_silence(measured.pitches, gap.start, gap.end)
+  require is_silence(measured.pitches, gap.start, gap.end)
   require not breathing.is_breath(gap, measured.pitches.size, measured.frame_micros)
   require fits_the_silences(other.segments, measured.pitches),
     keeps_breaths(other.segments, measured, breathing)
