@@ -4,7 +4,7 @@
 
 pub module
 
-part src/proofs/encoding
+part src/proofs/encoding, src/theorems/guides
 
 import ./src/breathing { is_silence }
 import ./src/cutting
@@ -134,41 +134,6 @@ pub fn encode(
   guide
 }
 
-// Choosing breaths changes no pitch, piece or mark, and costs at most a bit for each silence.
-pub proof fn choices_change_nothing_else(
-  measured: Track,
-  tolerance: Tolerance,
-  one: Breathing,
-  another: Breathing,
-) {
-  require encode(measured, tolerance, one) succeeds, encode(measured, tolerance, another) succeeds
-
-  spec guide = encode(measured, tolerance, one)
-  spec other_guide = encode(measured, tolerance, another)
-  spec received = decode(guide)
-  spec other = decode(other_guide)
-
-  claim without_gaps(received.segments) == without_gaps(other.segments),
-    received.marks == other.marks
-  claim every frame in 0..measured.pitches.size {
-    received.pitch_at(frame) == other.pitch_at(frame)
-  }
-
-  claim guide.size <= other_guide.size + outline.silence_count(received.segments).ceil_div(8)
-}
-
-// A student is never told to breathe where the teacher sang or named a gap, and never misses a
-// breath that the teacher named.
-pub proof fn names_are_obeyed(measured: Track, tolerance: Tolerance, breathing: Breathing) {
-  require encode(measured, tolerance, breathing) succeeds
-
-  spec received = decode(encode(measured, tolerance, breathing))
-
-  claim every frame in breathing.breaths { received.is_breath_at(frame) }
-  claim every frame in breathing.gaps { not received.is_breath_at(frame) }
-  claim every frame, pitch in measured.pitches { pitch is none or not received.is_breath_at(frame) }
-}
-
 // Reads a guide that `encode` wrote. Its time and memory are in proportion to the guide's size.
 pub fn decode(guide: [u8]) -> Outline fails Damaged {
   claim never panics
@@ -254,65 +219,6 @@ fn part_of(whole: Outline, wanted: timing.Span) -> Part {
   }
 
   Part { guide: bytes, start: excerpt.frames.start, end: excerpt.frames.end }
-}
-
-// Whatever times a guide is cut at, a student is never shown a wrong pitch, or told to breathe
-// where the teacher sang or named a gap.
-pub proof fn part_is_true_to_the_teacher(
-  measured: Track,
-  tolerance: Tolerance,
-  breathing: Breathing,
-  start_ms: Int,
-  end_ms: Int,
-) {
-  require encode(measured, tolerance, breathing) succeeds
-  require cut(encode(measured, tolerance, breathing), start_ms, end_ms) succeeds
-
-  spec part = cut(encode(measured, tolerance, breathing), start_ms, end_ms)
-  spec received = decode(part.guide)
-
-  claim keeps_pitches(received, measured.pitches[part.start..part.end], tolerance)
-  claim every frame in part.start..part.end {
-    if received.is_breath_at(frame - part.start) {
-      measured.pitches[frame] is none and not breathing.gaps.has(frame)
-    }
-  }
-
-  names_are_obeyed(measured, tolerance, breathing)
-}
-
-// Nor if it's cut by frames.
-pub proof fn frames_are_true_to_the_teacher(
-  measured: Track,
-  tolerance: Tolerance,
-  breathing: Breathing,
-  start: Int,
-  end: Int,
-) {
-  require encode(measured, tolerance, breathing) succeeds
-  require cut_frames(encode(measured, tolerance, breathing), start, end) succeeds
-
-  spec part = cut_frames(encode(measured, tolerance, breathing), start, end)
-  spec received = decode(part.guide)
-
-  claim keeps_pitches(received, measured.pitches[part.start..part.end], tolerance)
-  claim every frame in part.start..part.end {
-    if received.is_breath_at(frame - part.start) {
-      measured.pitches[frame] is none and not breathing.gaps.has(frame)
-    }
-  }
-
-  names_are_obeyed(measured, tolerance, breathing)
-}
-
-// A cut by time gives the very same part as a cut by the frames that overlap that time.
-pub proof fn both_cuts_agree(guide: [u8], start_ms: Int, end_ms: Int) {
-  require cut(guide, start_ms, end_ms) succeeds
-
-  spec wanted = timing.frames_between(decode(guide), start_ms, end_ms)
-
-  claim cut_frames(guide, wanted.start, wanted.end) returns part
-    and part == cut(guide, start_ms, end_ms)
 }
 
 // Returns the pitch that's nearest to a frequency, or none if that's outside Pitch's range.
