@@ -4,16 +4,17 @@
 
 pub module
 
-part src/proofs/encoding, src/theorems/guides
+part src/theorems/guides
 
-import ./src/breathing { is_silence }
+import ./src/breathing
 import ./src/cutting
 import ./src/division
 import ./src/drawing
+import ./src/encoding { is_faithful, is_made_of_candidates, keeps_breaths, keeps_pitches }
 import ./src/format
 import ./src/outline { without_gaps }
 import ./src/sampling
-import ./src/segment { max_frames }
+import ./src/segment
 import ./src/timing
 import ./src/track
 
@@ -103,33 +104,14 @@ pub fn encode(
     }
   }
 
-  marks = sorted_marks(measured)
-  if breathing.first_misnamed(measured.pitches) is some((frame, problem)) {
-    fail InvalidTrack.misnamed(frame, problem)
-  }
-
-  // The search takes every silence for a breath, so the teacher's choices can't change a piece.
-  plain = division.divide(measured.pitches, measured.frame_micros, tolerance)
-  segments = breathing.applied_to(plain, measured.pitches.size, measured.frame_micros)
-  proof division_has_no_gaps(plain, measured, tolerance)
-  proof choices_are_kept(segments, measured, tolerance, breathing)
-  divided =
-    outline.assemble(measured.frame_micros, tolerance, measured.pitches.size, segments, marks)
-  proof passes_the_check(divided, measured, tolerance)
-  prove every other: Outline {
-    if is_made_of_candidates(other, measured, tolerance)
-        and keeps_breaths(other.segments, measured, breathing) {
-      format.guide_bits(divided) <= format.guide_bits(other)
-    }
-  } by {
-    guide_is_no_longer(divided, other, measured, tolerance, breathing)
-  }
-
-  guide = format.write(divided)
-  prove decode(guide) == divided
+  shortest = encoding.shortest_outline(measured, tolerance, breathing)
+  guide = format.write(shortest)
+  prove decode(guide) == shortest
 
   // This is proved never to panic. It costs little, and doesn't rest on the prover.
-  if not is_guide_to(guide, measured, tolerance) { panic("the guide doesn't match its track") }
+  if not encoding.is_guide_to(guide, measured, tolerance) {
+    panic("the guide doesn't match its track")
+  }
 
   guide
 }
@@ -223,109 +205,6 @@ fn part_of(whole: Outline, wanted: timing.Span) -> Part {
 
 // Returns the pitch that's nearest to a frequency, or none if that's outside Pitch's range.
 pub fn pitch_of(hertz: F64) -> Pitch? { track.pitch_of(hertz) }
-
-fn sorted_marks(measured: Track) -> List<Frame> fails InvalidTrack {
-  claim fails
-    == (max(measured.pitches.size, measured.marks.size) > max_frames
-      or any mark in measured.marks { mark < 0 or mark > measured.pitches.size })
-  claim never fails :misnamed(_, _)
-  claim if succeeds { result.map(mark => Int(mark)) == measured.marks.sorted() }
-  claim if succeeds { outline.are_marks(result, measured.pitches.size) }
-
-  if max(measured.pitches.size, measured.marks.size) > max_frames { fail InvalidTrack.too_long }
-
-  var marks = List<Frame>()
-  for mark in measured.marks {
-    if mark < 0 or mark > measured.pitches.size { fail InvalidTrack.mark_outside(mark) }
-    marks.push(mark)
-  }
-
-  marks.sort()
-  marks
-}
-
-// Reads the guide as a student's phone would, and compares it with the track at every frame.
-fn is_guide_to(guide: [u8], measured: Track, tolerance: Tolerance) -> Bool {
-  claim if result { is_faithful(decode(guide), measured, tolerance) }
-
-  received = decode(guide) catch _ { return false }
-  received.frame_micros == measured.frame_micros
-    and received.tolerance == tolerance
-    and received.frame_count == measured.pitches.size
-    and received.marks.map(mark => Int(mark)) == measured.marks.sorted()
-    and received.segments.all(segment => follows(segment, measured, tolerance))
-}
-
-fn follows(segment: Segment, measured: Track, tolerance: Tolerance) -> Bool {
-  segment.end <= measured.pitches.size and every frame in segment.start..segment.end {
-    match (segment.pitch_at(frame, measured.frame_micros), measured.pitches[frame]) {
-      (some(drawn), some(sung)) => (drawn - sung).abs() <= tolerance
-      (none, none) => true
-      else => false
-    }
-  }
-}
-
-spec fn is_faithful(received: Outline, measured: Track, tolerance: Int) -> Bool {
-  received.frame_count == measured.pitches.size
-    and received.frame_micros == measured.frame_micros
-    and keeps_pitches(received, measured.pitches, tolerance)
-    and keeps_silences(received, measured.pitches)
-    and is_permutation(received.marks.map(mark => Int(mark)), measured.marks)
-}
-
-// Whether an outline is one of those that the search chooses from.
-spec fn is_made_of_candidates(other: Outline, measured: Track, tolerance: Tolerance) -> Bool {
-  other.frame_micros == measured.frame_micros
-    and other.tolerance == tolerance
-    and other.marks.map(mark => Int(mark)) == measured.marks.sorted()
-    and division.is_division(
-      without_gaps(other.segments),
-      measured.pitches,
-      measured.frame_micros,
-      tolerance,
-    )
-}
-
-proof fn passes_the_check(divided: Outline, measured: Track, tolerance: Tolerance) {
-  require is_made_of_candidates(divided, measured, tolerance)
-
-  claim every segment in divided.segments {
-    follows(segment, measured, tolerance)
-      and format.is_storable(segment.without_gap().shape, format.step_for(tolerance))
-  }
-}
-
-// Each voiced frame is drawn within the tolerance, and nothing is drawn at any other.
-spec fn keeps_pitches(received: Outline, pitches: [Pitch?], tolerance: Int) -> Bool {
-  every frame in 0..pitches.size {
-    match pitches[frame] {
-      some(sung) =>
-        received.pitch_at(frame) is some(drawn) and sung - tolerance <= drawn <= sung + tolerance
-      none => received.pitch_at(frame) is none
-    }
-  }
-}
-
-// No piece has an unvoiced frame, and no silence has a voiced one.
-spec fn keeps_silences(received: Outline, pitches: [Pitch?]) -> Bool {
-  every segment in received.segments {
-    every frame in segment.start..segment.end {
-      frame < pitches.size and segment.shape.is_silent() == (pitches[frame] is none)
-    }
-  }
-}
-
-// Each breath and each gap is a whole silence of the track, and of the kind that the teacher chose.
-spec fn keeps_breaths(segments: [Segment], measured: Track, breathing: Breathing) -> Bool {
-  every segment in segments {
-    if segment.shape.is_silent() {
-      is_silence(measured.pitches, segment.start, segment.end)
-        and (segment.shape is :breath)
-          == breathing.is_breath(segment, measured.pitches.size, measured.frame_micros)
-    }
-  }
-}
 
 // Whether a part has every frame that overlaps a time, and others only where an edge has to move.
 spec fn has_frames_for(part: Part, whole: Outline, start_ms: Int, end_ms: Int) -> Bool {

@@ -1,3 +1,5 @@
+import ./src/encoding { is_guide_to }
+
 fn phrase() -> Track {
   Track { frame_micros: 10_000, pitches: [none, 5700, 5710, none, none, 6200], marks: [1, 5] }
 }

@@ -1,6 +1,18 @@
-// Why the teacher's choices hold, and why they leave the guide as short as it can be.
+// Why a guide passes its check, why the teacher's choices hold, and why they leave the guide as
+// short as it can be.
 
-part of melody
+part of encoding
+
+proof fn passes_the_check(divided: Outline, measured: Track, tolerance: Tolerance) {
+  require is_made_of_candidates(divided, measured, tolerance)
+
+  claim every segment in divided.segments {
+    follows(segment, measured, tolerance)
+      and format.is_storable(segment.without_gap().shape, format.step_for(tolerance))
+  }
+}
+
+// ## The teacher's choices hold
 
 // What `is_division` says about voice and silence.
 spec fn fits_the_silences(segments: [Segment], pitches: [Pitch?]) -> Bool {
