@@ -30,8 +30,8 @@ pub type Frame = segment.Frame
 pub type FrameMicros = segment.FrameMicros
 pub type Tolerance = outline.Tolerance
 
-// What a teacher cuts out. `guide` has the frames in `start..end` of the whole guide.
-pub data Part { guide: List<u8>, start: Frame, end: Frame } where start < end
+// What a teacher cuts out.
+pub type Part = cutting.Part
 pub type InvalidTimes = timing.InvalidTimes
 
 // What a student receives.
@@ -143,7 +143,9 @@ pub fn cut(guide: [u8], start_ms: Int, end_ms: Int) -> Part fails Damaged | Inva
       and cutting.shows(shown, decode(guide), result.start, result.end)
   }
 
-  claim if succeeds { has_frames_for(result, decode(guide), start_ms, end_ms) }
+  claim if succeeds {
+    cutting.has_frames_for(result, decode(guide), start_ms, end_ms)
+  }
 
   // Asking for the whole passage gives back the guide's own bytes.
   claim if succeeds
@@ -154,7 +156,7 @@ pub fn cut(guide: [u8], start_ms: Int, end_ms: Int) -> Part fails Damaged | Inva
 
   whole = decode(guide)
   proof format.guide_can_be_written(guide, whole)
-  part_of(whole, timing.frames_between(whole, start_ms, end_ms))
+  cutting.part_of(whole, timing.frames_between(whole, start_ms, end_ms))
 }
 
 // Returns a guide to the frames in `start..end`, which may grow as `cut`'s do. Times drift if the
@@ -169,7 +171,7 @@ pub fn cut_frames(guide: [u8], start: Int, end: Int) -> Part fails Damaged | Inv
   }
 
   claim if succeeds {
-    has_frames(result, decode(guide), start, min(end, decode(guide).frame_count))
+    cutting.has_frames(result, decode(guide), start, min(end, decode(guide).frame_count))
   }
 
   // Asking for the whole passage gives back the guide's own bytes.
@@ -177,45 +179,8 @@ pub fn cut_frames(guide: [u8], start: Int, end: Int) -> Part fails Damaged | Inv
 
   whole = decode(guide)
   proof format.guide_can_be_written(guide, whole)
-  part_of(whole, timing.frames_within(whole, start, end))
-}
-
-fn part_of(whole: Outline, wanted: timing.Span) -> Part {
-  require wanted.end <= whole.frame_count
-  proved require format.can_write(whole)
-
-  claim decode(result.guide) returns shown and cutting.shows(shown, whole, result.start, result.end)
-  claim has_frames(result, whole, wanted.start, wanted.end)
-  claim every guide: List<u8> {
-    if format.is_guide(guide, whole) and wanted.start == 0 and wanted.end == whole.frame_count {
-      result.guide == guide
-    }
-  }
-
-  excerpt = cutting.excerpt_of(whole, wanted)
-  bytes = format.write(excerpt.outline)
-  prove every guide: List<u8> {
-    if format.is_guide(guide, whole) and excerpt.outline == whole { bytes == guide }
-  } by {
-    format.guide_is_unique(bytes, guide, whole)
-  }
-
-  Part { guide: bytes, start: excerpt.frames.start, end: excerpt.frames.end }
+  cutting.part_of(whole, timing.frames_within(whole, start, end))
 }
 
 // Returns the pitch that's nearest to a frequency, or none if that's outside Pitch's range.
 pub fn pitch_of(hertz: F64) -> Pitch? { track.pitch_of(hertz) }
-
-// Whether a part has every frame that overlaps a time, and others only where an edge has to move.
-spec fn has_frames_for(part: Part, whole: Outline, start_ms: Int, end_ms: Int) -> Bool {
-  start = start_ms * 1000 / whole.frame_micros
-  end = min((end_ms * 1000).ceil_div(whole.frame_micros), whole.frame_count)
-  has_frames(part, whole, start, end)
-}
-
-spec fn has_frames(part: Part, whole: Outline, start: Int, end: Int) -> Bool {
-  part.start <= start
-    and end <= part.end
-    and cutting.is_start_for(whole, start, part.start)
-    and cutting.is_end_for(whole, end, part.end)
-}

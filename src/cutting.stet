@@ -1,4 +1,4 @@
-// Cuts some frames out of an outline, as an outline of their own.
+// Cuts some frames out of an outline, as a guide of their own.
 
 part proofs/cutting
 
@@ -8,11 +8,37 @@ import ./segment { Frame, Segment }
 import ./timing { Span }
 import ./trimming { is_cut_from, is_end_in, are_consecutive, is_start_in, trimmed }
 
+// `guide` has the frames in `start..end` of the whole guide.
+pub data Part { guide: List<u8>, start: Frame, end: Frame } where start < end
+
+pub fn part_of(whole: Outline, wanted: Span) -> Part {
+  require wanted.end <= whole.frame_count
+  proved require can_write(whole)
+
+  claim format.read(result.guide) returns shown and shows(shown, whole, result.start, result.end)
+  claim has_frames(result, whole, wanted.start, wanted.end)
+  claim every guide: List<u8> {
+    if format.is_guide(guide, whole) and wanted.start == 0 and wanted.end == whole.frame_count {
+      result.guide == guide
+    }
+  }
+
+  excerpt = excerpt_of(whole, wanted)
+  bytes = format.write(excerpt.outline)
+  prove every guide: List<u8> {
+    if format.is_guide(guide, whole) and excerpt.outline == whole { bytes == guide }
+  } by {
+    format.guide_is_unique(bytes, guide, whole)
+  }
+
+  Part { guide: bytes, start: excerpt.frames.start, end: excerpt.frames.end }
+}
+
 // `outline` shows these `frames` of the whole, counted from 0.
-pub data Excerpt { outline: Outline, frames: Span }
+data Excerpt { outline: Outline, frames: Span }
 
 // Returns the wanted frames, and any others that it takes to show them truly.
-pub fn excerpt_of(whole: Outline, wanted: Span) -> Excerpt {
+fn excerpt_of(whole: Outline, wanted: Span) -> Excerpt {
   require wanted.end <= whole.frame_count
   proved require can_write(whole)
 
@@ -151,8 +177,22 @@ spec fn are_marks_in(kept: [Frame], marks: [Frame], start: Int, end: Int) -> Boo
     == marks.filter(mark => start <= mark <= end).map(mark => Int(mark))
 }
 
+// Whether a part has every frame that overlaps a time, and others only where an edge has to move.
+pub spec fn has_frames_for(part: Part, whole: Outline, start_ms: Int, end_ms: Int) -> Bool {
+  start = start_ms * 1000 / whole.frame_micros
+  end = min((end_ms * 1000).ceil_div(whole.frame_micros), whole.frame_count)
+  has_frames(part, whole, start, end)
+}
+
+pub spec fn has_frames(part: Part, whole: Outline, start: Int, end: Int) -> Bool {
+  part.start <= start
+    and end <= part.end
+    and is_start_for(whole, start, part.start)
+    and is_end_for(whole, end, part.end)
+}
+
 // Whether a part that's wanted from one frame may begin at `start`.
-pub spec fn is_start_for(whole: Outline, wanted: Int, start: Int) -> Bool {
+spec fn is_start_for(whole: Outline, wanted: Int, start: Int) -> Bool {
   every segment in whole.segments {
     if segment.start <= wanted < segment.end {
       is_trimmed_start(whole, if segment.shape is :gap { segment.start - 1 } else { wanted }, start)
@@ -161,7 +201,7 @@ pub spec fn is_start_for(whole: Outline, wanted: Int, start: Int) -> Bool {
 }
 
 // Whether a part that's wanted up to one frame may stop at `end`.
-pub spec fn is_end_for(whole: Outline, wanted: Int, end: Int) -> Bool {
+spec fn is_end_for(whole: Outline, wanted: Int, end: Int) -> Bool {
   every segment in whole.segments {
     if segment.start < wanted <= segment.end {
       is_trimmed_end(whole, if segment.shape is :gap { segment.end + 1 } else { wanted }, end)
