@@ -144,7 +144,7 @@ pub fn cut(guide: [u8], start_ms: Int, end_ms: Int) -> Part fails Damaged | Inva
   }
 
   claim if succeeds {
-    cutting.has_frames_for(result, decode(guide), start_ms, end_ms)
+    cutting.is_part_for_ms(result, decode(guide), start_ms, end_ms)
   }
 
   // Asking for the whole passage gives back the guide's own bytes.
@@ -156,7 +156,7 @@ pub fn cut(guide: [u8], start_ms: Int, end_ms: Int) -> Part fails Damaged | Inva
 
   whole = decode(guide)
   proof format.guide_can_be_written(guide, whole)
-  cutting.part_of(whole, timing.frames_between(whole, start_ms, end_ms))
+  cutting.part_of(whole, timing.span_from_ms(whole, start_ms, end_ms))
 }
 
 // Returns a guide to the frames in `start..end`, which may grow as `cut`'s do. Times drift if the
@@ -171,7 +171,7 @@ pub fn cut_frames(guide: [u8], start: Int, end: Int) -> Part fails Damaged | Inv
   }
 
   claim if succeeds {
-    cutting.has_frames(result, decode(guide), start, min(end, decode(guide).frame_count))
+    cutting.is_part_for_frames(result, decode(guide), start, min(end, decode(guide).frame_count))
   }
 
   // Asking for the whole passage gives back the guide's own bytes.
@@ -179,7 +179,7 @@ pub fn cut_frames(guide: [u8], start: Int, end: Int) -> Part fails Damaged | Inv
 
   whole = decode(guide)
   proof format.guide_can_be_written(guide, whole)
-  cutting.part_of(whole, timing.frames_within(whole, start, end))
+  cutting.part_of(whole, timing.span_from_frames(whole, start, end))
 }
 
 // Returns the pitch that's nearest to a frequency, or none if that's outside Pitch's range.

@@ -4,8 +4,7 @@ part proofs/cutting
 
 import ./format { can_write, step_for }
 import ./outline { Outline, are_marks, assemble, gaps_are_between_pieces, segments_are_in_order }
-import ./segment { Frame, Segment }
-import ./timing { Span }
+import ./segment { Frame, Segment, Span }
 import ./trimming { is_cut_from, is_end_in, are_consecutive, is_start_in, trimmed }
 
 // `guide` has the frames in `start..end` of the whole guide.
@@ -16,7 +15,7 @@ pub fn part_of(whole: Outline, wanted: Span) -> Part {
   proved require can_write(whole)
 
   claim format.read(result.guide) returns shown and shows(shown, whole, result.start, result.end)
-  claim has_frames(result, whole, wanted.start, wanted.end)
+  claim is_part_for_frames(result, whole, wanted.start, wanted.end)
   claim every guide: List<u8> {
     if format.is_guide(guide, whole) and wanted.start == 0 and wanted.end == whole.frame_count {
       result.guide == guide
@@ -177,14 +176,15 @@ spec fn are_marks_in(kept: [Frame], marks: [Frame], start: Int, end: Int) -> Boo
     == marks.filter(mark => start <= mark <= end).map(mark => Int(mark))
 }
 
-// Whether a part has every frame that overlaps a time, and others only where an edge has to move.
-pub spec fn has_frames_for(part: Part, whole: Outline, start_ms: Int, end_ms: Int) -> Bool {
+// Whether this is a part for the frames that overlap a time.
+pub spec fn is_part_for_ms(part: Part, whole: Outline, start_ms: Int, end_ms: Int) -> Bool {
   start = start_ms * 1000 / whole.frame_micros
   end = min((end_ms * 1000).ceil_div(whole.frame_micros), whole.frame_count)
-  has_frames(part, whole, start, end)
+  is_part_for_frames(part, whole, start, end)
 }
 
-pub spec fn has_frames(part: Part, whole: Outline, start: Int, end: Int) -> Bool {
+// Whether a part has every frame in `start..end`, and others only where an edge has to move.
+pub spec fn is_part_for_frames(part: Part, whole: Outline, start: Int, end: Int) -> Bool {
   part.start <= start
     and end <= part.end
     and is_start_for(whole, start, part.start)

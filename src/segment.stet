@@ -16,6 +16,9 @@ pub type Pitch = Int where 0 <= it <= max_pitch
 // A frame's number, or a count of frames.
 pub type Frame = Int where 0 <= it <= max_frames
 
+// The frames in `start..end`.
+pub data Span { start: Frame, end: Frame } where start < end
+
 // The time from one frame to the next, in microseconds.
 pub type FrameMicros = Int where 1 <= it <= 1_000_000
 

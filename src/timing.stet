@@ -3,10 +3,7 @@
 must not panic
 
 import ./outline { Outline }
-import ./segment { Frame }
-
-// The frames in `start..end`.
-pub data Span { start: Frame, end: Frame } where start < end
+import ./segment { Span }
 
 // Why a start and an end are refused, in milliseconds or in frames. `start_outside` is for a start
 // that's at or beyond the passage's end.
@@ -22,7 +19,8 @@ InvalidTimes is Shown {
   }
 }
 
-pub fn frames_between(outline: Outline, start_ms: Int, end_ms: Int) -> Span fails InvalidTimes {
+// Returns the passage's frames that overlap a time.
+pub fn span_from_ms(outline: Outline, start_ms: Int, end_ms: Int) -> Span fails InvalidTimes {
   spec passage_micros = outline.frame_count * outline.frame_micros
 
   claim if start_ms < 0 {
@@ -51,7 +49,8 @@ pub fn frames_between(outline: Outline, start_ms: Int, end_ms: Int) -> Span fail
   Span { start, end: (end_ms * 1000).ceil_div(outline.frame_micros) }
 }
 
-pub fn frames_within(outline: Outline, start: Int, end: Int) -> Span fails InvalidTimes {
+// Returns the passage's frames in `start..end`.
+pub fn span_from_frames(outline: Outline, start: Int, end: Int) -> Span fails InvalidTimes {
   claim if start < 0 {
     fails :negative_start
   } else if start >= end {

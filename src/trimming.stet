@@ -6,8 +6,7 @@
 import ./candidates { max_piece_frames }
 import ./division
 import ./format { Step, is_storable }
-import ./segment { FrameMicros, Glide, Segment, Shape, Waver }
-import ./timing { Span }
+import ./segment { FrameMicros, Glide, Segment, Shape, Span, Waver }
 
 // Returns segments that the format can store, and that have at least the wanted frames.
 pub fn trimmed(
@@ -156,4 +155,8 @@ pub spec fn is_end_in(segment: Segment, wanted: Int, end: Int, step: Step) -> Bo
     or (segment.shape is :glide(_) and may_grow(segment, step) and wanted < end <= segment.end)
 }
 
+// Whether a part may keep more of this piece than was asked for. A step is one cent at a tolerance
+// of 0 or 1. Every pitch can then be stored, so the wanted frames are divided afresh and nothing
+// grows. The exception is a piece of over 1,024 frames, which is longer than `encode` writes, and
+// could take too long to divide.
 spec fn may_grow(piece: Segment, step: Step) -> Bool { step > 1 or piece.end - piece.start > 1024 }

@@ -91,7 +91,7 @@ pub proof fn frames_are_true_to_the_teacher(
 pub proof fn both_cuts_agree(guide: [u8], start_ms: Int, end_ms: Int) {
   require cut(guide, start_ms, end_ms) succeeds
 
-  spec wanted = timing.frames_between(decode(guide), start_ms, end_ms)
+  spec wanted = timing.span_from_ms(decode(guide), start_ms, end_ms)
 
   claim cut_frames(guide, wanted.start, wanted.end) returns part
     and part == cut(guide, start_ms, end_ms)
