@@ -38,55 +38,6 @@ pub proof fn names_are_obeyed(measured: Track, tolerance: Tolerance, breathing: 
   claim every frame, pitch in measured.pitches { pitch is none or not received.is_breath_at(frame) }
 }
 
-// Whatever times a guide is cut at, a student is never shown a wrong pitch, or told to breathe
-// where the teacher sang or named a gap.
-pub proof fn part_is_true_to_the_teacher(
-  measured: Track,
-  tolerance: Tolerance,
-  breathing: Breathing,
-  start_ms: Int,
-  end_ms: Int,
-) {
-  require encode(measured, tolerance, breathing) succeeds
-  require cut(encode(measured, tolerance, breathing), start_ms, end_ms) succeeds
-
-  spec part = cut(encode(measured, tolerance, breathing), start_ms, end_ms)
-  spec received = decode(part.guide)
-
-  claim keeps_pitches(received, measured.pitches[part.start..part.end], tolerance)
-  claim every frame in part.start..part.end {
-    if received.is_breath_at(frame - part.start) {
-      measured.pitches[frame] is none and not breathing.gaps.has(frame)
-    }
-  }
-
-  names_are_obeyed(measured, tolerance, breathing)
-}
-
-// Nor if it's cut by frames.
-pub proof fn frames_are_true_to_the_teacher(
-  measured: Track,
-  tolerance: Tolerance,
-  breathing: Breathing,
-  start: Int,
-  end: Int,
-) {
-  require encode(measured, tolerance, breathing) succeeds
-  require cut_frames(encode(measured, tolerance, breathing), start, end) succeeds
-
-  spec part = cut_frames(encode(measured, tolerance, breathing), start, end)
-  spec received = decode(part.guide)
-
-  claim keeps_pitches(received, measured.pitches[part.start..part.end], tolerance)
-  claim every frame in part.start..part.end {
-    if received.is_breath_at(frame - part.start) {
-      measured.pitches[frame] is none and not breathing.gaps.has(frame)
-    }
-  }
-
-  names_are_obeyed(measured, tolerance, breathing)
-}
-
 // A cut by time gives the very same part as a cut by the frames that overlap that time.
 pub proof fn both_cuts_agree(guide: [u8], start_ms: Int, end_ms: Int) {
   require cut(guide, start_ms, end_ms) succeeds
@@ -95,4 +46,33 @@ pub proof fn both_cuts_agree(guide: [u8], start_ms: Int, end_ms: Int) {
 
   claim cut_frames(guide, wanted.start, wanted.end) returns part
     and part == cut(guide, start_ms, end_ms)
+}
+
+// However a guide is cut, a student is never shown a wrong pitch, or told to breathe where the
+// teacher sang or named a gap. `start` and `end` may be frames or milliseconds.
+pub proof fn part_is_true_to_the_teacher(
+  measured: Track,
+  tolerance: Tolerance,
+  breathing: Breathing,
+  start: Int,
+  end: Int,
+  part: Part,
+) {
+  require encode(measured, tolerance, breathing) succeeds
+
+  spec guide = encode(measured, tolerance, breathing)
+
+  require (cut_frames(guide, start, end) returns by_frames and part == by_frames)
+    or (cut(guide, start, end) returns by_time and part == by_time)
+
+  spec received = decode(part.guide)
+
+  claim keeps_pitches(received, measured.pitches[part.start..part.end], tolerance)
+  claim every frame in part.start..part.end {
+    if received.is_breath_at(frame - part.start) {
+      measured.pitches[frame] is none and not breathing.gaps.has(frame)
+    }
+  }
+
+  names_are_obeyed(measured, tolerance, breathing)
 }
