@@ -1,6 +1,9 @@
 // Stores a voice's pitch contour as holds, glides and wavers, small enough to send to students as a
 // practice guide. `encode` turns a measured track into bytes, and `decode` turns those into an
-// outline. `cut` and `cut_frames` make a guide to just some of a passage.
+// outline. `cut` and `cut_frames` make a guide to just some of a passage, and `pitch_of` turns a
+// frequency into a pitch. An app's other calls are methods of Track, Outline and View.
+//
+// A function's claims, at the top of its body, are what it's proved to do.
 
 pub module
 
@@ -66,6 +69,8 @@ pub fn encode(
 ) -> List<u8> fails InvalidTrack {
   claim never panics
   claim terminates
+
+  // It refuses a track that's too long, a mark outside it and a misnamed frame, and nothing else.
   claim fails
     == (measured.pitches.size > 1 << 32
       or measured.marks.size > 1 << 32
@@ -75,8 +80,11 @@ pub fn encode(
     breathing.is_first_misnamed(frame, problem, measured.pitches)
   }
 
+  // The guide has the teacher's pitches, silences and marks, and the breaths that were chosen.
   claim if succeeds { is_faithful(decode(result), measured, tolerance) }
   claim if succeeds { keeps_breaths(decode(result).segments, measured, breathing) }
+
+  // Its pieces are candidates, and no other choice of them takes fewer bits.
   claim if succeeds { is_made_of_candidates(decode(result), measured, tolerance) }
   claim if succeeds {
     every other: Outline {
@@ -121,6 +129,8 @@ pub fn decode(guide: [u8]) -> Outline fails Damaged {
   claim never panics
   claim terminates
   claim if succeeds { result.segments.size + result.marks.size <= 2 * guide.size }
+
+  // It accepts exactly the bytes that src/layout.stet describes.
   claim if succeeds { format.is_guide(guide, result) }
   claim every written: Outline {
     if format.is_guide(guide, written) { succeeds and result == written }
@@ -134,15 +144,20 @@ pub fn decode(guide: [u8]) -> Outline fails Damaged {
 pub fn cut(guide: [u8], start_ms: Int, end_ms: Int) -> Part fails Damaged | InvalidTimes {
   claim never panics
   claim terminates
+
+  // It refuses only a damaged guide, and a start that's outside the passage or not before the end.
   claim succeeds
     == (decode(guide) returns passage
       and 0 <= start_ms < end_ms
       and start_ms * 1000 < passage.frame_count * passage.frame_micros)
+
+  // The part opens, and shows just what the whole guide does at its frames.
   claim if succeeds {
     decode(result.guide) returns shown
       and cutting.shows(shown, decode(guide), result.start, result.end)
   }
 
+  // It has every frame that overlaps the time, and others only where an edge has to move.
   claim if succeeds {
     cutting.is_part_for_ms(result, decode(guide), start_ms, end_ms)
   }
@@ -164,12 +179,17 @@ pub fn cut(guide: [u8], start_ms: Int, end_ms: Int) -> Part fails Damaged | Inva
 pub fn cut_frames(guide: [u8], start: Int, end: Int) -> Part fails Damaged | InvalidTimes {
   claim never panics
   claim terminates
+
+  // It refuses only a damaged guide, and a start that's outside the passage or not before the end.
   claim succeeds == (decode(guide) returns passage and 0 <= start < min(end, passage.frame_count))
+
+  // The part opens, and shows just what the whole guide does at its frames.
   claim if succeeds {
     decode(result.guide) returns shown
       and cutting.shows(shown, decode(guide), result.start, result.end)
   }
 
+  // It has every frame that was asked for, and others only where an edge has to move.
   claim if succeeds {
     cutting.is_part_for_frames(result, decode(guide), start, min(end, decode(guide).frame_count))
   }
