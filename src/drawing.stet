@@ -4,7 +4,7 @@
 
 must not panic
 
-part proofs/drawing
+part proofs/drawing, theorems/drawing
 
 import ./outline {
   Outline, Stretch, are_moved, range_has_its_pitch, is_moved, is_transposition,
@@ -85,105 +85,8 @@ pub fn View.of_stretch(stretch: Stretch, width: Pixels, height: Pixels) -> View 
   }
 }
 
-// A student who practices a stretch sees all of its melody, and is never told to breathe in it.
-pub proof fn stretch_fits_its_view(
-  outline: Outline,
-  stretch: Stretch,
-  width: Pixels,
-  height: Pixels,
-) {
-  require outline.is_stretch(stretch)
-
-  spec view = View.of_stretch(stretch, width, height)
-
-  claim view.draw(outline).breaths.is_empty()
-  claim every frame in stretch.start..stretch.end {
-    if outline.pitch_at(frame) is some(pitch) { 0 <= view.y(pitch) < height }
-  }
-
-  prove every segment in outline.segments {
-    not (view.overlaps(segment) and segment.shape is :breath)
-  } by {
-    prove if view.overlaps(segment) and segment.shape is :breath {
-      outline.is_breath_at(max(segment.start, stretch.start))
-    }
-  }
-
-  prove every frame in stretch.start..stretch.end {
-    if outline.pitch_at(frame) is some(pitch) { stretch.range.has(pitch) }
-  } by {
-    range_has_its_pitch(outline, stretch, frame)
-  }
-}
-
-// A stretch shows the marks from just after the very end of the one before, up to its own very end.
-pub proof fn stretch_shows_its_marks(outline: Outline, i: Size, width: Pixels, height: Pixels) {
-  spec stretches = outline.stretches()
-
-  require i < stretches.size
-
-  spec view = View.of_stretch(stretches[i], width, height)
-  spec first = if i == 0 { 0 } else { stretches[i - 1].end + 1 }
-
-  claim view.are_columns_of(
-    view.draw(outline).marks,
-    outline.marks.filter(mark => first <= mark <= stretches[i].end),
-  )
-
-  lead_in_follows_the_stretch_before(outline, i, view.first_mark_frame(outline))
-}
-
-// A student who practices the first few stretches, or all of them, sees as many marks as the
-// teacher made up to there.
-pub proof fn no_mark_is_lost(outline: Outline, count: Size, width: Pixels, height: Pixels) {
-  spec stretches = outline.stretches()
-
-  require 0 < count <= stretches.size
-  decreases count
-
-  claim stretches[..count].sum(
-    stretch => View.of_stretch(stretch, width, height).draw(outline).marks.size
-  ) == outline.marks.count(mark => mark <= stretches[count - 1].end)
-
-  stretch_shows_its_marks(outline, count - 1, width, height)
-  if count > 1 {
-    no_mark_is_lost(outline, count - 1, width, height)
-    counts_add_up(outline.marks, stretches[count - 2].end, stretches[count - 1].end)
-  }
-}
-
-// Returns the column at which a frame begins.
-pub fn View.x(self, frame: Frame) -> Int {
-  claim if @start <= frame < @end { 0 <= result < @width }
-  claim result * (@end - @start) <= (frame - @start) * @width < (result + 1) * (@end - @start)
-
-  @axis().x(frame)
-}
-
-fn View.axis(self) -> Axis { Axis { start: @start, end: @end, width: @width } }
-
-// Returns the row of a pitch. One that's beyond the margin is off the picture, for the canvas to
-// clip.
-pub fn View.y(self, pitch: Pitch) -> Int {
-  claim (0 <= result < @height) == (@range.low - @margin <= pitch <= @range.high + @margin)
-
-  // Each cent gets an equal share of the height, and is drawn at the middle of it.
-  spec halves = 2 * ((@range.high + @margin) - (@range.low - @margin) + 1)
-  spec halves_above = 2 * (@range.high + @margin - pitch) + 1
-
-  claim result * halves <= halves_above * @height < (result + 1) * halves
-
-  cents = @range.high - @range.low + 2 * @margin + 1
-  ((2 * (@range.high + @margin - pitch) + 1) * @height).floor_div(2 * cents)
-}
-
-// A rise in the voice is never drawn as a fall.
-pub proof fn higher_is_never_lower(view: View, lower: Pitch, higher: Pitch) {
-  require lower <= higher
-
-  claim view.y(higher) <= view.y(lower)
-}
-
+// Returns a stroke for each piece in view, a band for each breath, a bridge for each gap and a
+// column for each mark.
 pub fn View.draw(self, outline: Outline) -> Picture {
   claim never panics
   claim terminates
@@ -224,77 +127,6 @@ pub fn View.draw(self, outline: Outline) -> Picture {
     bridges,
     marks: @mark_columns(@first_mark_frame(outline), outline.marks),
   }
-}
-
-// A student sees the same picture in every vocal range, at any size, scroll and zoom.
-pub proof fn picture_is_the_same(
-  outline: Outline,
-  cents: Int,
-  width: Pixels,
-  height: Pixels,
-  start: Frame,
-  end: Frame,
-) {
-  require start < end, outline.transposed(cents) succeeds
-
-  spec moved = outline.transposed(cents)
-  spec view = View { ..View.of(outline, width, height), start, end }
-  spec moved_view = View { ..View.of(moved, width, height), start, end }
-
-  claim is_same_picture(moved_view.draw(moved), view.draw(outline))
-
-  moved_picture_is_the_same(Move { view, outline, moved_view, moved, cents })
-}
-
-// So does a student who fits one stretch on the screen.
-pub proof fn stretch_is_the_same(
-  outline: Outline,
-  cents: Int,
-  frame: Int,
-  width: Pixels,
-  height: Pixels,
-) {
-  require outline.transposed(cents) succeeds
-
-  spec moved = outline.transposed(cents)
-
-  claim (moved.stretch_at(frame) is none) == (outline.stretch_at(frame) is none)
-  claim if outline.stretch_at(frame) is some(before) and moved.stretch_at(frame) is some(after) {
-    after.start == before.start
-      and after.end == before.end
-      and is_moved_range(after.range, before.range, cents)
-      and is_same_picture(
-        View.of_stretch(after, width, height).draw(moved),
-        View.of_stretch(before, width, height).draw(outline),
-      )
-  }
-
-  stretch_is_moved(moved, outline, cents, frame)
-  if outline.stretch_at(frame) is some(before) and moved.stretch_at(frame) is some(after) {
-    view = View.of_stretch(before, width, height)
-    moved_view = View.of_stretch(after, width, height)
-    moved_picture_is_the_same(Move { view, outline, moved_view, moved, cents })
-  }
-}
-
-spec fn is_same_picture(after: Picture, before: Picture) -> Bool {
-  after.strokes.size == before.strokes.size
-    and (every i in 0..before.strokes.size { after.strokes[i].points == before.strokes[i].points })
-    and after.breaths == before.breaths
-    and after.bridges == before.bridges
-    and after.marks == before.marks
-}
-
-fn View.point(self, frame: Frame, pitch: Pitch) -> Point { Point { x: @x(frame), y: @y(pitch) } }
-
-fn View.bridge(self, gap: Segment, outline: Outline) -> Bridge {
-  proved require outline.segments.has(gap), gap.shape is :gap
-
-  claim @is_bridge_of(result, gap, outline)
-
-  before = outline.pitch_at(gap.start - 1) else panic("a gap comes after a piece")
-  after = outline.pitch_at(gap.end) else panic("a gap comes before a piece")
-  Bridge { from: @point(gap.start - 1, before), to: @point(gap.end, after) }
 }
 
 // `start..end` has the piece's frames that are in view.
@@ -341,6 +173,16 @@ fn View.trace_piece(
   points
 }
 
+fn View.bridge(self, gap: Segment, outline: Outline) -> Bridge {
+  proved require outline.segments.has(gap), gap.shape is :gap
+
+  claim @is_bridge_of(result, gap, outline)
+
+  before = outline.pitch_at(gap.start - 1) else panic("a gap comes after a piece")
+  after = outline.pitch_at(gap.end) else panic("a gap comes before a piece")
+  Bridge { from: @point(gap.start - 1, before), to: @point(gap.end, after) }
+}
+
 // Returns the earliest frame whose marks are shown.
 fn View.first_mark_frame(self, outline: Outline) -> Frame {
   claim if @stretch_start == @start { outline.is_lead_in(result, @start) } else { result == @start }
@@ -355,6 +197,33 @@ fn View.mark_columns(self, first: Frame, marks: [Frame]) -> List<Int> {
 
   marks.filter(mark => first <= mark <= @end).map(mark => @x(mark).clamp(0, @width - 1))
 }
+
+fn View.point(self, frame: Frame, pitch: Pitch) -> Point { Point { x: @x(frame), y: @y(pitch) } }
+
+// Returns the column at which a frame begins.
+pub fn View.x(self, frame: Frame) -> Int {
+  claim if @start <= frame < @end { 0 <= result < @width }
+  claim result * (@end - @start) <= (frame - @start) * @width < (result + 1) * (@end - @start)
+
+  @axis().x(frame)
+}
+
+// Returns the row of a pitch. One that's beyond the margin is off the picture, for the canvas to
+// clip.
+pub fn View.y(self, pitch: Pitch) -> Int {
+  claim (0 <= result < @height) == (@range.low - @margin <= pitch <= @range.high + @margin)
+
+  // Each cent gets an equal share of the height, and is drawn at the middle of it.
+  spec halves = 2 * ((@range.high + @margin) - (@range.low - @margin) + 1)
+  spec halves_above = 2 * (@range.high + @margin - pitch) + 1
+
+  claim result * halves <= halves_above * @height < (result + 1) * halves
+
+  cents = @range.high - @range.low + 2 * @margin + 1
+  ((2 * (@range.high + @margin - pitch) + 1) * @height).floor_div(2 * cents)
+}
+
+fn View.axis(self) -> Axis { Axis { start: @start, end: @end, width: @width } }
 
 // ## What a picture has to show
 

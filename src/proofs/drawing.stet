@@ -1,6 +1,9 @@
-// Why a waver's line misses no rise or fall, and why a transposed outline has the same picture.
+// Why a waver's line misses no rise or fall, why the stretches' marks add up to the passage's, and
+// why a transposed outline has the same picture.
 
 part of drawing
+
+// ## Wavers
 
 proof fn waver_is_drawn_truly(
   view: View,
@@ -73,6 +76,18 @@ proof fn frame_is_reached(
     }
   }
 }
+
+// ## Marks
+
+proof fn counts_add_up(marks: [Frame], earlier: Int, later: Int) {
+  require earlier <= later
+
+  claim marks.count(mark => mark <= earlier)
+      + marks.filter(mark => earlier + 1 <= mark <= later).size
+    == marks.count(mark => mark <= later)
+}
+
+// ## Vocal ranges
 
 // An outline in a view, and both of them moved by the same number of cents.
 spec data Move { view: View, outline: Outline, moved_view: View, moved: Outline, cents: Int }
@@ -212,12 +227,4 @@ proof fn bridges_are_the_same(
   prove move.view.is_at(before.to, gap.end, move.outline)
 
   places_are_the_same(move)
-}
-
-proof fn counts_add_up(marks: [Frame], earlier: Int, later: Int) {
-  require earlier <= later
-
-  claim marks.count(mark => mark <= earlier)
-      + marks.filter(mark => earlier + 1 <= mark <= later).size
-    == marks.count(mark => mark <= later)
 }
