@@ -7,8 +7,8 @@ must not panic
 part proofs/drawing, theorems/drawing
 
 import ./outline {
-  Outline, Stretch, are_moved, range_has_its_pitch, is_moved, is_transposition,
-  lead_in_follows_the_stretch_before, lead_in_stays, segments_are_in_order, stretch_is_moved,
+  Outline, Stretch, are_moved, range_has_its_pitch, is_moved, is_transposition, early_marks_stay,
+  early_marks_follow_the_stretch_before, segments_are_in_order, stretch_is_moved,
 }
 import ./sampling { Axis, Pixels }
 import ./segment {
@@ -20,7 +20,7 @@ import ./segment {
 // margin past the ends of Pitch's range.
 //
 // A view of a stretch has its `stretch_start`. Unless it's scrolled away from there, its first
-// column also has the marks in the breath before.
+// column also has the stretch's early marks, which `Outline.stretch_marks` explains.
 pub data View {
   start: Frame,
   end: Frame,
@@ -93,7 +93,7 @@ pub fn View.draw(self, outline: Outline) -> Picture {
   claim @are_strokes_of(result.strokes, @pieces_in(outline.segments), outline)
   claim @are_bands_of(result.breaths, @breaths_in(outline.segments))
   claim @are_bridges_of(result.bridges, @gaps_in(outline.segments), outline)
-  claim @are_columns_of(result.marks, @marks_from(@first_mark_frame(outline), outline.marks))
+  claim @are_columns_of(result.marks, @marks_in(outline))
 
   // A few bytes can describe a waver of billions of frames, which mustn't fill a phone's memory.
   claim every stroke in result.strokes { stroke.points.size <= 2 * @width + 3 }
@@ -121,12 +121,7 @@ pub fn View.draw(self, outline: Outline) -> Picture {
     }
   }
 
-  Picture {
-    strokes,
-    breaths,
-    bridges,
-    marks: @mark_columns(@first_mark_frame(outline), outline.marks),
-  }
+  Picture { strokes, breaths, bridges, marks: @mark_columns(outline) }
 }
 
 // `start..end` has the piece's frames that are in view.
@@ -183,19 +178,24 @@ fn View.bridge(self, gap: Segment, outline: Outline) -> Bridge {
   Bridge { from: @point(gap.start - 1, before), to: @point(gap.end, after) }
 }
 
-// Returns the earliest frame whose marks are shown.
-fn View.first_mark_frame(self, outline: Outline) -> Frame {
-  claim if @stretch_start == @start { outline.is_lead_in(result, @start) } else { result == @start }
+fn View.mark_columns(self, outline: Outline) -> List<Int> {
+  claim @are_columns_of(result, @marks_in(outline))
 
-  if @stretch_start == @start { outline.lead_in_to(@start) } else { @start }
+  marks = if @stretch_start == @start {
+    outline.stretch_marks(@start, @end)
+  } else {
+    outline.marks.filter(mark => @start <= mark <= @end)
+  }
+
+  marks.map(mark => @mark_column(mark))
 }
 
-// A mark before the view is drawn in the first column. One at its end is drawn in the last, so that
-// a mark at the end of a passage is seen.
-fn View.mark_columns(self, first: Frame, marks: [Frame]) -> List<Int> {
-  claim @are_columns_of(result, @marks_from(first, marks))
-
-  marks.filter(mark => first <= mark <= @end).map(mark => @x(mark).clamp(0, @width - 1))
+// An early mark is drawn in the first column. One at the view's very end is drawn in the last, so
+// that a mark at the end of a passage is seen.
+fn View.mark_column(self, mark: Frame) -> Int {
+  if mark < @start { return 0 }
+  if mark == @end { return @width - 1 }
+  @x(mark)
 }
 
 fn View.point(self, frame: Frame, pitch: Pitch) -> Point { Point { x: @x(frame), y: @y(pitch) } }
@@ -239,8 +239,12 @@ spec fn View.gaps_in(self, segments: [Segment]) -> [Segment] {
   segments.filter(segment => @overlaps(segment) and segment.shape is :gap)
 }
 
-spec fn View.marks_from(self, first: Int, marks: [Frame]) -> [Frame] {
-  marks.filter(mark => first <= mark <= @end)
+spec fn View.marks_in(self, outline: Outline) -> [Frame] {
+  outline.marks.filter(mark => @shows_mark(mark, outline))
+}
+
+spec fn View.shows_mark(self, mark: Frame, outline: Outline) -> Bool {
+  @start <= mark <= @end or (@stretch_start == @start and outline.is_early_mark(mark, @start))
 }
 
 spec fn View.overlaps(self, segment: Segment) -> Bool {

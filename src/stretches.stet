@@ -60,22 +60,40 @@ fn Outline.stretch_around(self, i: Size) -> Stretch {
   stretch
 }
 
-// Returns the first frame of the lead-in to a stretch that begins at `start`. That's the breath
-// before it, less the frame at the very end of an earlier stretch, which has the marks there.
-pub fn Outline.lead_in_to(self, start: Frame) -> Frame {
+// Returns the marks of the stretch that begins at `start`, up to and including any at `end`.
+//
+// A teacher often taps a phrase's mark while breathing in. So a stretch also has the marks in the
+// breath before it, which are called its early marks. The exception is a mark on the breath's first
+// frame, when that's the very end of the previous stretch. It belongs to that stretch alone.
+internal fn Outline.stretch_marks(self, start: Frame, end: Frame) -> List<Frame> {
   claim terminates
-  claim @is_lead_in(result, start)
+  claim result == @marks.filter(mark => start <= mark <= end or @is_early_mark(mark, start))
 
-  // A guide may have several breaths that touch.
-  var breath_start = start
-  while @find_segment(breath_start - 1) is some(i) and @segments[i].shape is :breath {
-    invariant breath_start <= start, every frame in breath_start..start { @is_breath_at(frame) }
+  breath_start = @start_of_breath_before(start)
+  is_first_stretch = breath_start == 0
+  @marks.filter(mark => if mark < start {
+    mark > breath_start or is_first_stretch
+  } else {
+    mark <= end
+  })
+}
 
-    breath_start = @segments[i].start
+// Returns the first frame of the breath that ends at `end`, or `end` itself if there's none. A
+// guide may have several breaths that touch, and here they count as one.
+fn Outline.start_of_breath_before(self, end: Frame) -> Frame {
+  claim terminates
+  claim result <= end, not @is_breath_at(result - 1)
+  claim every frame in result..end { @is_breath_at(frame) }
+
+  var start = end
+  while @find_segment(start - 1) is some(i) and @segments[i].shape is :breath {
+    invariant start <= end, every frame in start..end { @is_breath_at(frame) }
+
+    start = @segments[i].start
   }
 
   proof segments_are_in_order(@segments, @frame_count)
-  if breath_start == 0 { 0 } else { min(breath_start + 1, start) }
+  start
 }
 
 // What's found at a frame is the stretch that's listed there.
@@ -105,14 +123,10 @@ pub spec fn Outline.is_stretch(self, stretch: Stretch) -> Bool {
     and is_range_of(stretch.range, @segments.filter(segment => stretch.holds(segment)))
 }
 
-// Whether `first..start` has just the frames whose marks lead into `start`.
-pub spec fn Outline.is_lead_in(self, first: Int, start: Int) -> Bool {
-  0 <= first <= start and every mark in 0..start { (first <= mark) == @leads_into(mark, start) }
-}
-
-// There's only breath from the mark to `start`, and no stretch ends at the mark.
-pub spec fn Outline.leads_into(self, mark: Int, start: Int) -> Bool {
-  every frame in max(mark - 1, 0)..start { @is_breath_at(frame) }
+// Whether there's only breath from a mark to a later `start`, and no stretch ends at the mark.
+pub spec fn Outline.is_early_mark(self, mark: Int, start: Int) -> Bool {
+  ends_a_stretch = mark > 0 and not @is_breath_at(mark - 1)
+  mark < start and not ends_a_stretch and every frame in mark..start { @is_breath_at(frame) }
 }
 
 spec fn are_apart(stretches: [Stretch]) -> Bool {

@@ -110,7 +110,7 @@ proof fn moved_picture_is_the_same(move: Move) {
   claim is_same_picture(after, before)
 
   shown_are_moved(move, move.moved.segments, move.outline.segments, move.outline.frame_micros)
-  lead_in_stays(move.moved, move.outline, move.cents, move.view.start)
+  shown_marks_stay(move, move.outline.marks)
   prove after.marks == before.marks
   prove after.breaths == before.breaths
   prove every i in 0..before.bridges.size { after.bridges[i] == before.bridges[i] } by {
@@ -157,6 +157,19 @@ proof fn shown_are_moved(move: Move, after: [Segment], before: [Segment], micros
 
   last = before.size - 1
   if last >= 0 { shown_are_moved(move, after[..last], before[..last], micros) }
+}
+
+// They show the same marks too.
+proof fn shown_marks_stay(move: Move, marks: [Frame]) {
+  require move.moved_view == View { ..move.view, range: move.moved_view.range }
+  require is_transposition(move.moved, move.outline, move.cents)
+  decreases marks.size
+
+  claim marks.filter(mark => move.moved_view.shows_mark(mark, move.moved))
+    == marks.filter(mark => move.view.shows_mark(mark, move.outline))
+
+  early_marks_stay(move.moved, move.outline, move.cents, move.view.start)
+  if marks.size > 0 { shown_marks_stay(move, marks[..marks.size - 1]) }
 }
 
 proof fn traces_are_the_same(

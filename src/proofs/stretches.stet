@@ -1,4 +1,5 @@
-// Why the segments between two breaths are a stretch, in any vocal range.
+// Why the segments between two breaths are a stretch, why its range has all of its pitches, which
+// marks are early for it, and why it's the same in any vocal range.
 
 part of outline
 
@@ -19,6 +20,36 @@ proof fn segments_are_a_stretch(outline: Outline, first: Size, end: Size, stretc
   prove every frame in stretch.start..stretch.end { not outline.is_breath_at(frame) }
   prove is_range_of(stretch.range, segments.filter(segment => stretch.holds(segment)))
 }
+
+pub proof fn range_has_its_pitch(outline: Outline, stretch: Stretch, frame: Int) {
+  require outline.is_stretch(stretch), stretch.has(frame)
+
+  claim if outline.pitch_at(frame) is some(pitch) { stretch.range.has(pitch) }
+
+  segments_are_in_order(outline.segments, outline.frame_count)
+  if outline.find_segment(frame) is some(i) {
+    // A segment that began before the stretch would be the breath that's there.
+    prove if stretch.start > 0 and outline.segments[i].start < stretch.start {
+      outline.segments[i].shape is :breath
+    }
+  }
+}
+
+// There's only breath between one stretch and the next, and before the first.
+pub proof fn early_marks_follow_the_stretch_before(outline: Outline, i: Size) {
+  spec stretches = outline.stretches()
+
+  require i < stretches.size
+
+  claim every mark: Frame {
+    outline.is_early_mark(mark, stretches[i].start)
+      == (mark < stretches[i].start and (i == 0 or mark > stretches[i - 1].end))
+  }
+
+  if i > 0 { prove not outline.is_breath_at(stretches[i - 1].end - 1) }
+}
+
+// ## Vocal ranges
 
 // The breaths stay where they were, and so a stretch does.
 pub proof fn stretch_is_moved(moved: Outline, original: Outline, cents: Int, frame: Int) {
@@ -44,6 +75,16 @@ proof fn breaths_stay(moved: Outline, original: Outline, cents: Int) {
   claim every frame: Int { moved.is_breath_at(frame) == original.is_breath_at(frame) }
 }
 
+pub proof fn early_marks_stay(moved: Outline, original: Outline, cents: Int, start: Frame) {
+  require is_transposition(moved, original, cents)
+
+  claim every mark: Frame {
+    moved.is_early_mark(mark, start) == original.is_early_mark(mark, start)
+  }
+
+  breaths_stay(moved, original, cents)
+}
+
 proof fn range_is_moved(
   moved: [Segment],
   original: [Segment],
@@ -61,37 +102,4 @@ proof fn range_is_moved(
   require is_range_of(before.range, original.filter(segment => before.holds(segment)))
 
   claim is_moved_range(after.range, before.range, cents)
-}
-
-pub proof fn range_has_its_pitch(outline: Outline, stretch: Stretch, frame: Int) {
-  require outline.is_stretch(stretch), stretch.has(frame)
-
-  claim if outline.pitch_at(frame) is some(pitch) { stretch.range.has(pitch) }
-
-  segments_are_in_order(outline.segments, outline.frame_count)
-  if outline.find_segment(frame) is some(i) {
-    // A segment that began before the stretch would be the breath that's there.
-    prove if stretch.start > 0 and outline.segments[i].start < stretch.start {
-      outline.segments[i].shape is :breath
-    }
-  }
-}
-
-// There's only breath between one stretch and the next, and before the first.
-pub proof fn lead_in_follows_the_stretch_before(outline: Outline, i: Size, first: Int) {
-  spec stretches = outline.stretches()
-
-  require i < stretches.size, outline.is_lead_in(first, stretches[i].start)
-
-  claim first == if i == 0 { 0 } else { stretches[i - 1].end + 1 }
-
-  if i > 0 { prove not outline.is_breath_at(stretches[i - 1].end - 1) }
-}
-
-pub proof fn lead_in_stays(moved: Outline, original: Outline, cents: Int, start: Frame) {
-  require is_transposition(moved, original, cents)
-
-  claim moved.lead_in_to(start) == original.lead_in_to(start)
-
-  breaths_stay(moved, original, cents)
 }

@@ -59,7 +59,7 @@ pub proof fn stretch_shows_its_marks(outline: Outline, i: Size, width: Pixels, h
     outline.marks.filter(mark => first <= mark <= stretches[i].end),
   )
 
-  lead_in_follows_the_stretch_before(outline, i, view.first_mark_frame(outline))
+  early_marks_follow_the_stretch_before(outline, i)
 }
 
 // A student who practices the first few stretches, or all of them, sees as many marks as the
