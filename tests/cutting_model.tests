@@ -1,5 +1,6 @@
-// Compares both cuts with a slow, plain search for a part's frames, written from NOTES.md. It takes
-// its curves from the model, and only the whole guide's outline from the package.
+// Compares both cuts with a slow, plain search for a part's frames, written from README.md and
+// NOTES.md. It takes its curves from the model, and only the whole guide's outline from the
+// package.
 
 import melody { Breathing, Glide, Outline, Part, Pitch, Segment, Shape, Track, Waver }
 import random { Rng }
