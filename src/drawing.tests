@@ -1,6 +1,7 @@
 import random
 import ./outline { assemble }
 import ./segment { Glide, Phase, Rate, Waver, max_frames }
+import ../tests/helpers { lines, outline_of }
 
 const vibrato = Waver { center: 5050, depth: 40, rate: 20, phase: 0 }
 
@@ -25,21 +26,19 @@ const whole = View {
   height: 101,
 }
 
-fn pairs(stroke: Stroke) -> List<(Int, Int)> { stroke.points.map(point => (point.x, point.y)) }
-
 test "pieces are joined, except across a breath" {
   picture = whole.draw(tune())
   expect picture.strokes.size == 3
-  expect pairs(picture.strokes[0]) == [(0, 100), (30, 100), (40, 80)]
-  expect pairs(picture.strokes[1]) == [(40, 80), (80, 0)]
-  expect pairs(picture.strokes[2])[..4] == [(100, 50), (110, 22), (120, 10), (130, 22)]
+  expect lines(picture)[0] == [(0, 100), (30, 100), (40, 80)]
+  expect lines(picture)[1] == [(40, 80), (80, 0)]
+  expect lines(picture)[2][..4] == [(100, 50), (110, 22), (120, 10), (130, 22)]
   expect picture.strokes[2].points.size == 16
   expect picture.breaths == [Band { left: 90, right: 100 }] and picture.marks == [0, 100, 259]
 }
 
 test "a view of some of a passage cuts the pieces at its edges" {
   picture = View { ..whole, start: 6, end: 13, width: 70 }.draw(tune())
-  expect picture.strokes.map(pairs) == [[(0, 40), (20, 0)], [(40, 50), (50, 22), (60, 10)]]
+  expect lines(picture) == [[(0, 40), (20, 0)], [(40, 50), (50, 22), (60, 10)]]
   expect picture.marks == [40]
 }
 
@@ -58,7 +57,7 @@ test "the picture is the same in every vocal range" (width: u8, height: u8, midd
   moved = tune().centered_on(3000 + 19 * Int(middle))
   original = View.of(tune(), Int(width) + 1, Int(height) + 1).draw(tune())
   picture = View.of(moved, Int(width) + 1, Int(height) + 1).draw(moved)
-  expect picture.strokes.map(pairs) == original.strokes.map(pairs)
+  expect lines(picture) == lines(original)
   expect picture.breaths == original.breaths and picture.marks == original.marks
 }
 
@@ -119,12 +118,12 @@ test "the longest waver takes two points for each pixel, and keeps its depth" {
     [],
   )
   points = View { ..whole, end: max_frames }.draw(endless).strokes[0].points
-  expect points.size == 2 * 260 + 2 and spans(points).values() == List.filled(260, (10, 90))
+  expect points.size == 2 * 260 + 2 and extents(points).values() == List.filled(260, (10, 90))
 }
 
 test "a view that scrolls into a waver shows its curve from there" {
   picture = View { ..whole, start: 13, end: 18, width: 50 }.draw(tune())
-  expect picture.strokes.map(pairs) == [[(0, 22), (10, 50), (20, 78), (30, 90), (40, 78)]]
+  expect lines(picture) == [[(0, 22), (10, 50), (20, 78), (30, 90), (40, 78)]]
 }
 
 test "a waver with four columns a cycle keeps all its frames" {
@@ -136,11 +135,11 @@ test "a waver with four columns a cycle keeps all its frames" {
 
 test "a waver with a column to a cycle has its crests and troughs in order, between its ends" {
   picture = View { ..whole, start: 10, width: 2 }.draw(tune())
-  expect pairs(picture.strokes[0]) == [(0, 50), (0, 10), (0, 90), (1, 10), (1, 90), (1, 78)]
+  expect lines(picture)[0] == [(0, 50), (0, 10), (0, 90), (1, 10), (1, 90), (1, 78)]
 }
 
 // Returns the top and the bottom row of each column that has a point.
-fn spans(points: [Point]) -> Map<Int, (Int, Int)> {
+fn extents(points: [Point]) -> Map<Int, (Int, Int)> {
   var found = Map<Int, (Int, Int)>()
   for point in points {
     (top, bottom) = found.get(point.x) else (point.y, point.y)
@@ -171,14 +170,14 @@ test "each column of a waver spans what its frames do" (rate: Rate, phase: Phase
     if sung.pitch_at(frame) is some(pitch) { every_frame.push(view.point(frame, pitch)) }
   }
 
-  drawn = spans(view.draw(sung).strokes.flat_map(stroke => stroke.points))
-  expect drawn.keys() == spans(every_frame).keys()
+  drawn = extents(view.draw(sung).strokes.flat_map(stroke => stroke.points))
+  expect drawn.keys() == extents(every_frame).keys()
 
   // A phone can't visit billions of frames, so a crowded column may fall short by what the waver
   // moves in a 256th of a cycle.
   is_crowded = end - 3 > 1024 and view.end - view.start > 1024 * view.width
   slack = if is_crowded { 12 } else { 0 }
-  for x, (top, bottom) in spans(every_frame) {
+  for x, (top, bottom) in extents(every_frame) {
     expect top <= drawn[x].0 <= top + slack and bottom - slack <= drawn[x].1 <= bottom
   }
 }
@@ -196,8 +195,7 @@ test "a stretch has the marks in all of the breaths that touch before it, and no
     :breath,
     :breath,
   ]
-  segments = List.filled_by(10, at => Segment { start: at, end: at + 1, shape: shapes[at] })
-  marked = assemble(10_000, 10, 10, segments, List<Frame>.filled_by(11, frame => frame))
+  marked = outline_of(shapes, marks: List<Frame>.filled_by(11, frame => frame))
   expect marked.stretches().map(stretch => View.of_stretch(stretch, 10, 10).draw(marked).marks)
     == [[0, 0, 0, 9], [0, 9], [0, 0, 9]]
 }

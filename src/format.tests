@@ -1,4 +1,5 @@
 import cursor/bits
+import ../tests/helpers { outline_of }
 
 // Packs a string of ones and zeros, ignoring spaces.
 fn packed(digits: Str) -> List<u8> {
@@ -99,11 +100,6 @@ const gaps_header = "00000010 0 100011100010000 111101 100000000101 100"
 // These last a frame each, and the note is at 5700 cents.
 const silence = "00 1000"
 const note = "01 1000 1"
-
-fn outline_of(shapes: [Shape]) -> Outline {
-  segments = List.filled_by(shapes.size, i => Segment { start: i, end: i + 1, shape: shapes[i] })
-  assemble(10_000, 29, shapes.size, segments, [])
-}
 
 test "a guide with a gap, worked by hand" {
   guide = packed(gaps_header + silence + note + silence + note + silence + "010")

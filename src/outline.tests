@@ -1,4 +1,5 @@
 import ./segment { Glide, Shape, Waver }
+import ../tests/helpers { outline_of }
 
 test "each frame has the pitch of its own segment" {
   segments: List<Segment> = [
@@ -18,40 +19,36 @@ test "an empty outline has no pitches" {
   expect assemble(10_000, 25, 0, [], []).pitch_at(0) is none
 }
 
-// Gives each shape 30 frames.
-fn outline_of(shapes: [Shape]) -> Outline {
-  segments =
-    List.filled_by(shapes.size, i => Segment { start: 30 * i, end: 30 * i + 30, shape: shapes[i] })
-  assemble(10_000, 25, 30 * shapes.size, segments, [0])
+fn tune() -> Outline {
+  shapes: List<Shape> = [
+    :hold(5000),
+    :breath,
+    :glide(Glide { first: 5300, last: 4900 }),
+    :waver(Waver { center: 5400, depth: 100, rate: 20, phase: 0 }),
+  ]
+
+  outline_of(shapes, frames_each: 30, marks: [0])
 }
 
-const tune: List<Shape> = [
-  :hold(5000),
-  :breath,
-  :glide(Glide { first: 5300, last: 4900 }),
-  :waver(Waver { center: 5400, depth: 100, rate: 20, phase: 0 }),
-]
-
 test "the range takes in a glide's ends and a waver's crests" {
-  expect outline_of(tune).range() == Range { low: 4900, high: 5500 }
-  expect outline_of([:breath]).range() is none
+  expect tune().range() == Range { low: 4900, high: 5500 }
+  expect outline_of([:breath], frames_each: 30).range() is none
 }
 
 test "a melody moves to the middle of a student's voice" {
-  expect outline_of(tune).centered_on(6400).range() == Range { low: 6100, high: 6700 }
-  expect outline_of([:breath]).centered_on(6400).frame_count == 30
+  expect tune().centered_on(6400).range() == Range { low: 6100, high: 6700 }
+  expect outline_of([:breath], frames_each: 30).centered_on(6400).frame_count == 30
 }
 
 test "a melody can move to the ends of the pitch range, and no further" {
-  expect outline_of(tune).transposed(-4900).range() == Range { low: 0, high: 600 }
-  expect outline_of(tune).transposed(8900).range() == Range { low: 13_800, high: 14_400 }
-  expect outline_of(tune)
-    .transposed(each(-4901, 8901, Int.min_value(), Int.max_value())) fails OutOfRange {}
+  expect tune().transposed(-4900).range() == Range { low: 0, high: 600 }
+  expect tune().transposed(8900).range() == Range { low: 13_800, high: 14_400 }
+  expect tune().transposed(each(-4901, 8901, Int.min_value(), Int.max_value())) fails OutOfRange {}
 }
 
 test "transposing moves every frame alike, and nothing else" {
   cents = each(-1201, 0, 7, 1200)
-  original = outline_of(tune)
+  original = tune()
   moved = original.transposed(cents)
   expect moved.marks == original.marks and moved.frame_count == 120
   for frame in 0..120 {
@@ -61,20 +58,22 @@ test "transposing moves every frame alike, and nothing else" {
 }
 
 test "a melody can be centered wherever it has room on both sides" {
-  expect outline_of(tune).centered_on(300).range() == Range { low: 0, high: 600 }
-  expect outline_of(tune).centered_on(14_100).range() == Range { low: 13_800, high: 14_400 }
-  expect outline_of(tune).centered_on(each(0, 299, 14_101, 14_400)) fails OutOfRange {}
+  expect tune().centered_on(300).range() == Range { low: 0, high: 600 }
+  expect tune().centered_on(14_100).range() == Range { low: 13_800, high: 14_400 }
+  expect tune().centered_on(each(0, 299, 14_101, 14_400)) fails OutOfRange {}
 }
 
 test "a stretch's range takes in its own glides and crests, and no others" {
-  expect outline_of(tune).stretches() == [
+  expect tune().stretches() == [
     Stretch { start: 0, end: 30, range: Range { low: 5000, high: 5000 } },
     Stretch { start: 60, end: 120, range: Range { low: 4900, high: 5500 } },
   ]
 }
 
 test "there's no stretch between breaths that touch" {
-  outline =
-    outline_of([:breath, :breath, :hold(5000), :breath, :breath, :hold(5100), :breath, :breath])
+  outline = outline_of(
+    [:breath, :breath, :hold(5000), :breath, :breath, :hold(5100), :breath, :breath],
+    frames_each: 30,
+  )
   expect outline.stretches().map(stretch => (stretch.start, stretch.end)) == [(60, 90), (150, 180)]
 }

@@ -5,7 +5,7 @@ import ./model { Model }
 import ./samples { encode_four_notes, four_notes, four_notes_outline }
 
 // The first and the last frame of each segment that has this shape.
-fn spans(outline: Outline, shape: Shape) -> List<(Int, Int)> {
+fn frames_of(outline: Outline, shape: Shape) -> List<(Int, Int)> {
   outline.segments
     .filter(segment => segment.shape == shape)
     .map(segment => (Int(segment.start), segment.end - 1))
@@ -17,19 +17,19 @@ fn pieces(outline: Outline) -> List<Segment> {
 
 test "a silence is a breath if it lasts long enough, or is at an end" {
   outline = four_notes_outline(250)
-  expect spans(outline, :breath) == [(0, 4), (95, 119)]
-  expect spans(outline, :gap) == [(45, 54), (160, 183)]
+  expect frames_of(outline, :breath) == [(0, 4), (95, 119)]
+  expect frames_of(outline, :gap) == [(45, 54), (160, 183)]
   expect outline.pitch_at(50) is none
 
   longer = four_notes_outline(each(251, 60_000))
-  expect spans(longer, :breath) == [(0, 4)] and longer.marks == [5, 120]
+  expect frames_of(longer, :breath) == [(0, 4)] and longer.marks == [5, 120]
 }
 
 test "a guide without gaps has the bytes that it had before there were gaps" {
   guide = each(melody.encode(four_notes(), 0), encode_four_notes(Breathing { shortest_ms: 100 }))
   expect codec.hex(guide) == "01471082323416e6625f114bc03221025e00fa47d5c03200"
   outline = melody.decode(guide)
-  expect spans(outline, :breath).size == 4 and spans(outline, :gap) == []
+  expect frames_of(outline, :breath).size == 4 and frames_of(outline, :gap) == []
 }
 
 test "a guide with gaps is little larger, and is refused if it's cut short" {
@@ -45,8 +45,8 @@ test "a name overrules a silence's length, and changes no piece" {
     gaps: [119],
   }))
 
-  expect spans(outline, :breath) == [(0, 4), (45, 54)]
-  expect spans(outline, :gap) == [(95, 119), (160, 183)]
+  expect frames_of(outline, :breath) == [(0, 4), (45, 54)]
+  expect frames_of(outline, :gap) == [(95, 119), (160, 183)]
   expect pieces(outline).size == 4 and pieces(outline) == pieces(four_notes_outline(0))
 }
 
@@ -87,14 +87,14 @@ test "a silence's length isn't rounded" {
   pitches: List<Pitch?> = [5700] + List<Pitch?>.filled(21, none) + [5900]
   (shortest_ms, shape) = each((243, Shape.breath), (244, Shape.gap))
   guide = melody.encode(Track { frame_micros: 11_610, pitches }, 0, Breathing { shortest_ms })
-  expect spans(melody.decode(guide), shape) == [(1, 21)]
+  expect frames_of(melody.decode(guide), shape) == [(1, 21)]
 }
 
 test "a silent track is one breath, and an empty one has none" {
   (frames, breaths) = each((3, 1), (0, 0))
   track = Track { frame_micros: 10_000, pitches: List<Pitch?>.filled(frames, none) }
   outline = melody.decode(melody.encode(track, 0, Breathing { shortest_ms: 250 }))
-  expect outline.segments.size == breaths and spans(outline, :breath).size == breaths
+  expect outline.segments.size == breaths and frames_of(outline, :breath).size == breaths
 }
 
 test "a thousand breaths and a thousand gaps take a bit each" {
@@ -111,7 +111,7 @@ test "a thousand breaths and a thousand gaps take a bit each" {
   guide = melody.encode(track, 0, Breathing { shortest_ms: 250 })
   outline = melody.decode(guide)
   expect guide.size <= 8508
-  expect spans(outline, :breath).size == 1000 and spans(outline, :gap).size == 1000
+  expect frames_of(outline, :breath).size == 1000 and frames_of(outline, :gap).size == 1000
   expect outline.stretches().size == 1000
 }
 

@@ -3,7 +3,8 @@
 import codec
 import melody { Breathing, Glide, Part, Pitch, Range, Shape, Stretch, Track, View, Waver }
 import random
-import ./samples { early_mark_guide, four_notes, four_notes_guide, from_hex }
+import ./helpers { from_hex }
+import ./samples { early_mark_guide, four_notes, four_notes_guide }
 
 // A guide at a tolerance of 25 cents, with marks at 0, 80 and 260:
 //   frames   0 to  49  a hold at 5695

@@ -1,7 +1,8 @@
 // The words of the refusals, which an app may show as they are.
 
 import melody { NameProblem }
-import ./samples { four_notes_guide, from_hex }
+import ./helpers { from_hex }
+import ./samples { four_notes_guide }
 
 test "a misnamed frame's refusal says which frame, and why" {
   messages = NameProblem.all.map(problem => "{melody.InvalidTrack.misnamed(7, problem)}")

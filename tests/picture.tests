@@ -1,5 +1,6 @@
 import math { tau }
 import melody { Band, Picture, Pitch, Pixels, Point, Range, Track, View }
+import ./helpers { lines }
 import ./samples { early_mark_guide, four_notes, four_notes_outline }
 
 const tolerance = 25
@@ -42,10 +43,6 @@ test "a vibrato's crest isn't drawn where its trough was sung" {
         and (view.y(pitch) - point.y).abs() <= tolerance
     }
   }
-}
-
-fn lines(picture: Picture) -> List<List<(Int, Int)>> {
-  picture.strokes.map(stroke => stroke.points.map(point => (point.x, point.y)))
 }
 
 fn bridges(picture: Picture) -> List<List<(Int, Int)>> {

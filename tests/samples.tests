@@ -1,12 +1,8 @@
-// The passages and helpers that several files of tests share. Frames are 10 ms, and "frames 5 to
+// The passages that several files of tests share. Frames are 10 ms, and "frames 5 to
 // 44" includes both.
 
-import codec
 import melody { BreathMillis, Breathing, Outline, Pitch, Track }
-
-pub fn from_hex(digits: Str) -> List<u8> {
-  codec.from_hex(digits) else panic("these are hex digits")
-}
+import ./helpers { from_hex }
 
 // Four notes, at frames 5 to 44, 55 to 94, 120 to 159 and 184 to 199. The silences before them last
 // 50, 100, 250 and 240 ms.

@@ -1,5 +1,6 @@
 import melody { Outline, Pixels, View }
-import ./samples { early_mark_guide, from_hex }
+import ./helpers { from_hex }
+import ./samples { early_mark_guide }
 
 // The columns of the marks in each stretch's picture.
 fn columns(outline: Outline, width: Pixels) -> List<List<Int>> {
