@@ -1,7 +1,7 @@
 import random
 import ./outline { assemble }
 import ./segment { Glide, Phase, Rate, Waver, max_frames }
-import ../tests/helpers { lines, outline_of }
+import ../tests/helpers { lines }
 
 const vibrato = Waver { center: 5050, depth: 40, rate: 20, phase: 0 }
 
@@ -180,22 +180,4 @@ test "each column of a waver spans what its frames do" (rate: Rate, phase: Phase
   for x, (top, bottom) in extents(every_frame) {
     expect top <= drawn[x].0 <= top + slack and bottom - slack <= drawn[x].1 <= bottom
   }
-}
-
-test "a stretch has the marks in all of the breaths that touch before it, and none after its end" {
-  shapes: List<Shape> = [
-    :breath,
-    :breath,
-    :hold(5000),
-    :breath,
-    :hold(5000),
-    :breath,
-    :breath,
-    :hold(5000),
-    :breath,
-    :breath,
-  ]
-  marked = outline_of(shapes, marks: List<Frame>.filled_by(11, frame => frame))
-  expect marked.stretches().map(stretch => View.of_stretch(stretch, 10, 10).draw(marked).marks)
-    == [[0, 0, 0, 9], [0, 9], [0, 0, 9]]
 }

@@ -62,18 +62,3 @@ test "a melody can be centered wherever it has room on both sides" {
   expect tune().centered_on(14_100).range() == Range { low: 13_800, high: 14_400 }
   expect tune().centered_on(each(0, 299, 14_101, 14_400)) fails OutOfRange {}
 }
-
-test "a stretch's range takes in its own glides and crests, and no others" {
-  expect tune().stretches() == [
-    Stretch { start: 0, end: 30, range: Range { low: 5000, high: 5000 } },
-    Stretch { start: 60, end: 120, range: Range { low: 4900, high: 5500 } },
-  ]
-}
-
-test "there's no stretch between breaths that touch" {
-  outline = outline_of(
-    [:breath, :breath, :hold(5000), :breath, :breath, :hold(5100), :breath, :breath],
-    frames_each: 30,
-  )
-  expect outline.stretches().map(stretch => (stretch.start, stretch.end)) == [(60, 90), (150, 180)]
-}

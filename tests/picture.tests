@@ -1,7 +1,7 @@
 import math { tau }
 import melody { Band, Picture, Pitch, Pixels, Point, Range, Track, View }
 import ./helpers { lines }
-import ./samples { early_mark_guide, four_notes, four_notes_outline }
+import ./samples { four_notes_outline }
 
 const tolerance = 25
 
@@ -73,16 +73,4 @@ test "a stretch fills the screen, in any vocal range" {
   expect lines(picture) == [[(0, 100), (39, 100)], [(64, 300), (79, 300)]]
   expect bridges(picture) == [[(39, 100), (64, 300)]]
   expect picture.marks == [0] and picture.breaths == []
-}
-
-test "a mark at the end of a stretch is in its last column" {
-  outline = melody.decode(melody.encode(Track { ..four_notes(), marks: [45, 46] }, 0))
-  expect View.of_stretch(outline.stretches()[0], 80, 401).draw(outline).marks == [79]
-}
-
-test "a stretch keeps its early mark in another vocal range" {
-  outline = melody.decode(early_mark_guide()).transposed(-700)
-  pictures = outline.stretches().map(stretch => View.of_stretch(stretch, 100, 201).draw(outline))
-  expect pictures.map(lines) == [[[(0, 100), (99, 100)]], [[(0, 100), (99, 100)]]]
-  expect pictures.map(picture => picture.marks) == [[], [0]]
 }

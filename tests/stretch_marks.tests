@@ -1,6 +1,8 @@
-import melody { Outline, Pixels, View }
-import ./helpers { from_hex }
-import ./samples { early_mark_guide }
+// Which marks a stretch's picture has, and in which columns.
+
+import melody { Frame, Outline, Pixels, Shape, Track, View }
+import ./helpers { from_hex, lines, outline_of }
+import ./samples { early_mark_guide, four_notes }
 
 // The columns of the marks in each stretch's picture.
 fn columns(outline: Outline, width: Pixels) -> List<List<Int>> {
@@ -34,4 +36,33 @@ test "a stretch has the marks before it only while it's shown from its start" {
   expect View { ..view, start: 121 }.draw(marked_notes()).marks == [89]
   expect View { ..view, start: 110 }.draw(marked_notes()).marks == [9, 10, 89]
   expect View { ..view, start: 5, end: 95 }.draw(marked_notes()).marks == [45, 89]
+}
+
+test "a mark at the end of a stretch is in its last column" {
+  outline = melody.decode(melody.encode(Track { ..four_notes(), marks: [45, 46] }, 0))
+  expect View.of_stretch(outline.stretches()[0], 80, 401).draw(outline).marks == [79]
+}
+
+test "a stretch keeps its early mark in another vocal range" {
+  outline = melody.decode(early_mark_guide()).transposed(-700)
+  pictures = outline.stretches().map(stretch => View.of_stretch(stretch, 100, 201).draw(outline))
+  expect pictures.map(lines) == [[[(0, 100), (99, 100)]], [[(0, 100), (99, 100)]]]
+  expect pictures.map(picture => picture.marks) == [[], [0]]
+}
+
+test "a stretch has the marks in all of the breaths that touch before it, and none after its end" {
+  shapes: List<Shape> = [
+    :breath,
+    :breath,
+    :hold(5000),
+    :breath,
+    :hold(5000),
+    :breath,
+    :breath,
+    :hold(5000),
+    :breath,
+    :breath,
+  ]
+  marked = outline_of(shapes, marks: List<Frame>.filled_by(11, frame => frame))
+  expect columns(marked, width: 10) == [[0, 0, 0, 9], [0, 9], [0, 0, 9]]
 }
