@@ -3,6 +3,7 @@
 import melody { Part, Track }
 import random
 import ../demo/recitation
+import ./checks { check_each_frame }
 
 const cuts = 1000
 
@@ -26,14 +27,5 @@ fn main() {
 }
 
 fn check(part: Part, track: Track) {
-  outline = melody.decode(part.guide)
-  for frame, measured in track.pitches[part.start..part.end] {
-    is_kept = match (outline.pitch_at(frame), measured) {
-      (some(drawn), some(sung)) => (drawn - sung).abs() <= 25
-      (none, none) => true
-      else => false
-    }
-
-    if not is_kept { panic("frame {part.start + frame} is drawn wrongly") }
-  }
+  check_each_frame(melody.decode(part.guide), track.pitches[part.start..part.end], tolerance: 25)
 }
