@@ -1,10 +1,16 @@
-// A slow, plain encoder, written from FORMAT.md and README.md. It calls nothing of the package's.
-// It tries each candidate frame by frame, and goes forward where the real search goes backward.
+// A slow, plain model of what `encode` does with a track, for other tests to compare the package
+// with. It gives each piece's curve, the fewest bits, the breaths and gaps, the stretches, and the
+// named frames that are refused.
+//
+// It's written from FORMAT.md and README.md, and calls nothing of the package's, so that one slip
+// can't change both.
 
 import math { tau }
 import melody { Breathing, NameProblem, Segment, Shape, Track }
 
 pub data Model { track: Track, tolerance: Int, breathing: Breathing = Breathing {} }
+
+// ## Curves and their bits
 
 fn number_bits(value: Int, order: Int) -> Int {
   digits = (value + (1 << order)).to_radix(2).size
@@ -74,6 +80,10 @@ fn Model.piece_bits(self, piece: Piece, length: Int, level: Int) -> Int {
 fn Model.level_after(self, piece: Piece, length: Int) -> Int {
   rounded(@draw(piece, length - 1, length), @step())
 }
+
+// ## The fewest bits
+//
+// This tries each candidate frame by frame, and goes forward where the real search goes backward.
 
 // The whole numbers of steps that are within the tolerance of a pitch.
 fn Model.near(self, pitch: Int) -> List<Int> {
@@ -272,6 +282,8 @@ pub fn Model.flag_bits(self) -> Int {
 
   if has_gap { silences } else { 0 }
 }
+
+// ## Breaths, stretches and refusals
 
 // The frames that no voiced frame separates from this one.
 fn Model.silence_at(self, frame: Int) -> List<Int> {
