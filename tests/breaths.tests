@@ -25,7 +25,7 @@ test "a silence is a breath if it lasts long enough, or is at an end" {
   expect frames_of(longer, :breath) == [(0, 4)] and longer.marks == [5, 120]
 }
 
-test "a guide without gaps has the bytes that it had before there were gaps" {
+test "a guide without gaps is of version 1, with these very bytes" {
   guide = each(melody.encode(four_notes(), 0), encode_four_notes(Breathing { shortest_ms: 100 }))
   expect codec.hex(guide) == "01471082323416e6625f114bc03221025e00fa47d5c03200"
   outline = melody.decode(guide)
