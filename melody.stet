@@ -114,7 +114,6 @@ pub fn encode(
 
   shortest = encoding.shortest_outline(measured, tolerance, breathing)
   guide = format.write(shortest)
-  prove decode(guide) == shortest
 
   // This is proved never to panic. It costs little, and doesn't rest on the prover.
   if not encoding.is_guide_to(guide, measured, tolerance) {

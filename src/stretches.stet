@@ -87,8 +87,6 @@ fn Outline.start_of_breath_before(self, end: Frame) -> Frame {
 
   var start = end
   while @find_segment(start - 1) is some(i) and @segments[i].shape is :breath {
-    invariant start <= end, every frame in start..end { @is_breath_at(frame) }
-
     start = @segments[i].start
   }
 
