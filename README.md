@@ -128,7 +128,7 @@ bench/main.stet measured these on one core of a server, for an hour at 100 frame
 The hour's recitation decodes in under a millisecond, and ten seconds of it are turned into lines in about 0.1 ms. Cutting half a minute out of it takes 0.3 ms.
 
 ## What is proved
-These hold for every input. `stet prove --list-claims` gives their exact terms, and the finer ones.
+These hold for every input. `stet prove --list-claims` lists the claims in full.
 - **A guide is faithful.** It has every voiced frame within the tolerance, every silence and mark at its exact frame, and no piece across a silence. `encode` also checks that on every call. It refuses only a mark outside the track, a misnamed frame, or over 2^32 frames or marks.
 - **It's as short as the candidate pieces allow.**
 - **Its breaths are the teacher's.** Other choices would change no pitch, piece or mark, and would save at most a bit for each silence, rounded up to a byte. `cleared` removes just the runs described above.
@@ -138,7 +138,7 @@ These hold for every input. `stet prove --list-claims` gives their exact terms, 
 - **A waver has a point in every column that has one of its frames.** If it has at most 1,024 frames, as all that `encode` writes do, it goes as high and as low there as they do.
 - **The stretches miss nothing.** Every frame outside a breath is in exactly one, and none is empty. Every mark up to the last one's very end is in exactly one's picture.
 - **A part has the guide's own pitches, breaths, gaps and marks,** at every frame of the passage that was asked for. An edge moves only where the table allows, by at most a gap and one piece, which from `encode` can be about 10 s. The two cuts agree, and asking for the whole passage gives back the guide's own bytes, unless it's empty.
-- **No guide crashes or hangs an app.** `cleared`, `encode`, `decode`, `draw` and both cuts never panic, and always finish.
+- **The main calls never panic, and always finish,** however damaged a guide is. They are `cleared`, `encode`, `decode`, `draw` and both cuts.
 
 The proofs don't limit how long a call takes, or cover running out of memory. They take a frame's pitch to be what `pitch_at` returns, and src/layout.stet shares its field widths, kind codes and pitch steps with the code. A picture is proved as far as its points, and the lines between them are the canvas's job.
 
