@@ -76,7 +76,7 @@ A silence is a breath if it lasts at least `Breathing`'s `shortest_ms`, and othe
 `encode` fails with `:misnamed(frame, problem)` for the lowest named frame that's voiced, outside the track, in a silence named both ways, or in an end silence named as a gap.
 
 ### Practicing a stretch
-A *stretch* runs from one breath to the next, or to an end of the passage. It has the frames `start..end`, which leaves out `end`, and its own `range`. `outline.stretches()` lists them, and `outline.stretch_at(frame)` returns the one that has a frame, or none in a breath or outside the passage. `View.of_stretch(stretch, width, height)` fits just that stretch on the screen.
+A *stretch* runs from one breath to the next, or to an end of the passage. It has the frames `start..end`, which leaves out `end`, and its own `range`. `outline.stretches()` lists them, and `outline.stretch_at(frame)` returns the one that has a frame, or none in a breath or outside the passage. `View.of_stretch(stretch, width, height)` fits just that stretch on the screen, with the same margin as `View.of`.
 
 A teacher often taps a mark while breathing in. So a stretch's first column also has the marks in the breath before it, except one at the very end of the previous stretch, which stays with that stretch. Those early marks show at any zoom, but only while the view begins at the stretch's start.
 
@@ -131,7 +131,7 @@ The hour's recitation decodes in under a millisecond, and ten seconds of it are 
 These hold for every input. `stet prove --list-claims` lists the claims in full.
 - **A guide is faithful.** It has every voiced frame within the tolerance, every silence and mark at its exact frame, and no piece across a silence. `encode` also checks that on every call. It refuses only a mark outside the track, a misnamed frame, or over 2^32 frames or marks.
 - **It's as short as the candidate pieces allow.**
-- **Its breaths are the teacher's.** Other choices would change no pitch, piece or mark, and would save at most a bit for each silence, rounded up to a byte. `cleared` removes just the runs described above.
+- **Its breaths are the teacher's.** Each silence, however long, is one breath or one gap, as the teacher chose. Other choices would change no pitch, piece or mark, and would save at most a bit for each silence, rounded up to a byte. `cleared` removes just the runs described above.
 - **It reads back.** `decode` accepts exactly the bytes that src/layout.stet describes.
 - **It's the same in any vocal range.** A move shifts every pitch alike, and fails only if the melody's range would leave 0 to 14,400 cents. A view that's made afresh gives the same picture.
 - **A picture shows just what's in view,** with a line for each piece, a band for each breath, a bridge for each gap and a column for each mark, besides a stretch's early marks. A line's points are the outline's pitches, and a bridge joins the frames on its gap's two sides.
