@@ -15,6 +15,19 @@ test "a mark that's tapped while breathing in is at the start of the next stretc
   expect columns(outline, width: 100) == [[], [0]]
 }
 
+test "an early mark stays when its stretch is zoomed, and goes when it's scrolled" {
+  outline = melody.decode(early_mark_guide())
+  view = View.of_stretch(outline.stretches()[1], width: 100, height: 201)
+  fitted = view.draw(outline)
+  expect lines(fitted) == [[(0, 100), (99, 100)]] and fitted.marks == [0]
+
+  zoomed = View { ..view, start: 150, end: 200 }.draw(outline)
+  expect lines(zoomed) == [[(0, 100), (98, 100)]] and zoomed.marks == [0]
+
+  scrolled = View { ..view, start: 151, end: 250 }.draw(outline)
+  expect lines(scrolled) == [[(0, 100), (98, 100)]] and scrolled.marks == []
+}
+
 // The four notes, with marks at 0, 50, 95, 96, 119, 120 and 200. Their stretches are at 5 to 94 and
 // 120 to 199.
 fn marked_notes() -> Outline {
