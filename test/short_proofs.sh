@@ -1,0 +1,15 @@
+#!/bin/sh
+# Checks that no proof needs a long search. `stet prove` saves each one that does in proofs/found/,
+# so run that first, as the gate does.
+#
+# `stet add` doesn't copy that folder. So an app has to find such a proof again, and if its search
+# gives up, it reports that the package isn't proved.
+set -eu
+
+saved=$(ls proofs/found 2>/dev/null || true)
+if [ -n "$saved" ]; then
+  echo "These proofs need a long search, which may fail in an app that adds the package:"
+  echo "$saved"
+  echo "Give each function steps or lemmas until 'stet prove --thorough' removes its file."
+  exit 1
+fi
