@@ -101,6 +101,7 @@ pub fn View.draw(self, outline: Outline) -> Picture {
   var strokes = List<Stroke>(), breaths = List<Band>(), bridges = List<Bridge>()
   first = outline.find_segment(@start) else outline.segments.size
   proof segments_are_in_order(outline.segments, outline.frame_count)
+  proof none_is_shown(self, outline.segments, 0, first)
   for i in first..outline.segments.size {
     invariant @are_strokes_of(strokes, @pieces_in(outline.segments[..i]), outline)
     invariant @are_bands_of(breaths, @breaths_in(outline.segments[..i]))
@@ -109,7 +110,10 @@ pub fn View.draw(self, outline: Outline) -> Picture {
     segment = outline.segments[i]
     start = max(segment.start, @start)
     end = min(segment.end, @end)
-    if start >= end { break }
+    if start >= end {
+      proof none_is_shown(self, outline.segments, i, outline.segments.size)
+      break
+    }
 
     if segment.shape is :breath {
       // Even the shortest breath gets a column, or a student couldn't see it.

@@ -1,7 +1,23 @@
-// Why a waver's line misses no rise or fall, why the stretches' marks add up to the passage's, and
-// why a transposed outline has the same picture.
+// Why drawing can skip the segments that are out of view, why a waver's line misses no rise or
+// fall, why the stretches' marks add up to the passage's, and why a transposed outline has the same
+// picture.
 
 part of drawing
+
+// ## Segments out of view
+
+// The segments in `from..to` add nothing to a picture if none of them is in view.
+proof fn none_is_shown(view: View, segments: [Segment], from: Size, to: Size) {
+  require from <= to <= segments.size
+  require every i in from..to { not view.overlaps(segments[i]) }
+  decreases to
+
+  claim view.pieces_in(segments[..to]) == view.pieces_in(segments[..from])
+  claim view.breaths_in(segments[..to]) == view.breaths_in(segments[..from])
+  claim view.gaps_in(segments[..to]) == view.gaps_in(segments[..from])
+
+  if from < to { none_is_shown(view, segments, from, to - 1) }
+}
 
 // ## Wavers
 
