@@ -158,12 +158,21 @@ fn View.trace_piece(
   claim @is_trace_of(result, piece, start, end - 1, outline), result.size <= 2 * @width + 2
 
   frames = sampling.frames_to_draw(piece, start, end - 1, outline.frame_micros, @axis())
+  prove every frame in frames {
+    start <= frame < end and piece.pitch_at(frame, outline.frame_micros) is not none
+  }
+
   points = frames.map(frame => {
     pitch =
       piece.pitch_at(frame, outline.frame_micros) else panic("a piece has a pitch at each frame")
     @point(frame, pitch)
   })
 
+  prove every frame in start..end {
+    outline.pitch_at(frame) == piece.pitch_at(frame, outline.frame_micros)
+  }
+
+  prove 0 <= @x(start), @x(end - 1) < @width
   prove every i in 0..frames.size { @is_at(points[i], frames[i], outline) }
   prove if piece.shape is :waver(_) { @is_true_to(points, start, end - 1, outline) } by {
     waver_is_drawn_truly(self, points, piece, start, end - 1, outline)

@@ -2,7 +2,7 @@
 
 must not panic
 
-part stretches, proofs/stretches
+part stretches, proofs/outline, proofs/stretches
 
 import ./segment {
   Frame, FrameMicros, OutOfRange, Pitch, Range, Segment, is_moved_pitch, is_moved_range,
@@ -149,8 +149,14 @@ pub fn Outline.transposed(self, cents: Int) -> Outline fails OutOfRange {
   claim if succeeds { is_transposition(result, self, cents) }
 
   segments = @segments.map(segment => Segment { ..segment, shape: segment.shape.transposed(cents) })
-  prove every i in 0..segments.size { is_moved(segments[i], @segments[i], cents, @frame_micros) }
+  prove every i in 0..segments.size {
+    is_moved(segments[i], @segments[i], cents, @frame_micros)
+  } by {
+    segment_is_moved(segments[i], @segments[i], cents, @frame_micros)
+  }
 
+  proof segments_keep_their_places(segments, self, cents)
+  proof whole_range_is_moved(segments, @segments, cents)
   moved = Outline { ..self, segments }
   prove every frame in 0..@frame_count {
     is_moved_pitch(moved.pitch_at(frame), @pitch_at(frame), cents)

@@ -2,6 +2,8 @@
 
 must not panic
 
+part proofs/sampling
+
 import ./segment {
   Frame, FrameMicros, Phase, Pitch, Rate, Segment, Waver, angle_at, cycle_micros, swing,
 }
@@ -18,6 +20,9 @@ fn Axis.column_end(self, frame: Frame) -> Int {
   claim result > frame
   claim every later: Frame {
     if later >= result { @x(later) > @x(frame) } else if later >= frame { @x(later) == @x(frame) }
+  } by {
+    column_begins(self, @x(frame) + 1, later)
+    prove if later >= frame { @x(later) >= @x(frame) }
   }
 
   @start + ((@x(frame) + 1) * (@end - @start)).ceil_div(@width)
@@ -53,6 +58,18 @@ pub fn frames_to_draw(
   }
 
   frames.push(last)
+  prove frames[0] == first, frames[frames.size - 1] == last
+  prove if piece.shape is :waver(waver) {
+    Wave.of(waver, piece.start, frame_micros).is_between(first, frames, axis)
+      and Wave.of(waver, piece.start, frame_micros).is_between(last, frames, axis)
+  }
+
+  prove if piece.shape is :waver(waver) and last - first < most_visits {
+    every frame in first + 1..last {
+      Wave.of(waver, piece.start, frame_micros).is_between(frame, frames, axis)
+    }
+  }
+
   frames
 }
 
@@ -107,7 +124,7 @@ fn Wave.by_column(self, start: Frame, end: Frame, axis: Axis) -> List<Frame> {
     frames.push(min(lowest, highest))
     if lowest != highest { frames.push(max(lowest, highest)) }
 
-    prove every frame in from..to { axis.x(frame) == axis.x(from) }
+    proof column_is_shared(axis, from, to)
     prove if end - start <= most_visits {
       every frame in from..to { @is_between(frame, frames, axis) }
     }
