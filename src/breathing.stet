@@ -28,6 +28,7 @@ pub fn Breathing.first_misnamed(self, pitches: [Pitch?]) -> (Int, NameProblem)? 
     invariant every earlier in named[..i] { @problem_at(earlier, pitches) is none }
     invariant end == 0 or (i > 0 and start <= named[i - 1] and is_silence(pitches, start, end))
 
+    prove if @problem_at(frame, pitches) is not none { not @is_valid_for(pitches) }
     prove every other in @breaths + @gaps { other >= frame or @problem_at(other, pitches) is none }
     if frame < 0 or frame >= pitches.size { return (frame, :outside) }
     if pitches[frame] is not none { return (frame, :voiced) }
@@ -35,6 +36,8 @@ pub fn Breathing.first_misnamed(self, pitches: [Pitch?]) -> (Int, NameProblem)? 
     // Each silence is measured once, however many of its frames are named.
     if frame >= end { (start, end) = silence_around(pitches, frame) }
     prove silence_around(pitches, frame) == (start, end)
+    prove is_named(gaps, start, end) == is_named(@gaps, start, end)
+    prove is_named(breaths, start, end) == is_named(@breaths, start, end)
     if has_between(gaps, start, end) {
       if has_between(breaths, start, end) { return (frame, :both_ways) }
       if start == 0 or end == pitches.size { return (frame, :gap_at_end) }

@@ -69,6 +69,7 @@ fn sorted_marks(measured: Track) -> List<Frame> fails InvalidTrack {
     marks.push(mark)
   }
 
+  prove marks.map(mark => Int(mark)) == measured.marks
   marks.sort()
   marks
 }
@@ -78,6 +79,7 @@ pub fn is_guide_to(guide: [u8], measured: Track, tolerance: Tolerance) -> Bool {
   claim if result { is_faithful(format.read(guide), measured, tolerance) }
 
   received = format.read(guide) catch _ { return false }
+  proof check_covers_every_frame(received, measured, tolerance)
   received.frame_micros == measured.frame_micros
     and received.tolerance == tolerance
     and received.frame_count == measured.pitches.size

@@ -112,9 +112,19 @@ fn set_bit(edit bytes: List<u8>, position: Size) {
   claim bytes.size == old bytes.size
   claim every at in 0..8 * bytes.size {
     bit_at(bytes, at) == if at == position { 1 } else { bit_at(old bytes, at) }
+  } by {
+    just_one_bit_is_set((old bytes)[position / 8], 7 - position % 8, 7 - at % 8)
   }
 
   bytes[position / 8] |= u8(1) << (7 - position % 8)
+}
+
+proof fn just_one_bit_is_set(byte: u8, chosen: Int, bit: Int) {
+  require 0 <= chosen < 8, 0 <= bit < 8
+
+  spec after = byte | (u8(1) << chosen)
+
+  claim Int(after >> bit) % 2 == if bit == chosen { 1 } else { Int(byte >> bit) % 2 } by bits
 }
 
 // Returns what was written, with zeros to fill the last byte.

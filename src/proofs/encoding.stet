@@ -12,6 +12,15 @@ proof fn passes_the_check(divided: Outline, measured: Track, tolerance: Toleranc
   }
 }
 
+proof fn check_covers_every_frame(received: Outline, measured: Track, tolerance: Tolerance) {
+  claim if received.frame_micros == measured.frame_micros
+      and received.frame_count == measured.pitches.size
+      and every segment in received.segments { follows(segment, measured, tolerance) } {
+    keeps_pitches(received, measured.pitches, tolerance)
+      and keeps_silences(received, measured.pitches)
+  }
+}
+
 // ## The teacher's choices hold
 
 // What `is_division` says about voice and silence.
@@ -82,6 +91,29 @@ proof fn division_has_no_gaps(segments: [Segment], measured: Track, tolerance: T
   require division.is_division(segments, measured.pitches, measured.frame_micros, tolerance)
 
   claim without_gaps(segments) == segments
+}
+
+pub proof fn gaps_change_no_pitch(one: Outline, another: Outline) {
+  require without_gaps(one.segments) == without_gaps(another.segments)
+  require one.frame_micros == another.frame_micros
+
+  claim every frame in 0..one.frame_count { one.pitch_at(frame) == another.pitch_at(frame) } by {
+    if one.find_segment(frame) is some(i) {
+      prove one.segments[i].without_gap() == another.segments[i].without_gap()
+    }
+  }
+}
+
+pub proof fn named_breaths_are_kept(
+  received: Outline,
+  measured: Track,
+  tolerance: Tolerance,
+  breathing: Breathing,
+) {
+  require is_faithful(received, measured, tolerance), breathing.is_valid_for(measured.pitches)
+  require keeps_breaths(received.segments, measured, breathing)
+
+  claim every frame in breathing.breaths { received.is_breath_at(frame) }
 }
 
 // ## Every division has the same flags

@@ -24,6 +24,8 @@ pub proof fn choices_change_nothing_else(
   }
 
   claim guide.size <= other_guide.size + outline.silence_count(received.segments).ceil_div(8)
+
+  encoding.gaps_change_no_pitch(received, other)
 }
 
 // A student is never told to breathe where the teacher sang or named a gap, and never misses a
@@ -36,6 +38,8 @@ pub proof fn names_are_obeyed(measured: Track, tolerance: Tolerance, breathing: 
   claim every frame in breathing.breaths { received.is_breath_at(frame) }
   claim every frame in breathing.gaps { not received.is_breath_at(frame) }
   claim every frame, pitch in measured.pitches { pitch is none or not received.is_breath_at(frame) }
+
+  encoding.named_breaths_are_kept(received, measured, tolerance, breathing)
 }
 
 // A cut by time gives the very same part as a cut by the frames that overlap that time.
