@@ -133,9 +133,16 @@ fn segments_in(whole: Outline, frames: Span) -> List<Segment> {
 
     segment = whole.segments[i]
     wanted = Span { start: max(segment.start, frames.start), end: min(segment.end, frames.end) }
-    kept.append(trimmed(segment, wanted, whole.frame_micros, step))
+    added = trimmed(segment, wanted, whole.frame_micros, step)
+    proof trimmed_segments_join(kept, added, whole, i)
+    kept.append(added)
   }
 
+  // The edges are those that were cut from the first segment and the last.
+  prove are_consecutive(kept)
+    and is_start_in(whole.segments[first], frames.start, kept[0].start, step)
+    and is_end_in(whole.segments[last], frames.end, kept[kept.size - 1].end, step)
+    and kept[kept.size - 1].end <= whole.segments[last].end <= whole.frame_count
   kept
 }
 

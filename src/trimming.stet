@@ -46,7 +46,29 @@ fn divided(piece: Segment, frames: Span, frame_micros: FrameMicros) -> List<Segm
 
   pitches =
     List.filled_by(frames.end - frames.start, t => piece.pitch_at(frames.start + t, frame_micros))
-  division.divide(pitches, frame_micros, tolerance: 0).map(segment => segment.shifted(frames.start))
+  segments = division.divide(pitches, frame_micros, tolerance: 0)
+  prove every segment in segments {
+    is_cut_from(segment.shifted(frames.start), piece, frame_micros, 1)
+  } by {
+    prove segment.end <= pitches.size, not segment.shape.is_silent(), is_storable(segment.shape, 1)
+    prove every t in segment.start..segment.end { segment.pitch_at(t, frame_micros) == pitches[t] }
+    shifted_is_cut_from(segment, piece, frames.start, frame_micros)
+  }
+
+  segments.map(segment => segment.shifted(frames.start))
+}
+
+// A segment that draws a piece's pitches from `start` on is cut from it, once it's moved there.
+proof fn shifted_is_cut_from(segment: Segment, piece: Segment, start: Int, micros: FrameMicros) {
+  require piece.start <= start, start + segment.end <= piece.end
+  require not piece.shape.is_silent(), not segment.shape.is_silent(), is_storable(segment.shape, 1)
+  require every t in segment.start..segment.end {
+    segment.pitch_at(t, micros) == piece.pitch_at(start + t, micros)
+  }
+
+  spec kept = segment.shifted(start)
+
+  claim is_cut_from(kept, piece, micros, 1)
 }
 
 // Returns the shortest single segment that has the wanted frames, and that the format can store.

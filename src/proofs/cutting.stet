@@ -21,6 +21,27 @@ spec fn gaps_touch_no_silence(segments: [Segment]) -> Bool {
   }
 }
 
+// What's cut from the whole's segment `i` can follow what was kept up to there.
+proof fn trimmed_segments_join(kept: [Segment], added: [Segment], whole: Outline, i: Size) {
+  spec step = step_for(whole.tolerance)
+
+  require i < whole.segments.size, gaps_touch_no_silence(kept), are_consecutive(added)
+  require every piece in added {
+    is_cut_from(piece, whole.segments[i], whole.frame_micros, step)
+  }
+
+  require added.size == 1 or not whole.segments[i].shape.is_silent()
+  require if kept.size > 0 {
+    i > 0
+      and are_consecutive(kept)
+      and is_cut_from(kept[kept.size - 1], whole.segments[i - 1], whole.frame_micros, step)
+      and kept[kept.size - 1].end == added[0].start
+  }
+
+  claim are_consecutive(kept + added), gaps_touch_no_silence(kept + added)
+  claim every piece in added { is_from(piece, whole) }
+}
+
 proof fn ends_are_not_gaps(kept: [Segment], whole: Outline, frames: Span) {
   require kept.size > 0, every segment in kept { is_from(segment, whole) }
   require is_trimmed_start(whole, frames.start, kept[0].start), not is_gap_at(whole, frames.start)
