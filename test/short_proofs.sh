@@ -10,6 +10,6 @@ saved=$(ls proofs/found 2>/dev/null || true)
 if [ -n "$saved" ]; then
   echo "These proofs need a long search, which may fail in an app that adds the package:"
   echo "$saved"
-  echo "Give each function steps or lemmas until 'stet prove --thorough' removes its file."
+  echo "Add steps or lemmas, and delete these files, until 'stet prove --thorough' saves none."
   exit 1
 fi
