@@ -11,6 +11,7 @@
 8. Choosing breaths never changes a pitch, a piece or a mark.
 9. A part opens in a student's app like any other guide, and asking for the whole passage gives back the guide's own bytes.
 10. Clearing removes just the voiced runs that last less than the shortest note and have an unvoiced frame on each side. It changes no other frame and no mark.
+11. An app can add the package as README.md says, on a machine that has never seen it, with nothing reported as unproved. So no proof may need a file in proofs/found/, which `stet add` doesn't copy.
 
 ## Other rules
 Making and reading a guide:

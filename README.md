@@ -164,4 +164,6 @@ Start with melody.stet, which has the public types and functions, and what each 
 | Parts | src/cutting.stet, timing.stet and trimming.stet |
 | The theorems about guides and pictures, and the steps of the proofs | src/theorems/ and src/proofs/ |
 
-A module's own tests are in the .tests file beside it. Those that span modules are in tests/, by subject, with the slow models and the shared samples. `stet test` runs both kinds. The folder test/ is where Stet looks for scripts, which only `stet test --scripts` runs, and each of ours takes an hour's recitation through the package. src/layout.stet, the specs and the slow models repeat the code on purpose, so keep each apart from the code that it checks.
+A module's own tests are in the .tests file beside it. Those that span modules are in tests/, by subject, with the slow models and the shared samples. `stet test` runs both kinds. The folder test/ is where Stet looks for scripts, which only `stet test --scripts` runs, and four of ours take an hour's recitation through the package. src/layout.stet, the specs and the slow models repeat the code on purpose, so keep each apart from the code that it checks.
+
+An app that adds the package searches for its proofs again, so each has to be quick to find. test/short_proofs.sh fails if `stet prove` has had to save one. slow/add_to_an_app.sh adds the package to new apps and runs this page's example. It takes minutes, so run it by hand after you change the code or a proof.
